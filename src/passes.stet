@@ -1,0 +1,91 @@
+// What one pass saw at each path, and how two passes differ there.
+import system { FileKind, FileTime, FsError }
+import ./paths { PathId }
+
+// Which file this is, whatever its name. The kind is included because inode numbers are reused.
+pub data Identity { device: Int, inode: Int, kind: FileKind }
+
+// All that two passes have to agree on. The access time is left out, since reading changes it.
+pub data Stamp {
+  identity: Identity,
+  changed: FileTime,
+  modified: FileTime,
+  size: Int,
+  mode: Int,
+  user: Int,
+  group: Int,
+  links: Int,
+  target: Text?,  // where a symbolic link leads
+}
+
+pub type Sighting =
+  | absent
+  | found(Stamp)
+  | in_flux(Stamp?)  // it changed or went away while the pass was reading it
+  | unreadable(FsError)
+
+pub fn Sighting.stamp(self) -> read Stamp? {
+  match self {
+    :found(stamp) | :in_flux(some(stamp)) => stamp
+    :absent | :in_flux(none) | :unreadable(_) => none
+  }
+}
+
+// The sightings are shared with the pass before wherever they're equal, so a retry needs memory for
+// little but the churn.
+pub type Pass { sightings: List<Frozen<Sighting>> = [] }
+
+pub fn Pass.at(self, id: PathId) -> Sighting {
+  if id < @sightings.size { @sightings[id].value } else { :absent }
+}
+
+pub fn Pass.record(edit self, id: PathId, take sighting: Sighting, previous: Pass) {
+  claim @at(id) == old sighting
+  claim every other: PathId { other == id or @at(other) == (old self).at(other) }
+
+  while @sightings.size <= id { @sightings.push(Frozen.of(Sighting.absent)) }
+  @sightings[id] = if id < previous.sightings.size and previous.sightings[id].value == sighting {
+    previous.sightings[id]
+  } else {
+    Frozen.of(sighting)
+  }
+}
+
+pub type Comparison =
+  | matched
+  | unseen      // neither pass saw it
+  | unreadable  // one of the passes couldn't read it, or both couldn't
+  | appeared
+  | vanished
+  | replaced  // another file has its name
+  | changed
+
+// Both passes found the same file there, with the same change time and all else the same.
+pub spec fn is_match(earlier: Sighting, later: Sighting) -> Bool {
+  earlier is :found(before) and later is :found(after) and before == after
+}
+
+pub fn compare(earlier: Sighting, later: Sighting) -> Comparison {
+  claim (result is :matched) == is_match(earlier, later)
+  claim (result is :unseen) == (earlier is :absent and later is :absent)
+
+  match (earlier, later) {
+    (:absent, :absent) => :unseen
+    (:unreadable(_), _) | (_, :unreadable(_)) => :unreadable
+    (:absent, _) => :appeared
+    (_, :absent) => :vanished
+    (:found(before), :found(after)) if before == after => :matched
+    else => if is_replaced(earlier, later) { :replaced } else { :changed }
+  }
+}
+
+fn is_replaced(earlier: Sighting, later: Sighting) -> Bool {
+  earlier.stamp() is some(before)
+    and later.stamp() is some(after)
+    and before.identity != after.identity
+}
+
+// Whether a writer was at work. Failing twice in the same way isn't churn, and nor is it a match.
+pub fn is_churn(earlier: Sighting, later: Sighting) -> Bool {
+  earlier != later or later is :in_flux(_)
+}

@@ -1,0 +1,34 @@
+import ./samples { stamp }
+
+test compare {
+  :found(stamp(1)), :found(stamp(1))                => :matched
+  :found(stamp(1)), :found(stamp(1, changed: 1))    => :changed
+  :found(stamp(1, changed: 1)), :found(stamp(1))    => :changed
+  :found(stamp(1)), :found(stamp(2))                => :replaced
+  :found(stamp(1)), :found(stamp(1, kind: :folder)) => :replaced
+  :absent, :found(stamp(1))                         => :appeared
+  :found(stamp(1)), :absent                         => :vanished
+  :absent, :absent                                  => :unseen
+  :in_flux(stamp(1)), :in_flux(stamp(1))            => :changed
+  :in_flux(none), :found(stamp(1))                  => :changed
+  :unreadable(:denied), :unreadable(:denied)        => :unreadable
+  :found(stamp(1)), :unreadable(:other)             => :unreadable
+}
+
+test is_churn {
+  :found(stamp(1)), :found(stamp(1))             => false
+  :absent, :absent                               => false
+  :unreadable(:denied), :unreadable(:denied)     => false
+  :unreadable(:other), :found(stamp(1))          => true
+  :found(stamp(1)), :found(stamp(1, changed: 1)) => true
+  :in_flux(none), :in_flux(none)                 => true
+}
+
+test "a pass has what was recorded, and nothing at any other path" {
+  var first = Pass {}, second = Pass {}
+  first.record(2, :found(stamp(1)), Pass {})
+  second.record(2, :found(stamp(1)), first)
+  second.record(0, :found(stamp(2)), first)
+  expect [0, 1, 2, 3].map(id => second.at(id))
+    == [:found(stamp(2)), :absent, :found(stamp(1)), :absent]
+}

@@ -1,0 +1,59 @@
+// Every path that any pass has seen, each with a number that it keeps for the whole run.
+
+// A path's number. A folder is numbered before anything in it.
+pub type PathId = Size
+
+pub const root: PathId = 0
+
+pub type Paths {
+  pub readonly parents: List<PathId>,  // the root is its own parent
+  names: List<Text>,
+  ids: Map<(PathId, Text), PathId>,
+}
+  claim is_tree(@parents), @names.size == @parents.size
+  claim every _, id in @ids { id < @parents.size }
+
+pub spec fn is_tree(parents: [PathId]) -> Bool {
+  parents.size > 0 and parents[root] == root and every id in 1..parents.size { parents[id] < id }
+}
+
+pub fn Paths.new() -> Paths { Paths { parents: [root], names: ["."], ids: Map() } }
+
+pub fn Paths.count(self) -> Size { @parents.size }
+
+// Returns the number of the entry with this name in this folder, and gives it one if it's new.
+pub fn Paths.add(edit self, folder: PathId, take name: Text) -> PathId {
+  require folder < @parents.size
+
+  key = (folder, name)
+  if @ids.get(key) is some(known) { return known }
+
+  id = @parents.size
+  @parents.push(folder)
+  @names.push(key.1)
+  @ids[key] = id
+  id
+}
+
+// Returns each path as text, such as a/b, by its number. The root is ".".
+pub fn Paths.texts(self) -> List<Text> {
+  claim result.size == @parents.size
+
+  var texts = List<Text>()
+  for id, name in @names {
+    parent = @parents[id]
+    texts.push(if parent == root { name } else { "{texts[parent]}/{name}" })
+  }
+
+  texts
+}
+
+test "a path keeps its number, and a name in another folder is another path" {
+  var paths = Paths.new()
+  folder = paths.add(root, "a")
+  inner = paths.add(folder, "a")
+  expect inner != folder
+  expect paths.add(root, "a") == folder
+  expect paths.add(folder, "a") == inner
+  expect paths.texts() == [".", "a", "a/a"]
+}

@@ -1,0 +1,17 @@
+// Made-up files for the tests.
+import system { FileKind, FileTime }
+import ./passes { Identity, Stamp }
+
+pub fn stamp(inode: Int, changed: Int = 0, kind: FileKind = :file, links: Int = 1) -> Stamp {
+  Stamp {
+    identity: Identity { device: 1, inode, kind },
+    changed: FileTime.from_nanos(changed),
+    modified: FileTime.from_nanos(0),
+    size: 0,
+    mode: 0o644,
+    user: 0,
+    group: 0,
+    links,
+    target: none,
+  }
+}
