@@ -33,7 +33,9 @@ pub fn Sighting.stamp(self) -> read Stamp? {
 
 // The sightings are shared with the pass before wherever they're equal, so a retry needs memory for
 // little but the churn.
-pub type Pass { sightings: List<Frozen<Sighting>> = [] }
+pub type Pass { sightings: List<Frozen<Sighting>> }
+
+pub fn Pass.empty() -> Pass { Pass { sightings: [] } }
 
 pub fn Pass.at(self, id: PathId) -> Sighting {
   if id < @sightings.size { @sightings[id].value } else { :absent }

@@ -25,8 +25,8 @@ test is_churn {
 }
 
 test "a pass has what was recorded, and nothing at any other path" {
-  var first = Pass {}, second = Pass {}
-  first.record(2, :found(stamp(1)), Pass {})
+  var first = Pass.empty(), second = Pass.empty()
+  first.record(2, :found(stamp(1)), Pass.empty())
   second.record(2, :found(stamp(1)), first)
   second.record(0, :found(stamp(2)), first)
   expect [0, 1, 2, 3].map(id => second.at(id))

@@ -17,6 +17,14 @@ pub spec fn is_tree(parents: [PathId]) -> Bool {
   parents.size > 0 and parents[root] == root and every id in 1..parents.size { parents[id] < id }
 }
 
+// Whether a path is the top of this branch, or is at any depth below it.
+pub spec fn is_in_branch(parents: [PathId], id: Int, top: Int) -> Bool {
+  decreases max(id, 0)
+
+  id == top
+    or (root < id < parents.size and parents[id] < id and is_in_branch(parents, parents[id], top))
+}
+
 pub fn Paths.new() -> Paths { Paths { parents: [root], names: ["."], ids: Map() } }
 
 pub fn Paths.count(self) -> Size { @parents.size }

@@ -1,6 +1,6 @@
 // Made-up files for the tests.
 import system { FileKind, FileTime }
-import ./passes { Identity, Stamp }
+import ./passes { Identity, Pass, Sighting, Stamp }
 
 pub fn stamp(inode: Int, changed: Int = 0, kind: FileKind = :file, links: Int = 1) -> Stamp {
   Stamp {
@@ -14,4 +14,11 @@ pub fn stamp(inode: Int, changed: Int = 0, kind: FileKind = :file, links: Int = 
     links,
     target: none,
   }
+}
+
+// A pass with these sightings, by their paths' numbers.
+pub fn pass_of(sightings: [Sighting]) -> Pass {
+  var pass = Pass.empty()
+  for id, sighting in sightings { pass.record(id, sighting, Pass.empty()) }
+  pass
 }

@@ -1,0 +1,31 @@
+import ./passes { Sighting }
+import ./samples { pass_of, stamp }
+
+// The paths are ., a, a/deep, a/deep/x, a/y, b and b/z.
+const parents: [PathId; 7] = [0, 0, 1, 2, 1, 0, 5]
+const x = 3
+
+fn quiet_with_x(sighting: Sighting) -> Pass {
+  var sightings = List.filled_by(parents.size, id => Sighting.found(stamp(id)))
+  sightings[x] = sighting
+  pass_of(sightings)
+}
+
+test "trouble at one path unsettles the folders above it, and nothing else" {
+  (before, after, verdict) = each(
+    (Sighting.found(stamp(x)), Sighting.found(stamp(x, changed: 1)), Verdict.changed),
+    (:found(stamp(x)), :found(stamp(99)), :replaced),
+    (:found(stamp(x)), :absent, :vanished),
+    (:absent, :found(stamp(x)), :appeared),
+    (:unreadable(:denied), :unreadable(:denied), :unreadable),
+  )
+
+  above = Verdict.unsettled_inside
+  expect judge(parents, quiet_with_x(before), quiet_with_x(after))
+    == [above, above, above, verdict, :settled, :settled, :settled]
+}
+
+test "a path that neither pass saw is flagged, and its branch is still settled" {
+  expect judge(parents, quiet_with_x(:absent), quiet_with_x(:absent))
+    == [:settled, :settled, :settled, :unseen, :settled, :settled, :settled]
+}
