@@ -1,0 +1,64 @@
+import system { FakeDisk }
+import tasks
+import ./passes { compare }
+
+with Fs, Disk, FileInfo, FileControl = FakeDisk.new()
+
+fn make_tree() {
+  io.make_folders("tree/a/empty")
+  io.make_folders("outside")
+  io.save("tree/a/x", "hello")
+  io.save("outside/secret", "")
+  file_details.make_symlink("../outside", "tree/link")
+}
+
+fn describe(sighting: Sighting) -> Text {
+  match sighting {
+    :found(stamp) => stamp.identity.kind.name
+    :unreadable(reason) => reason.name
+    :in_flux(_) => "in flux"
+    :absent => "absent"
+  }
+}
+
+fn list_tree() -> List<Text> {
+  var paths = Paths.new()
+  pass = read_pass("tree", edit paths, Pass.empty())
+  texts = paths.texts()
+  List.filled_by(texts.size, id => "{texts[id]}: {describe(pass.at(id))}")
+}
+
+test "a pass finds every entry, and follows no link" {
+  make_tree()
+  expect list_tree() == [".: folder", "a: folder", "a/empty: folder", "a/x: file", "link: link"]
+}
+
+test "a pass goes on past a folder that it can't list" {
+  make_tree()
+  file_details.chmod("tree/a", 0)
+  expect list_tree() == [".: folder", "a: denied", "link: link"]
+}
+
+test "a pass fails if the top isn't a folder" {
+  make_tree()
+  var paths = Paths.new()
+  expect read_pass("nowhere", edit paths, Pass.empty()) fails io.Error { reason: :missing, .. }
+  expect read_pass("tree/a/x", edit paths, Pass.empty()) fails io.Error { reason: :not_folder, .. }
+}
+
+test "a change that keeps the size and puts the time back is still noticed" {
+  make_tree()
+  var paths = Paths.new()
+  first = read_pass("tree", edit paths, Pass.empty())
+  x = paths.texts().find("a/x") else panic("the pass saw a/x")
+  before = file_details.metadata("tree/a/x", follow: false) else panic("a/x was just made")
+
+  _ = tasks.sleep(1s)
+  io.open_to_write("tree/a/x").write_at(0, "HELLO")
+  file_details.set_times("tree/a/x", before.modified, before.accessed)
+  second = read_pass("tree", edit paths, first)
+
+  for id in 0..paths.count() {
+    expect compare(first.at(id), second.at(id)) == if id == x { :changed } else { :matched }
+  }
+}
