@@ -1,0 +1,49 @@
+import io
+import system { FakeDisk }
+
+with Fs, Disk, FileInfo, FileControl = FakeDisk.new()
+
+// Surveys a tree with passes a second apart, while `write` acts in each of the first pauses.
+fn survey_beside(
+  limit: PassLimit,
+  busy_pauses: Int,
+  write: concurrent fn(Int) fails io.Error,
+) -> History {
+  io.make_folders("tree/quiet")
+  (history, _) = tasks.all(
+    () => survey("tree", limit, 1s),
+    () => {
+      _ = tasks.sleep(500ms)
+      for turn in 0..busy_pauses {
+        write(turn)
+        _ = tasks.sleep(1s)
+      }
+    },
+  )
+
+  history
+}
+
+test "the passes stop as soon as two agree" {
+  busy_pauses = each(0..3)
+  history = survey_beside(9, busy_pauses, turn => io.save("tree/log", "{turn}"))
+  expect history.passes.size == busy_pauses + 2
+  expect history.conclude().verdicts.all(verdict => verdict is :settled)
+}
+
+test "the passes stop at the limit if the writer doesn't" {
+  limit = each(2, 5)
+  history = survey_beside(limit, 9, turn => io.save("tree/log", "{turn}"))
+  expect history.passes.size == limit
+  expect history.conclude().verdicts[root] is not :settled
+}
+
+test "a top folder that's away for a while is waited for" {
+  history = survey_beside(9, 3, turn => {
+    if turn == 0 { io.rename("tree", "away") }
+    if turn == 2 { io.rename("away", "tree") }
+  })
+
+  expect history.passes.size == 5
+  expect history.conclude().verdicts == [:settled, :settled]
+}
