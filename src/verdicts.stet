@@ -4,7 +4,7 @@ import ./paths { PathId, is_in_branch, is_tree, root }
 
 pub type Verdict =
   | settled
-  | unseen  // only other passes saw it
+  | in_other_passes  // neither of the two saw it
   | unreadable
   | appeared
   | vanished
@@ -13,7 +13,7 @@ pub type Verdict =
   | unsettled_inside  // the folder has something unsettled below it
 
 // A path that neither pass saw is flagged, but says nothing against the branch that it's in.
-pub fn Verdict.unsettles_folder(self) -> Bool { self is not (:settled | :unseen) }
+pub fn Verdict.unsettles_folder(self) -> Bool { self is not (:settled | :in_other_passes) }
 
 pub spec fn is_seen(earlier: Pass, later: Pass, id: PathId) -> Bool {
   earlier.at(id) is not :absent or later.at(id) is not :absent
@@ -114,7 +114,7 @@ proof fn reaches_the_top(parents: [PathId], verdicts: [Verdict], id: Int, top: I
 fn own_verdict(earlier: Pass, later: Pass, id: PathId) -> Verdict {
   match compare(earlier.at(id), later.at(id)) {
     :matched => :settled
-    :unseen => :unseen
+    :unseen => :in_other_passes
     :unreadable => :unreadable
     :appeared => :appeared
     :vanished => :vanished

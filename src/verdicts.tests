@@ -27,5 +27,5 @@ test "trouble at one path unsettles the folders above it, and nothing else" {
 
 test "a path that neither pass saw is flagged, and its branch is still settled" {
   expect judge(parents, quiet_with_x(:absent), quiet_with_x(:absent))
-    == [:settled, :settled, :settled, :unseen, :settled, :settled, :settled]
+    == [:settled, :settled, :settled, :in_other_passes, :settled, :settled, :settled]
 }
