@@ -1,0 +1,129 @@
+// Finds the files and folders that moved, by following identities from one pass to the next.
+import ./passes { Identity, Pass, Sighting, Stamp, is_churn }
+import ./paths { PathId }
+
+// A list has several paths if the file has hard links, or if one pass saw it on both sides of its
+// move. `was_at` is empty only if such a file is also new, and `now_at` only if it's also gone.
+pub data Move {
+  later: Size,  // the index of the pass that saw it at `now_at`
+  was_at: List<PathId>,
+  now_at: List<PathId>,
+  // Whether its size and modification time were the same everywhere. If not, it was also written
+  // to, or else it was deleted and a new file got its inode number, which looks just the same.
+  is_intact: Bool,
+}
+
+pub spec fn is_at(pass: Pass, id: PathId, file: Identity) -> Bool {
+  pass.at(id).stamp() is some(stamp) and stamp.identity == file
+}
+
+// One pass saw a file at `from` and the next saw it at `to`. Two hard links that both stayed where
+// they were don't count.
+pub spec fn went(earlier: Pass, later: Pass, from: PathId, to: PathId) -> Bool {
+  earlier.at(from).stamp() is some(stamp)
+    and is_at(later, to, stamp.identity)
+    and not (is_at(later, from, stamp.identity) and is_at(earlier, to, stamp.identity))
+}
+
+pub spec fn has_move(moves: [Move], later: Int, from: PathId, to: PathId) -> Bool {
+  any move in moves {
+    move.later == later and move.was_at.has(from) and move.now_at.has(to)
+  }
+}
+
+// Returns the moves that the pass at `later` brought to light. There are `count` paths.
+pub fn find_moves(passes: [Pass], later: Size, count: Size) -> List<Move> {
+  require 1 <= later < passes.size
+  claim every from in 0..count, to in 0..count {
+    if went(passes[later - 1], passes[later], from, to) { has_move(result, later, from, to) }
+  }
+
+  suspects = restless_files(passes[later - 1], passes[later], count)
+  now = locate(suspects, passes[later], count)
+  before = locate(suspects, passes[later - 1], count)
+
+  // A pass misses a file that moves from a folder that it has yet to read to one that it has read.
+  // So a file that the last pass didn't see is looked for in the one before.
+  long_before = if later >= 2 { locate(suspects, passes[later - 2], count) } else { Map() }
+
+  var moves = List<Move>()
+  for file in suspects {
+    invariant every from in 0..count, to in 0..count {
+      if went(passes[later - 1], passes[later], from, to)
+          and passes[later - 1].at(from).stamp() is some(stamp)
+          and not _rest.has(stamp.identity) {
+        has_move(moves, later, from, to)
+      }
+    }
+
+    was = before.get(file) else long_before.get(file) else Places {}
+    is_now = now.get(file) else Places {}
+    if is_move(was, is_now) {
+      is_intact = are_alike(was.stamps + is_now.stamps)
+      moves.push(Move { later, was_at: was.ids, now_at: is_now.ids, is_intact })
+    }
+  }
+
+  moves
+}
+
+// The files at the paths that differ. Only these can have moved, and leaving out the rest keeps a
+// quiet folder that's mounted in two places from looking like a move.
+fn restless_files(earlier: Pass, later: Pass, count: Size) -> Set<Identity> {
+  claim every id in 0..count, file: Identity {
+    if is_at(earlier, id, file) != is_at(later, id, file) { result.has(file) }
+  }
+
+  var files = Set<Identity>()
+  for id in 0..count {
+    before = earlier.at(id)
+    after = later.at(id)
+    if not is_churn(before, after) { continue }
+    if before.stamp() is some(stamp) { files.add(stamp.identity) }
+    if after.stamp() is some(stamp) { files.add(stamp.identity) }
+  }
+
+  files
+}
+
+// Where one pass saw one file, in the order of the paths' numbers, and what it saw there.
+data Places { ids: List<PathId> = [], stamps: List<Stamp> = [] }
+
+fn locate(files: Set<Identity>, pass: Pass, count: Size) -> Map<Identity, Places> {
+  claim every id in 0..count, file: Identity {
+    (result.get(file) is some(places) and places.ids.has(id))
+      == (files.has(file) and is_at(pass, id, file))
+  }
+
+  var found = Map<Identity, Places>()
+  for id in 0..count {
+    invariant every other in 0..count, file: Identity {
+      (found.get(file) is some(places) and places.ids.has(other))
+        == (other < id and files.has(file) and is_at(pass, other, file))
+    }
+
+    sighting = pass.at(id)
+    if sighting.stamp() is some(stamp) and files.has(stamp.identity) {
+      edit places = found.get_or_insert(stamp.identity, Places {})
+      places.ids.push(id)
+      places.stamps.push(stamp)
+    }
+  }
+
+  found
+}
+
+fn is_move(was: Places, now: Places) -> Bool {
+  has_other_paths = not was.ids.is_empty() and not now.ids.is_empty() and was.ids != now.ids
+  has_other_paths or is_seen_twice(was.stamps) or is_seen_twice(now.stamps)
+}
+
+// Whether one pass saw a file under more names than it has. A folder only ever has one.
+fn is_seen_twice(stamps: [Stamp]) -> Bool {
+  stamps.size >= 2
+    and stamps.all(stamp => stamp.identity.kind is :folder or stamp.links < stamps.size)
+}
+
+fn are_alike(stamps: [Stamp]) -> Bool {
+  stamps.all(stamp => stamp.size == stamps[0].size and stamp.modified == stamps[0].modified)
+}

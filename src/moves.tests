@@ -1,0 +1,58 @@
+import ./samples { pass_of, stamp }
+
+// Each row is what one pass saw at three paths. Returns the moves that the last one revealed.
+fn moves_in(rows: [[Sighting; 3]]) -> List<(List<PathId>, List<PathId>)> {
+  find_moves(rows.map(row => pass_of(row)), rows.size - 1, 3)
+    .map(move => (move.was_at, move.now_at))
+}
+
+fn file(changed: Int, links: Int = 1) -> Sighting { :found(stamp(7, changed, links: links)) }
+fn folder(changed: Int) -> Sighting { :found(stamp(8, changed, :folder, links: 5)) }
+
+test "a file that's at another path in the next pass has moved" {
+  expect moves_in([[file(0), :absent, :absent], [:absent, :absent, file(1)]]) == [([0], [2])]
+}
+
+test "a file that one pass shows twice has moved" {
+  expect moves_in([[file(0), :absent, :absent], [file(0), file(1), :absent]]) == [([0], [0, 1])]
+  expect moves_in([[file(0), file(1), :absent], [:absent, file(1), :absent]]) == [([0, 1], [1])]
+  expect moves_in([[:absent, :absent, :absent], [file(0), file(1), :absent]]) == [([], [0, 1])]
+}
+
+test "a folder that both passes show twice has moved" {
+  expect moves_in([[folder(0), folder(1), :absent], [folder(2), folder(3), :absent]])
+    == [([0, 1], [0, 1])]
+}
+
+test "a file that one pass misses has moved" {
+  expect moves_in([
+    [:absent, file(0), :absent],
+    [:absent, :absent, :absent],
+    [file(1), :absent, :absent],
+  ]) == [([1], [0])]
+}
+
+test "two that trade places have both moved" {
+  expect moves_in([[file(0), folder(0), :absent], [folder(1), file(1), :absent]])
+    == [([0], [1]), ([1], [0])]
+}
+
+test "writing, making and deleting a file aren't moves, even if it has hard links" {
+  linked = [file(0, links: 2), file(0, links: 2), :absent]
+  nothing = [Sighting.absent, :absent, :absent]
+  expect moves_in([linked, [file(1, links: 2), file(1, links: 2), :absent]]) == []
+  expect moves_in([nothing, linked]) == []
+  expect moves_in([linked, nothing]) == []
+}
+
+test "a quiet folder that's mounted twice hasn't moved" {
+  expect moves_in([[folder(0), folder(0), file(0)], [folder(0), folder(0), file(1)]]) == []
+}
+
+test "a move is intact only if the file wasn't written to" {
+  size = each(0, 9)
+  first = pass_of([file(0)])
+  second = pass_of([:absent, :found(Stamp { ..stamp(7, 1), size })])
+  expect find_moves([first, second], 1, 2)
+    == [Move { later: 1, was_at: [0], now_at: [1], is_intact: size == 0 }]
+}
