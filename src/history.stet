@@ -1,4 +1,5 @@
 // All the passes of one run, and the conclusion that's drawn from them.
+import ./moves { Move, find_moves, has_move, went }
 import ./passes { Pass, is_churn, is_match }
 import ./paths { PathId, Paths, is_in_branch }
 import ./verdicts { Verdict, is_seen, judge }
@@ -30,16 +31,56 @@ pub fn History.is_quiet(self) -> Bool {
   true
 }
 
-// The verdicts of the passes at `later` and just before it, by the paths' numbers.
-pub data Conclusion { later: Size, verdicts: List<Verdict> }
+pub data Conclusion {
+  later: Size,              // the verdicts are those of the pass at this index and the one before
+  verdicts: List<Verdict>,  // by the paths' numbers
+  moves: List<Move>,        // from all of the passes
+}
 
 pub fn History.conclude(self) -> Conclusion {
   require @passes.size >= 2
   claim 1 <= result.later < @passes.size, result.verdicts.size == @paths.count()
   claim @settles_only_what_matched(result)
+  claim @unsettles_both_ends_of_moves(result)
 
+  moves = @all_moves()
   later = @passes.size - 1
-  Conclusion { later, verdicts: judge(@paths.parents, @passes[later - 1], @passes[later]) }
+  Conclusion { later, verdicts: @judge_pair(later, moves), moves }
+}
+
+fn History.all_moves(self) -> List<Move> {
+  claim every later in 1..@passes.size, from in 0..@paths.count(), to in 0..@paths.count() {
+    if went(@passes[later - 1], @passes[later], from, to) { has_move(result, later, from, to) }
+  }
+
+  var moves = List<Move>()
+  for later in 1..@passes.size { moves.append(find_moves(@passes, later, @paths.count())) }
+  moves
+}
+
+// A move counts against every pair of passes up to the one that revealed it. So its folders settle
+// only in passes that were made afterward.
+fn History.judge_pair(self, later: Size, moves: [Move]) -> List<Verdict> {
+  require 1 <= later < @passes.size
+
+  judge(@paths.parents, @passes[later - 1], @passes[later], moved_since(later, moves))
+}
+
+fn moved_since(later: Size, moves: [Move]) -> Set<PathId> {
+  claim every id: PathId {
+    result.has(id) == any move in moves {
+      move.later >= later and (move.was_at.has(id) or move.now_at.has(id))
+    }
+  }
+
+  var moved = Set<PathId>()
+  for move in moves {
+    if move.later < later { continue }
+    moved.extend(move.was_at)
+    moved.extend(move.now_at)
+  }
+
+  moved
 }
 
 // A settled path matched in the two passes, and all that either of them saw below it is settled.
@@ -56,6 +97,23 @@ spec fn History.settles_only_what_matched(self, conclusion: Conclusion) -> Bool 
       is_match(earlier.at(top), later.at(top)) and every id in 0..count {
         if is_in_branch(@paths.parents, id, top) and is_seen(earlier, later, id) {
           conclusion.verdicts[id] is :settled
+        }
+      }
+    }
+  }
+}
+
+// If a file went from one path to another, in the two passes or after them, then no branch that has
+// either path is settled.
+spec fn History.unsettles_both_ends_of_moves(self, conclusion: Conclusion) -> Bool {
+  parents = @paths.parents
+  if conclusion.later < 1 or conclusion.verdicts.size != parents.size { return false }
+
+  every later in conclusion.later..@passes.size, from in 0..parents.size, to in 0..parents.size {
+    if went(@passes[later - 1], @passes[later], from, to) {
+      every top in 0..parents.size {
+        if is_in_branch(parents, from, top) or is_in_branch(parents, to, top) {
+          conclusion.verdicts[top] is not :settled
         }
       }
     }

@@ -1,5 +1,7 @@
 // These tests run the real main on a simulated machine.
+import io
 import json
+import sim
 import server/scenarios { CommandResult, main_host, run_command, start_command, wait, write_file }
 
 fn with_tree(scene: fn()) {
@@ -18,6 +20,11 @@ fn run_beside(passes: Int, write: fn(Int)) -> CommandResult {
 
   exit_code = process.wait_for_exit(1m) else panic("the command didn't end")
   CommandResult { exit_code, stdout: process.stdout(), stderr: process.stderr() }
+}
+
+// Changes the machine's files as another program would.
+fn as_writer(change: fn() fails io.Error) {
+  main_host().run_function(() => change() catch e { panic("{e}") })
 }
 
 fn settled(result: CommandResult) -> List<Text> {
@@ -45,6 +52,8 @@ test "a quiet tree settles in two passes" with scenarios {
     `],`,
     `"churn":{`,
     `"flagged":[`,
+    `],`,
+    `"moves":[`,
     `]}}`,
   ]
 
@@ -75,6 +84,55 @@ test "a file that came and went is flagged, and the tree still settles" with sce
     expect flagged(result) == ["a/draft in_other_passes"]
     expect result.stdout.contains(`"passes":4,"agreed_passes":[3,4]`)
     expect result.stdout.contains(`"seen_in":[2]`)
+  })
+}
+
+test "a move unsettles the folder that it left and the one that it entered" with scenarios {
+  with_tree(() => {
+    result = run_beside(2, _ => as_writer(() => io.rename("tree/a/x", "tree/b/x")))
+    expect settled(result) == ["b/y", "logs", "logs/app"]
+    expect flagged(result)
+      == [". unsettled_inside", "a changed", "a/x moved", "b changed", "b/x moved"]
+    expect result.stdout.contains(`{"pass":2,"was_at":["a/x"],"now_at":["b/x"],"intact":true}`)
+  })
+}
+
+test "both folders settle again once two later passes agree" with scenarios {
+  with_tree(() => {
+    result =
+      run_beside(3, pause => if pause == 1 { as_writer(() => io.rename("tree/a/x", "tree/b/x")) })
+    expect settled(result) == [".", "a", "b", "b/x", "b/y", "logs", "logs/app"]
+    expect flagged(result) == ["a/x in_other_passes"]
+    expect result.stdout.contains(`{"pass":2,"was_at":["a/x"],"now_at":["b/x"],"intact":true}`)
+  })
+}
+
+test "a move at any moment of a run never leaves a file listed twice, or lost" with scenarios {
+  (from, to, name) = each(("a", "b", "x"), ("b", "a", "y"))
+  operation = each(1..=70)
+  with_tree(() => {
+    (result, move) = sim.pause_at_file_operation(
+      operation,
+      1m,
+      () => run_command("tree --passes 2"),
+      _ => as_writer(() => io.rename("tree/{from}/{name}", "tree/{to}/{name}")),
+    )
+
+    if operation == 70 { expect move is none }  // So no moment was left out.
+
+    paths = settled(result)
+    copies = paths.count(path => path.ends_with("/{name}"))
+    expect copies <= 1
+
+    // The first pass can miss the file or see only its name, and then no move can be seen.
+    if result.stdout.contains("was_at") {
+      expect copies == 0 and not paths.has(from) and not paths.has(to)
+    }
+
+    seen_in = [from, to].filter(folder => result.stdout.contains("\"{folder}/{name}\""))
+    expect seen_in.size >= 1
+    for folder in seen_in { expect paths.has("{folder}/{name}") or not paths.has(folder) }
+    expect paths.has("logs")
   })
 }
 

@@ -3,6 +3,7 @@ import io
 import json { Json }
 import system { FileTime }
 import ./history { Conclusion, History }
+import ./moves { Move }
 import ./passes { Stamp }
 import ./paths { PathId, root }
 import ./verdicts { Verdict }
@@ -47,6 +48,8 @@ data SettledLine is Json {
 // Passes are numbered from 1 in the report.
 data FlaggedLine is Json { path: Text, why: Text, seen_in: List<Int>, error: Text? }
 
+data MoveLine is Json { pass: Int, was_at: List<Text>, now_at: List<Text>, intact: Bool }
+
 fn settled_line(path: Str, stamp: Stamp) -> SettledLine {
   SettledLine {
     path,
@@ -74,6 +77,15 @@ fn flagged_line(history: History, id: PathId, path: Str, verdict: Verdict) -> Fl
   line
 }
 
+fn move_line(move: Move, texts: [Text]) -> MoveLine {
+  MoveLine {
+    pass: move.later + 1,
+    was_at: move.was_at.map(id => texts[id]),
+    now_at: move.now_at.map(id => texts[id]),
+    intact: move.is_intact,
+  }
+}
+
 fn write_list<T>(name: Str, items: [T], add: fn([u8]) fails io.Error, encode: fn(T) -> Text) {
   add("\"{name}\":[")
   for index, item in items {
@@ -85,7 +97,7 @@ fn write_list<T>(name: Str, items: [T], add: fn([u8]) fails io.Error, encode: fn
 }
 
 pub fn write(history: History, conclusion: Conclusion, add: fn([u8]) fails io.Error) {
-  Conclusion { later, verdicts } = conclusion
+  Conclusion { later, verdicts, moves } = conclusion
   texts = history.paths.texts()
   sections = split(verdicts, texts)
 
@@ -101,5 +113,7 @@ pub fn write(history: History, conclusion: Conclusion, add: fn([u8]) fails io.Er
     json.encode(flagged_line(history, id, texts[id], verdicts[id]))
   })
 
+  add(",\n")
+  write_list("moves", moves, add, move => json.encode(move_line(move, texts)))
   add("}}\n")
 }

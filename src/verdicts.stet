@@ -10,6 +10,8 @@ pub type Verdict =
   | vanished
   | replaced
   | changed
+  | moved             // a file was seen leaving this path, or arriving at it
+  | in_moved_folder   // it matched, but a folder above it was moved or replaced
   | unsettled_inside  // the folder has something unsettled below it
 
 // A path that neither pass saw is flagged, but says nothing against the branch that it's in.
@@ -19,8 +21,8 @@ pub spec fn is_seen(earlier: Pass, later: Pass, id: PathId) -> Bool {
   earlier.at(id) is not :absent or later.at(id) is not :absent
 }
 
-// Returns each path's verdict, by its number.
-pub fn judge(parents: [PathId], earlier: Pass, later: Pass) -> List<Verdict> {
+// Returns each path's verdict, by its number. `moved` has the paths at both ends of the moves.
+pub fn judge(parents: [PathId], earlier: Pass, later: Pass, moved: Set<PathId>) -> List<Verdict> {
   proved require is_tree(parents)
   claim result.size == parents.size
 
@@ -35,15 +37,79 @@ pub fn judge(parents: [PathId], earlier: Pass, later: Pass) -> List<Verdict> {
     }
   }
 
-  // A path that matched is flagged only for the sake of an unsettled entry in it.
+  // A move unsettles each path that it touched, and so every folder above it.
+  claim every top in 0..parents.size, id in 0..parents.size {
+    if moved.has(id) and is_in_branch(parents, id, top) { result[top] is not :settled }
+  }
+
+  // Nothing is settled unless each folder above it stayed where it was.
   claim every id in 0..parents.size {
-    if is_match(earlier.at(id), later.at(id)) {
+    if result[id] is :settled { is_anchored(parents, earlier, later, moved, id) }
+  }
+
+  // Otherwise a path that matched is flagged only for the sake of an unsettled entry in it.
+  claim every id in 0..parents.size {
+    if is_match(earlier.at(id), later.at(id)) and is_anchored(parents, earlier, later, moved, id) {
       result[id] is :settled or has_unsettled_entry(parents, result, id)
     }
   }
 
-  own = List.filled_by(parents.size, id => own_verdict(earlier, later, id))
+  anchored = find_anchored(parents, earlier, later, moved)
+  own = List.filled_by(parents.size, id => {
+    verdict = own_verdict(earlier, later, id)
+    if moved.has(id) {
+      :moved
+    } else if verdict is :settled and not anchored[id] {
+      :in_moved_folder
+    } else {
+      verdict
+    }
+  })
+
   unsettle_folders(parents, own)
+}
+
+// The path and each folder above it held the same file in both passes, and no move touched them.
+spec fn is_anchored(
+  parents: [PathId],
+  earlier: Pass,
+  later: Pass,
+  moved: Set<PathId>,
+  id: PathId,
+) -> Bool {
+  decreases id
+
+  if id >= parents.size or moved.has(id) { return false }
+  some(before) = earlier.at(id).stamp() else return false
+  some(after) = later.at(id).stamp() else return false
+  before.identity == after.identity
+    and (id == root
+      or (parents[id] < id and is_anchored(parents, earlier, later, moved, parents[id])))
+}
+
+// Moving a folder doesn't touch the change times of what's in it. So if a folder goes back and
+// forth, its files can match at both of its paths, and only the folder gives that away.
+fn find_anchored(parents: [PathId], earlier: Pass, later: Pass, moved: Set<PathId>) -> List<Bool> {
+  proved require is_tree(parents)
+  claim result.size == parents.size
+  claim every id in 0..parents.size {
+    result[id] == is_anchored(parents, earlier, later, moved, id)
+  }
+
+  var anchored = List<Bool>()
+  for id, parent in parents {
+    invariant anchored.size == id
+    invariant every done in 0..id {
+      anchored[done] == is_anchored(parents, earlier, later, moved, done)
+    }
+
+    is_same_file = earlier.at(id).stamp() is some(before)
+      and later.at(id).stamp() is some(after)
+      and before.identity == after.identity
+    anchored.push(is_same_file and not moved.has(id) and (id == root or anchored[parent]))
+  }
+
+  anchored
 }
 
 spec fn has_unsettled_entry(parents: [PathId], verdicts: [Verdict], folder: Int) -> Bool {
