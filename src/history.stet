@@ -2,7 +2,7 @@
 import ./moves { Move, find_moves, has_move, went }
 import ./passes { Pass, is_churn, is_match }
 import ./paths { PathId, Paths, is_in_branch }
-import ./verdicts { Verdict, is_seen, judge }
+import ./verdicts { Verdict, count_settled, is_seen, is_whole, judge }
 
 pub type History { pub readonly paths: Paths, pub readonly passes: List<Pass> }
 
@@ -37,15 +37,33 @@ pub data Conclusion {
   moves: List<Move>,        // from all of the passes
 }
 
+// Chooses the best pair of consecutive passes, and the latest if several are as good.
 pub fn History.conclude(self) -> Conclusion {
   require @passes.size >= 2
   claim 1 <= result.later < @passes.size, result.verdicts.size == @paths.count()
   claim @settles_only_what_matched(result)
   claim @unsettles_both_ends_of_moves(result)
+  claim every other in 1..@passes.size {
+    not is_better(@judge_pair(other, result.moves), result.verdicts)
+  }
 
   moves = @all_moves()
-  later = @passes.size - 1
-  Conclusion { later, verdicts: @judge_pair(later, moves), moves }
+  var best = 1, verdicts = @judge_pair(best, moves)
+  for later in 2..@passes.size {
+    invariant 1 <= best < later, verdicts == @judge_pair(best, moves)
+    invariant every other in 1..later { not is_better(@judge_pair(other, moves), verdicts) }
+
+    candidate = @judge_pair(later, moves)
+    if not is_better(verdicts, candidate) { (best, verdicts) = (later, candidate) }
+  }
+
+  Conclusion { later: best, verdicts, moves }
+}
+
+// The whole tree beats any part of it, even a part from when the tree was larger.
+fn is_better(these: [Verdict], those: [Verdict]) -> Bool {
+  if is_whole(these) != is_whole(those) { return is_whole(these) }
+  count_settled(these) > count_settled(those)
 }
 
 fn History.all_moves(self) -> List<Move> {

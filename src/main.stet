@@ -1,9 +1,9 @@
 // held-still DIR [--passes N] [--pause TIME]
 import cli
 import io
-import ./paths { root }
 import ./report
 import ./survey { PassLimit, survey }
+import ./verdicts { count_settled, is_whole }
 
 // Lists a busy tree until two passes in a row agree, and prints a manifest of what held still, with
 // an account of the churn everywhere else.
@@ -35,9 +35,9 @@ fn main() -> u8 {
     return io.report(Outcome.output_lost.code, "held-still: the output is incomplete: {e}")
   }
 
-  if conclusion.verdicts[root] is :settled { return Outcome.all_settled.code }
+  if is_whole(conclusion.verdicts) { return Outcome.all_settled.code }
 
-  settled = conclusion.verdicts.count(verdict => verdict is :settled)
+  settled = count_settled(conclusion.verdicts)
   io.report(
     Outcome.partly_settled.code,
     "held-still: {settled} of {history.paths.count()} paths settled in {history.passes.size} passes",

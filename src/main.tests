@@ -136,6 +136,49 @@ test "a move at any moment of a run never leaves a file listed twice, or lost" w
   })
 }
 
+test "a burst at the end doesn't spoil what an earlier pair settled" with scenarios {
+  with_tree(() => {
+    result = run_beside(4, pause => {
+      write_file("tree/logs/app", "line\n".repeat(pause))
+      if pause == 3 { write_file("tree/a/new", "") }
+    })
+
+    expect result.stdout.contains(`"passes":4,"agreed_passes":[2,3]`)
+    expect settled(result) == ["a", "a/x", "b", "b/y"]
+    expect flagged(result).has("a/new in_other_passes")
+  })
+}
+
+test "a move that's seen after the best pair still unsettles both folders" with scenarios {
+  with_tree(() => {
+    result = run_beside(3, pause => {
+      if pause == 1 { write_file("tree/b/y", "changed") }
+      if pause == 2 {
+        as_writer(() => io.rename("tree/a/x", "tree/b/x"))
+        write_file("tree/logs/app", "line")
+      }
+    })
+
+    expect result.stdout.contains(`"passes":3,"agreed_passes":[1,2]`)
+    expect settled(result) == ["logs", "logs/app"]
+    expect flagged(result).has("a unsettled_inside")
+  })
+}
+
+test "a whole tree that settles is preferred to a larger part from before" with scenarios {
+  with_tree(() => {
+    result = run_beside(5, pause => {
+      if pause == 1 { write_file("tree/logs/app", "line") }
+      if pause == 2 {
+        as_writer(() => for name in ["a", "b"] { io.remove_tree("tree/{name}") })
+      }
+    })
+
+    expect result.exit_code == 0
+    expect settled(result) == [".", "logs", "logs/app"]
+  })
+}
+
 test "a folder that can't be read is flagged, and isn't retried" with scenarios {
   with_tree(() => {
     main_host().edit_disk(disk => { disk.denied = ["tree/b"] })

@@ -5,8 +5,8 @@ import system { FileTime }
 import ./history { Conclusion, History }
 import ./moves { Move }
 import ./passes { Stamp }
-import ./paths { PathId, root }
-import ./verdicts { Verdict }
+import ./paths { PathId }
+import ./verdicts { Verdict, is_whole }
 
 // The two lists of the report, each in the order of its paths' texts.
 pub data Sections { settled: List<PathId>, flagged: List<PathId> }
@@ -101,7 +101,7 @@ pub fn write(history: History, conclusion: Conclusion, add: fn([u8]) fails io.Er
   texts = history.paths.texts()
   sections = split(verdicts, texts)
 
-  add("\{\"all_settled\":{verdicts[root] is :settled},\"passes\":{history.passes.size},")
+  add("\{\"all_settled\":{is_whole(verdicts)},\"passes\":{history.passes.size},")
   add("\"agreed_passes\":[{later},{later + 1}],\n")
   write_list("settled", sections.settled, add, id => {
     :found(stamp) = history.passes[later].at(id) else panic("a settled path matched")

@@ -17,6 +17,10 @@ pub type Verdict =
 // A path that neither pass saw is flagged, but says nothing against the branch that it's in.
 pub fn Verdict.unsettles_folder(self) -> Bool { self is not (:settled | :in_other_passes) }
 
+pub fn is_whole(verdicts: [Verdict]) -> Bool { verdicts.get(root) is some(:settled) }
+
+pub fn count_settled(verdicts: [Verdict]) -> Int { verdicts.count(verdict => verdict is :settled) }
+
 pub spec fn is_seen(earlier: Pass, later: Pass, id: PathId) -> Bool {
   earlier.at(id) is not :absent or later.at(id) is not :absent
 }
