@@ -54,6 +54,8 @@ test "a quiet tree settles in two passes" with scenarios {
     `"flagged":[`,
     `],`,
     `"moves":[`,
+    `],`,
+    `"restless":[`,
     `]}}`,
   ]
 
@@ -176,6 +178,25 @@ test "a whole tree that settles is preferred to a larger part from before" with 
 
     expect result.exit_code == 0
     expect settled(result) == [".", "logs", "logs/app"]
+  })
+}
+
+test "the restless folders are listed, with the most restless first" with scenarios {
+  with_tree(() => {
+    result = run_beside(4, pause => {
+      write_file("tree/logs/app", "line\n".repeat(pause))
+      if pause == 2 { write_file("tree/a/new", "") }
+    })
+
+    expect result.stdout.ends_with(
+      [
+        `"restless":[`,
+        `{"folder":"logs","changed_in":[2,3,4],"never_still":true},`,
+        `{"folder":"a","changed_in":[3],"never_still":false}`,
+        `]}}`,
+        "",
+      ].join("\n")
+    )
   })
 }
 

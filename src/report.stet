@@ -6,6 +6,7 @@ import ./history { Conclusion, History }
 import ./moves { Move }
 import ./passes { Stamp }
 import ./paths { PathId }
+import ./restless { Restless, find_restless }
 import ./verdicts { Verdict, is_whole }
 
 // The two lists of the report, each in the order of its paths' texts.
@@ -49,6 +50,7 @@ data SettledLine is Json {
 data FlaggedLine is Json { path: Text, why: Text, seen_in: List<Int>, error: Text? }
 
 data MoveLine is Json { pass: Int, was_at: List<Text>, now_at: List<Text>, intact: Bool }
+data RestlessLine is Json { folder: Text, changed_in: List<Int>, never_still: Bool }
 
 fn settled_line(path: Str, stamp: Stamp) -> SettledLine {
   SettledLine {
@@ -86,6 +88,14 @@ fn move_line(move: Move, texts: [Text]) -> MoveLine {
   }
 }
 
+fn restless_line(restless: Restless, texts: [Text], pass_count: Size) -> RestlessLine {
+  RestlessLine {
+    folder: texts[restless.folder],
+    changed_in: restless.changes.map(index => index + 1),
+    never_still: restless.changes.size == pass_count - 1,
+  }
+}
+
 fn write_list<T>(name: Str, items: [T], add: fn([u8]) fails io.Error, encode: fn(T) -> Text) {
   add("\"{name}\":[")
   for index, item in items {
@@ -115,5 +125,10 @@ pub fn write(history: History, conclusion: Conclusion, add: fn([u8]) fails io.Er
 
   add(",\n")
   write_list("moves", moves, add, move => json.encode(move_line(move, texts)))
+  add(",\n")
+  write_list("restless", find_restless(history), add, restless => {
+    json.encode(restless_line(restless, texts, history.passes.size))
+  })
+
   add("}}\n")
 }
