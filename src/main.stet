@@ -10,7 +10,7 @@ import ./verdicts { count_settled, is_whole }
 data Options {
   top: cli.File,
   passes: PassLimit = 5,    // make at most this many passes
-  pause: Duration = 100ms,  // wait this long between passes
+  pause: Duration = 100ms,  // wait at least this long between passes
 }
 
 Options is cli.Cli {

@@ -7,6 +7,26 @@ import ./walk
 
 pub type PassLimit = Int where it >= 2
 
+// Linux stamps files from a clock that ticks at least every 10 ms. Some disks keep only whole
+// seconds, and FAT only even ones.
+const fine_tick = 10ms
+const coarse_tick = 2s
+
+// Two changes within one tick get the same change time, so a pass that follows too soon could take
+// a file that's still being written for one that's holding still. Waiting out the tick rules that
+// out.
+fn shortest_pause(history: History) -> Duration {
+  last = history.passes.last() else panic("a pause follows a pass")
+  for id in 0..history.paths.count() {
+    sighting = last.at(id)
+    if sighting.stamp() is some(stamp) and stamp.changed.subsecond_nanos == 0 {
+      return coarse_tick + fine_tick
+    }
+  }
+
+  fine_tick * 2
+}
+
 // Fails only if the first pass can't list the top folder.
 pub fn survey(top: Path, limit: PassLimit, pause: Duration) -> History {
   claim walk.read_pass.calls.size <= limit
@@ -17,7 +37,8 @@ pub fn survey(top: Path, limit: PassLimit, pause: Duration) -> History {
   history.add_pass((edit paths, previous) => walk.read_pass(top, edit paths, previous))
 
   while history.passes.size < limit and not history.is_quiet() {
-    _ = tasks.sleep(pause)  // Nothing cancels this task, so it always sleeps in full.
+    // Nothing cancels this task, so it always sleeps in full.
+    _ = tasks.sleep(max(pause, shortest_pause(history)))
     history.add_pass((edit paths, previous) => walk.read_pass(top, edit paths, previous) catch e {
       // A writer may be swapping the top folder, which is churn like any other.
       var pass = Pass.empty()

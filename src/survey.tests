@@ -9,6 +9,8 @@ fn survey_beside(
   busy_pauses: Int,
   write: concurrent fn(Int) fails io.Error,
 ) -> History {
+  // The clock starts on a whole second, which would look like a coarse disk.
+  _ = tasks.sleep(100ms)
   io.make_folders("tree/quiet")
   (history, _) = tasks.all(
     () => survey("tree", limit, 1s),
@@ -46,4 +48,13 @@ test "a top folder that's away for a while is waited for" {
 
   expect history.passes.size == 5
   expect history.conclude().verdicts == [:settled, :settled]
+}
+
+test "the pause outlasts a tick of the disk's clock, however short a one is asked for" {
+  (nanos, expected) = each((123_456_789, 20ms), (0, 2010ms))
+  Fs.time = 1_700_000_000_000_000_000 + nanos
+  Fs.files["tree/file"] = []
+  start = Clock.monotonic()
+  expect survey("tree", 2, 0s).passes.size == 2
+  expect expected <= Clock.monotonic() - start <= expected + 5ms
 }
