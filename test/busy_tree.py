@@ -1,0 +1,99 @@
+#!/usr/bin/env python3
+# Runs the built program many times while real writers move files and folders under it.
+import json
+import os
+import random
+import subprocess
+import threading
+import time
+
+FILES = 40
+RUNS = 60
+
+
+def make_files(folder, count):
+    os.makedirs(folder)
+    for n in range(count):
+        open(f"{folder}/{n}", "w").close()
+
+
+make_files("tree/quiet", FILES)
+make_files("tree/queue/a", FILES)
+make_files("tree/queue/z", 0)
+make_files("tree/flip/a/box", FILES)
+make_files("tree/flip/z", 0)
+make_files("tree/logs", 0)
+# These keep a pass busy between the two ends of each move.
+make_files("tree/queue/m", 1000)
+make_files("tree/flip/m", 1000)
+
+stop = threading.Event()
+
+
+def hop(top, names):
+    """Moves entries between a/ and z/ in bursts, with rests in which they can settle."""
+    sides = {name: "a" for name in names}
+    while not stop.wait(random.random() * 0.15):
+        end = time.monotonic() + random.random() * 0.1
+        while time.monotonic() < end:
+            name = random.choice(names)
+            other = "z" if sides[name] == "a" else "a"
+            os.rename(f"{top}/{sides[name]}/{name}", f"{top}/{other}/{name}")
+            sides[name] = other
+
+
+def write_logs():
+    while not stop.wait(0.001):
+        with open("tree/logs/next", "w") as log:
+            log.write("line\n")
+        os.rename("tree/logs/next", "tree/logs/current")
+
+
+def check(run):
+    report = json.loads(run.stdout)
+    assert run.returncode == (0 if report["all_settled"] else 1), run.stderr
+    assert 2 <= report["passes"] <= 3
+
+    settled = {line["path"] for line in report["settled"]}
+    flagged = {line["path"]: line["why"] for line in report["churn"]["flagged"]}
+    assert not settled & flagged.keys()
+    assert len({line["id"] for line in report["settled"]}) == len(settled), "listed twice"
+
+    def settled_in(top):
+        return sum(path == top or path.startswith(top + "/") for path in settled)
+
+    assert settled_in("quiet") == 1 + FILES
+    assert settled_in("queue/m") == settled_in("flip/m") == 1001
+    if "queue" in settled:
+        assert settled_in("queue") == 4 + 1000 + FILES, "a file is missing from a settled branch"
+    if "flip" in settled:
+        assert settled_in("flip") == 5 + 1000 + FILES, "a file is missing from a settled branch"
+
+    for path, why in flagged.items():
+        if why != "in_other_passes" and path != ".":
+            assert (os.path.dirname(path) or ".") in flagged, path
+    for move in report["churn"]["moves"]:
+        if move["pass"] >= report["agreed_passes"][1]:
+            for path in move["was_at"] + move["now_at"]:
+                assert path in flagged and os.path.dirname(path) in flagged, move
+
+    return "queue" in settled, "flip" in settled
+
+
+writers = [
+    threading.Thread(target=hop, args=("tree/queue", [str(n) for n in range(FILES)])),
+    threading.Thread(target=hop, args=("tree/flip", ["box"])),
+    threading.Thread(target=write_logs),
+]
+for writer in writers:
+    writer.start()
+try:
+    command = [os.environ["PROGRAM"], "tree", "--passes", "3", "--pause", "0s"]
+    outcomes = [check(subprocess.run(command, capture_output=True, timeout=60)) for _ in range(RUNS)]
+    assert all(writer.is_alive() for writer in writers)
+finally:
+    stop.set()
+
+queue, flip = map(sum, zip(*outcomes))
+print(f"of {RUNS} runs, queue settled in {queue} and flip in {flip}")
+assert queue < RUNS and flip < RUNS, "the writers were never noticed"
