@@ -33,21 +33,21 @@ pub fn Sighting.stamp(self) -> read Stamp? {
 
 // The sightings are shared with the pass before wherever they're equal, so a retry needs memory for
 // little but the churn.
-pub type Pass { sightings: List<Frozen<Sighting>> }
+pub type Pass { sightings: List<Frozen<Sighting>?> }
 
 pub fn Pass.empty() -> Pass { Pass { sightings: [] } }
 
 pub fn Pass.at(self, id: PathId) -> Sighting {
-  if id < @sightings.size { @sightings[id].value } else { :absent }
+  if id < @sightings.size and @sightings[id] is some(seen) { seen.value } else { :absent }
 }
 
 pub fn Pass.record(edit self, id: PathId, take sighting: Sighting, previous: Pass) {
   claim @at(id) == old sighting
   claim every other: PathId { other == id or @at(other) == (old self).at(other) }
 
-  while @sightings.size <= id { @sightings.push(Frozen.of(Sighting.absent)) }
-  @sightings[id] = if id < previous.sightings.size and previous.sightings[id].value == sighting {
-    previous.sightings[id]
+  if id >= @sightings.size { @sightings.grow_to(id + 1, none) }
+  @sightings[id] = if previous.sightings.get(id) is some(some(seen)) and seen.value == sighting {
+    seen
   } else {
     Frozen.of(sighting)
   }
