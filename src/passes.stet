@@ -21,14 +21,11 @@ pub data Stamp {
 pub type Sighting =
   | absent
   | found(Stamp)
-  | in_flux(Stamp?)  // it changed or went away while the pass was reading it
+  | in_flux  // it was removed or replaced while the pass was reading it
   | unreadable(FsError)
 
 pub fn Sighting.stamp(self) -> read Stamp? {
-  match self {
-    :found(stamp) | :in_flux(some(stamp)) => stamp
-    :absent | :in_flux(none) | :unreadable(_) => none
-  }
+  if self is :found(stamp) { stamp } else { none }
 }
 
 // The sightings are shared with the pass before wherever they're equal, so a retry needs memory for
@@ -89,5 +86,5 @@ fn is_replaced(earlier: Sighting, later: Sighting) -> Bool {
 
 // Whether a writer was at work. Failing twice in the same way isn't churn, and nor is it a match.
 pub fn is_churn(earlier: Sighting, later: Sighting) -> Bool {
-  earlier != later or later is :in_flux(_)
+  earlier != later or later is :in_flux
 }

@@ -9,8 +9,8 @@ test compare {
   :absent, :found(stamp(1))                         => :appeared
   :found(stamp(1)), :absent                         => :vanished
   :absent, :absent                                  => :unseen
-  :in_flux(stamp(1)), :in_flux(stamp(1))            => :changed
-  :in_flux(none), :found(stamp(1))                  => :changed
+  :in_flux, :in_flux                                => :changed
+  :in_flux, :found(stamp(1))                        => :changed
   :unreadable(:denied), :unreadable(:denied)        => :unreadable
   :found(stamp(1)), :unreadable(:other)             => :unreadable
 }
@@ -21,7 +21,7 @@ test is_churn {
   :unreadable(:denied), :unreadable(:denied)     => false
   :unreadable(:other), :found(stamp(1))          => true
   :found(stamp(1)), :found(stamp(1, changed: 1)) => true
-  :in_flux(none), :in_flux(none)                 => true
+  :in_flux, :in_flux                             => true
 }
 
 test "a pass has what was recorded, and nothing at any other path" {

@@ -52,7 +52,7 @@ test "nothing settles below a folder that was moved or replaced" {
 test "quiet entries settle in a folder that only changed" {
   quiet = quiet_with_x(:found(stamp(x)))
   var changed = copy quiet
-  changed.record(1, each(Sighting.found(stamp(1, changed: 1)), :in_flux(stamp(1))), quiet)
+  changed.record(1, :found(stamp(1, changed: 1)), quiet)
   expect judge(parents, quiet, changed, Set())
     == [:unsettled_inside, :changed, :settled, :settled, :settled, :settled, :settled]
 }

@@ -1,73 +1,99 @@
 // Makes one full pass over a tree. It reads only names and metadata, and follows no link below the
 // top. Whatever goes wrong at an entry is recorded as its sighting, and the pass goes on.
+//
+// This doesn't use file_trees.walk, which gives up on the rest of a folder that changes while it's
+// deep inside, and reads a folder's metadata before its names.
 import file_details
-import file_trees { WalkAction, WalkEntry }
 import io
-import system { FileKind, FsError }
-import unix { FileInfo, Metadata }
+import system { FsError }
+import unix { Metadata }
 import ./passes { Identity, Pass, Sighting, Stamp }
 import ./paths { PathId, Paths, root }
 
+// So that a deep tree doesn't run out of handles, only this many of the innermost folders stay
+// open, and one in this many of the others.
+const open_levels = 64
+
+// A folder that the pass is inside.
+type Level {
+  id: PathId,
+  name: Text,
+  stamp: Stamp,
+  folder: io.Folder?,      // none while it's closed
+  names_left: List<Text>,  // with the next one last
+}
+
 // Fails only if the top folder can't be listed.
 pub fn read_pass(top: Path, edit paths: Paths, previous: Pass) -> Pass uses files.read {
-  folder = io.Folder.open_to_read(top)
-  on_entering = stamp_of(file_details.metadata_of(folder))
-  var pass = Pass.empty(), trail: List<PathId> = [root]
+  var pass = Pass.empty(), trail = List<Level>()
+  trail.push(enter(io.Folder.open_to_read(top), root, "."))
+  pass.record(root, :found(trail[0].stamp), previous)
 
-  file_trees.walk_in(folder, entry => {
-    trail.truncate(entry.depth)
-    id = paths.add(trail[entry.depth - 1], system.decode_file_name(entry.name))
-    trail.push(id)
-    sighting = look_at(entry) catch e { after_failure(e.reason) }
+  while not trail.is_empty() {
+    innermost = trail.size - 1
+    name = trail[innermost].names_left.pop() else {
+      _ = trail.pop()
+      continue
+    }
+
+    id = paths.add(trail[innermost].id, name)
+    sighting = visit(edit trail, id, name) catch e { after_failure(e.reason) }
     pass.record(id, sighting, previous)
-    :enter
-  })
-
-  // This goes by the path, in case the top was swapped for another folder.
-  sighting = on_leaving(on_entering, file_details.metadata(top, follow: true)) catch e {
-    after_failure(e.reason)
   }
 
-  pass.record(root, sighting, previous)
   pass
 }
 
-fn look_at(entry: WalkEntry) -> Sighting {
-  match entry.event {
-    :found(_) => {
-      metadata = file_trees.metadata_of(entry) else return :in_flux(none)
-      match metadata.kind {
-        :folder => :in_flux(stamp_of(metadata))  // It isn't found until the walk leaves it.
-        :link => {
-          target = file_trees.link_target_of(entry)
-          :found(Stamp { ..stamp_of(metadata), target: system.decode_file_name(target) })
-        }
-        else => :found(stamp_of(metadata))
-      }
+// The stamp is read after the names. So if it matches the pass before, the names are all that the
+// folder has had since then.
+fn enter(take folder: io.Folder, id: PathId, name: Str) -> Level {
+  var names_left = folder.list_names()
+  names_left.reverse()
+  stamp = stamp_of(file_details.metadata_of(folder))
+  Level { id, name, stamp, folder, names_left }
+}
+
+// Looks at an entry of the innermost folder, and enters it if it's a folder too.
+fn visit(edit trail: List<Level>, id: PathId, name: Str) -> Sighting {
+  reopen_innermost(edit trail)
+  folder = trail[trail.size - 1].folder else panic("the innermost folder was just opened")
+  metadata = file_details.metadata_in(folder, name) else return :in_flux
+  match metadata.kind {
+    :folder => {
+      level = enter(folder.subfolder(name), id, name)
+      stamp = level.stamp
+      trail.push(level)
+      distant = trail.size - 1 - open_levels
+      if distant > 0 and distant % open_levels != 0 { trail[distant].folder = none }
+      :found(stamp)
     }
-    // The walk only has a folder's metadata from when it was entered, so this asks again.
-    :leaving(on_entering) => match FileInfo.stat(:below(entry.folder, entry.name), follow: false) {
-      :ok(now) => on_leaving(stamp_of(on_entering), now)
-      :failed(:missing) => on_leaving(stamp_of(on_entering), none)
-      :failed(reason) => after_failure(reason)
+    :link => {
+      target = file_details.link_target_in(folder, name)
+      :found(Stamp { ..stamp_of(metadata), target: system.decode_file_name(target) })
     }
-    :failed(reason) => after_failure(reason)
+    else => :found(stamp_of(metadata))
   }
 }
 
-// A folder's stamp vouches for its list of names only if it was the same before and after them.
-fn on_leaving(take on_entering: Stamp, now: Metadata?) -> Sighting {
-  if now is some(metadata) and stamp_of(metadata) == on_entering {
-    :found(on_entering)
-  } else {
-    :in_flux(on_entering)
+// Goes down by name from the nearest open folder. Fails if one on the way was moved or replaced.
+fn reopen_innermost(edit trail: List<Level>) {
+  nearest =
+    trail.find_last_where(level => level.folder is not none) else panic("the top stays open")
+  for depth in nearest + 1..trail.size {
+    above = trail[depth - 1].folder else panic("the folder above was just opened")
+    folder = above.subfolder(trail[depth].name)
+    if stamp_of(file_details.metadata_of(folder)).identity != trail[depth].stamp.identity {
+      fail folder.error("", :changed)
+    }
+
+    trail[depth].folder = folder
   }
 }
 
 // Some failures only mean that a writer removed or replaced the entry between two calls.
 pub fn after_failure(reason: FsError) -> Sighting {
   if reason is :missing | :not_folder | :link | :invalid | :busy | :changed {
-    :in_flux(none)
+    :in_flux
   } else {
     :unreadable(reason)
   }

@@ -16,7 +16,7 @@ fn describe(sighting: Sighting) -> Text {
   match sighting {
     :found(stamp) => stamp.identity.kind.name
     :unreadable(reason) => reason.name
-    :in_flux(_) => "in flux"
+    :in_flux => "in flux"
     :absent => "absent"
   }
 }

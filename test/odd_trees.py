@@ -5,6 +5,7 @@ import os
 import resource
 import stat
 import subprocess
+import threading
 
 KINDS = {stat.S_IFREG: "file", stat.S_IFDIR: "folder", stat.S_IFLNK: "link", stat.S_IFIFO: "pipe"}
 
@@ -93,3 +94,26 @@ try:
     assert len(manifest("deep")) == DEPTH + 1
 finally:
     subprocess.run(["rm", "-rf", "deep"], check=True)
+
+# A folder that's busy while the pass is far below it doesn't cost the quiet part of the tree.
+os.makedirs("comb/" + "d/" * 200)
+for depth in range(200):
+    open("comb/" + "d/" * depth + "z", "w").close()
+stop = threading.Event()
+
+
+def churn():
+    while not stop.is_set():
+        open("comb/d/draft", "w").close()
+        os.remove("comb/d/draft")
+
+
+writer = threading.Thread(target=churn)
+writer.start()
+try:
+    run = subprocess.run([os.environ["PROGRAM"], "comb"], capture_output=True, timeout=120)
+finally:
+    stop.set()
+flagged = {line["path"] for line in json.loads(run.stdout)["churn"]["flagged"]}
+assert flagged <= {".", "d", "d/draft"}, sorted(flagged)[:9]
+assert len(json.loads(run.stdout)["settled"]) >= 399
