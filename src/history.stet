@@ -43,8 +43,11 @@ pub fn History.conclude(self) -> Conclusion {
   claim 1 <= result.later < @passes.size, result.verdicts.size == @paths.count()
   claim @settles_only_what_matched(result)
   claim @unsettles_both_ends_of_moves(result)
-  claim every other in 1..@passes.size {
-    not is_better(@judge_pair(other, result.moves), result.verdicts)
+
+  // Short of the whole tree, it's the most that any pair of passes settles.
+  claim result.verdicts == @judge_pair(result.later, result.moves)
+  claim is_whole(result.verdicts) or every other in 1..@passes.size {
+    count_settled(@judge_pair(other, result.moves)) <= count_settled(result.verdicts)
   }
 
   moves = @all_moves()

@@ -135,6 +135,22 @@ fn model_settled(listings: [Listing], later: Int) -> List<Text> {
   second.keys().filter(top => not trouble.any(path => is_within(path, top))).sorted()
 }
 
+test "a file isn't listed twice when both passes see its folder in two places" {
+  listings = [1, 3].map(time => {
+    var listing = Listing()
+    listing["."] = Node { inode: 0, changed: 0 }
+    for later, folder in ["a", "b"] {
+      listing[folder] = Node { inode: 1, changed: time + later }
+      listing["{folder}/x"] = Node { inode: 2, changed: 0 }
+    }
+
+    listing
+  })
+
+  expect history_of(listings).conclude().verdicts
+    == [:unsettled_inside, :moved, :in_moved_folder, :moved, :in_moved_folder]
+}
+
 test "the conclusion is the model's, and no file is listed twice or lost" (rounds: Rounds) {
   var world = World.new(), listings = List<Listing>(), truths = List<Listing>()
   for steps in rounds {

@@ -25,6 +25,8 @@ pub type Sighting =
   | unreadable(FsError)
 
 pub fn Sighting.stamp(self) -> read Stamp? {
+  claim if self is :found(seen) { result == seen } else { result is none }
+
   if self is :found(stamp) { stamp } else { none }
 }
 

@@ -1,5 +1,6 @@
 import system { FakeDisk }
 import tasks
+import unix { FileInfo }
 import ./passes { compare }
 
 with Fs, Disk, FileInfo, FileControl = FakeDisk.new()
@@ -61,4 +62,11 @@ test "a change that keeps the size and puts the time back is still noticed" {
   for id in 0..paths.count() {
     expect compare(first.at(id), second.at(id)) == if id == x { :changed } else { :matched }
   }
+}
+
+test "an entry that can't be examined is recorded, and the pass goes on" {
+  make_tree()
+  (reason, expected) = each((FsError.missing, "a: in flux"), (:other, "a: other"))
+  FileInfo.stat.answer_next(:failed(reason))
+  expect list_tree() == [".: folder", expected, "link: link"]
 }
