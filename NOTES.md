@@ -6,15 +6,32 @@
 - **Which two passes, if none agreed on everything?** Taken as the one consecutive pair that settles
   the most paths. Branches from different pairs are never mixed, since a file that moved between
   those pairs could then be listed twice or not at all.
-- **How long does a move unsettle its folders?** Taken as until two later passes agree on them, the
-  first of which may be the pass that saw the move. So it also counts against every earlier pair.
+- **How long does a move unsettle its folders?** Taken as until two passes that both come after
+  the move agree on them. So it also counts against every earlier pair.
 
 ## Rules that must always hold
 1. A branch is called settled only if every entry in it matched in the same two consecutive passes.
 2. A file that's seen moving unsettles both the folder that it left and the one that it entered.
 3. Every path that any pass saw is either settled or flagged, and never both.
-4. Nothing is flagged without a cause, and no other pair of passes would have settled more.
+4. Nothing is flagged without a cause, and I get the whole tree or else the most that any two
+   consecutive passes settled.
 5. It never makes more passes than I allowed.
 6. A file that moves during the listing is never in the manifest twice, and never missing from a
    branch that's called settled.
 7. It never changes my tree, and never makes my writers wait.
+
+## Other rules
+- A pair of passes that settles the whole tree wins over a larger part from another pair. Of pairs
+  that are as good, the latest wins.
+- A pause is at least 20 ms, so that it outlasts a tick of the clock that stamps files. It's at least
+  2.01 s if any change time in the last pass is a whole second, which suggests a coarse disk.
+- An entry that two passes fail to read in the same way is flagged, but causes no more retries.
+- If the top folder goes away or is swapped after the first pass, that's churn and not an error.
+- Gaining or losing a hard link within the tree counts as a move. So does a change to a folder that's
+  mounted at two places in the tree, since it's then seen twice.
+- A move into or out of the tree shows only as `appeared` or `vanished`, and so does one whose file
+  two passes in a row missed.
+- Each entry of a moved folder is listed as a move of its own.
+- Other disks that are mounted in the tree are listed too.
+- `settled` and `flagged` are sorted by path.
+- Listing a folder or reading a link may update its access time, as `ls` does.
