@@ -49,8 +49,8 @@ Proved, for any passes that were recorded:
 - If one pass saw a file at one path and the next saw it moved to another, no branch with either
   path is settled, unless both of the agreed passes come after the first of those.
 - Nothing is settled below a folder that was replaced or found to have moved.
-- A path that matched is flagged only for a move that was found, a replaced folder above it, or
-  something unsettled in it.
+- A path that matched is flagged only for something unsettled in it, or because it or a folder above
+  it was found to have moved or wasn't the same file in both passes.
 - Short of the whole tree, no other pair of consecutive passes settles more paths.
 - Each recorded path goes in exactly one of the two lists.
 - It never makes more passes than `--passes`.

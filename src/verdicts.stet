@@ -103,9 +103,6 @@ fn find_anchored(parents: [PathId], earlier: Pass, later: Pass, moved: Set<PathI
   var anchored = List<Bool>()
   for id, parent in parents {
     invariant anchored.size == id
-    invariant every done in 0..id {
-      anchored[done] == is_anchored(parents, earlier, later, moved, done)
-    }
 
     is_same_file = earlier.at(id).stamp() is some(before)
       and later.at(id).stamp() is some(after)
@@ -138,14 +135,9 @@ fn unsettle_folders(parents: [PathId], own: [Verdict]) -> List<Verdict> {
   // Going backward reaches a folder only after all that's in it.
   var verdicts = copy own
   for id in reverse 1..parents.size {
-    invariant verdicts.size == parents.size
+    // Each path that's done has passed its trouble up to its folder.
     invariant every done in id..parents.size {
       if verdicts[done].unsettles_folder() { verdicts[parents[done]].unsettles_folder() }
-    }
-
-    invariant every other in 0..parents.size {
-      verdicts[other] == own[other]
-        or (verdicts[other] is :unsettled_inside and has_unsettled_entry(parents, verdicts, other))
     }
 
     parent = parents[id]
