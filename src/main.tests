@@ -222,6 +222,16 @@ test "a bad command line or a missing tree ends with 2" with scenarios {
   })
 }
 
+test "a refusal says what was wrong" with scenarios {
+  (arguments, word) =
+    each(("tree/a/x", "folder"), ("tree --passes 1", "--passes"), ("tree --pause 5", "--pause"))
+
+  with_tree(() => {
+    result = run_command(arguments)
+    expect result.exit_code == 2 and result.stdout == "" and result.stderr.contains(word)
+  })
+}
+
 test "a reader that goes away ends the tool with 141" with scenarios {
   with_tree(() => {
     process = start_command("tree")

@@ -1,0 +1,165 @@
+#!/usr/bin/env python3
+# Runs the built program while a writer deletes entries and makes new ones with their inode numbers.
+import ctypes
+import json
+import os
+import signal
+import struct
+import subprocess
+import tempfile
+
+IN_CLOSE_NOWRITE = 0x10
+libc = ctypes.CDLL(None)
+
+
+def watch(folder, mask):
+    """Returns an endless iterator over the names of the entries that have these inotify events."""
+    events = open(libc.inotify_init(), "rb")
+    assert libc.inotify_add_watch(events.fileno(), folder.encode(), mask) >= 0
+
+    def next_name():
+        *_, size = struct.unpack("iIII", events.read(16))
+        return events.read(size).rstrip(b"\0").decode()
+
+    return iter(next_name, None)
+
+
+class NotReused(Exception):
+    """The disk didn't give out the inode number again, or another program got it first."""
+
+
+def append(path):
+    with open(path, "a") as file:
+        file.write("line\n")
+
+
+def make_with_inode(path, old, make=append):
+    # The disk gives out its lowest free number, so any below the old one have to be used up.
+    for spare in range(1000):
+        make(path)
+        if os.stat(path).st_ino == old.st_ino:
+            return
+        os.rename(path, f"../spare{spare}")
+    raise NotReused
+
+
+def run_beside(writer, passes, folders=()):
+    """Runs the program on a new tree. The generator `writer` takes one turn in each pause."""
+    os.chdir(tempfile.mkdtemp(dir=home))
+    for folder in ["a", "b", "logs", *folders]:
+        os.makedirs(f"tree/{folder}")
+    os.chdir("tree")
+    append("a/x")
+    append("logs/app")
+
+    closed = watch(".", IN_CLOSE_NOWRITE)
+    command = [os.environ["PROGRAM"], ".", "--passes", str(passes), "--pause", "1s"]
+    run = subprocess.Popen(command, stdout=subprocess.PIPE, stderr=subprocess.DEVNULL)
+    try:
+        turns = writer()
+        for _ in range(passes - 1):
+            # A pass ends by closing its last folder, and then the top.
+            assert "logs" in closed and "" in closed
+            run.send_signal(signal.SIGSTOP)
+            next(turns, None)
+            run.send_signal(signal.SIGCONT)
+        report = json.loads(run.communicate(timeout=20)[0])
+    finally:
+        run.kill()
+
+    assert run.returncode == 1
+    return {
+        "agreed": report["agreed_passes"],
+        "settled": ", ".join(line["path"] for line in report["settled"]),
+        "flagged": ", ".join(f"{line['path']} {line['why']}" for line in report["churn"]["flagged"]),
+        "moves": report["churn"]["moves"],
+    }
+
+
+def check(writer, passes, folders=(), **expected):
+    for _ in range(10):
+        try:
+            got = run_beside(writer, passes, folders)
+        except NotReused:
+            continue
+        assert got == {"agreed": [1, 2], "moves": []} | expected, f"{writer.__name__}: {got}"
+        return
+
+    with open(os.environ["SKIP_FILE"], "w") as skip:
+        skip.write("this disk doesn't reuse inode numbers")
+    raise SystemExit
+
+
+def new_file_after_the_best_pair():
+    append("logs/app")
+    yield
+    append("logs/app")
+    old = os.stat("a/x")
+    os.remove("a/x")
+    make_with_inode("b/y", old)
+
+
+def new_file_with_the_same_size_and_time():
+    old = os.stat("a/x")
+    os.remove("a/x")
+    make_with_inode("b/y", old)
+    os.utime("b/y", ns=(old.st_atime_ns, old.st_mtime_ns))
+    yield
+
+
+def moved_and_written():
+    os.rename("a/x", "b/y")
+    append("b/y")
+    yield
+
+
+def new_file_a_pass_later():
+    old = os.stat("a/x")
+    os.rename("a/x", "../away")  # This keeps the number from other programs until it's needed.
+    yield
+    os.remove("../away")
+    make_with_inode("b/y", old)
+
+
+def new_folder():
+    old = os.stat("a/d")
+    os.rmdir("a/d")
+    make_with_inode("a/e", old, os.mkdir)
+    yield
+
+
+home = os.getcwd()
+signal.alarm(300)  # The wait for the end of a pass has no limit of its own.
+MOVED = {
+    "settled": "logs, logs/app",
+    "flagged": ". unsettled_inside, a changed, a/x moved, b changed, b/y moved",
+    "moves": [{"pass": 2, "was_at": ["a/x"], "now_at": ["b/y"], "intact": False}],
+}
+
+check(moved_and_written, 2, **MOVED)
+check(
+    new_file_after_the_best_pair,
+    3,
+    settled="a, a/x, b",
+    flagged=". unsettled_inside, b/y in_other_passes, logs unsettled_inside, logs/app changed",
+)
+check(
+    new_file_with_the_same_size_and_time,
+    2,
+    settled="logs, logs/app",
+    flagged=". unsettled_inside, a changed, a/x vanished, b changed, b/y appeared",
+)
+check(
+    new_file_a_pass_later,
+    3,
+    agreed=[2, 3],
+    settled="a, logs, logs/app",
+    flagged=". unsettled_inside, a/x in_other_passes, b changed, b/y appeared",
+)
+check(
+    new_folder,
+    2,
+    folders=["a/d"],
+    settled="a/x, b, logs, logs/app",
+    flagged=". unsettled_inside, a changed, a/d vanished, a/e appeared",
+)
