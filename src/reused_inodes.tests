@@ -1,0 +1,161 @@
+// Surveys a disk that reuses inode numbers, while a writer acts between and during the passes. The
+// conclusion has to be the one that's drawn where every file has a number of its own.
+import file_details
+import io
+import system { At, FakeDisk, OpenFile }
+import tasks
+import unix { FileControl, FileIdentity, FileInfo, Metadata }
+import ./history { History }
+import ./passes { Identity, Pass, Stamp }
+import ./survey { survey }
+import ./verdicts { Verdict }
+
+with Fs, Disk, FileInfo, FileControl = FakeDisk.new()
+
+table Spot | folder: Str | leaf: Str {
+  a_x      | "a"         | "x"
+  a_y      | "a"         | "y"
+  b_x      | "b"         | "x"
+  c_x      | "c"         | "x"
+}
+
+// Whatever is at the spot that a write fills is deleted first.
+type Write =
+  | make(Spot)
+  | make_folder(Spot)
+  | touch(Spot)
+  | delete(Spot)
+  | move(Spot, Spot)
+  | link(Spot, Spot)
+
+// Each list of writes comes just before a pass turns to the next of the folders a, b and c.
+type Writes = List<Write> where it.size <= 3
+type Turns = List<Writes> where it.size <= 12
+
+data Making { serial: Int, time: Int }
+
+// Adds birth times to the fake disk, which reuses numbers as ext4 does. So that the test can tell
+// the entries apart, each has a group of its own.
+type BusyDisk {
+  turns_left: List<Writes>,        // with the next one last
+  made: Map<Int, Making> = Map(),  // by inode number
+  next_serial: Int = 1000,         // above every inode number
+}
+
+BusyDisk is FileInfo {
+  fn stat(edit self, at: At, follow: Bool) -> FileInfo.stat {
+    if at is :below(_, name) and "abc".contains(name.utf8_lossy()) {
+      for write in @turns_left.pop() else [] {
+        @apply(write) catch e { panic("{e}") }
+      }
+    }
+
+    answer = FileInfo.stat(at, follow)
+    if answer is :ok(metadata) { :ok(@mark(metadata)) } else { answer }
+  }
+
+  fn stat_of(self, file: OpenFile) -> FileInfo.stat_of {
+    answer = FileInfo.stat_of(file)
+    if answer is :ok(metadata) { :ok(@mark(metadata)) } else { answer }
+  }
+
+  fn id_of(self, file: OpenFile) -> FileInfo.id_of {
+    :ok(metadata) = FileInfo.stat_of(file) else panic("an open file can be examined")
+    :ok(FileIdentity { mount: 1, created: @made.get(metadata.inode)?.time })
+  }
+
+  forward open_parent, read_folder, read_names, read_link_in, disk_space, get_attribute
+  forward read_attributes, check_access, has_writer_in, real_path_of, take_cause, forget_causes
+  forward are_new_files_private
+}
+
+fn BusyDisk.mark(self, metadata: Metadata) -> Metadata {
+  Metadata { ..metadata, group: @made.get(metadata.inode)?.serial else metadata.inode }
+}
+
+fn Spot.path(self) -> Path { "tree/{@folder}/{@leaf}" }
+fn Spot.open(self) -> io.Folder { io.Folder.open_to_edit("tree/{@folder}") }
+fn Spot.look(self) -> Metadata? { file_details.metadata(@path(), follow: false) }
+
+fn Spot.clear(self) {
+  if @look() is not none { expect FileControl.remove_in(@open().handle, @leaf) is :done }
+}
+
+// This calls the ports where io's functions may wait, since `stat` can't.
+fn BusyDisk.apply(edit self, write: Write) fails io.Error {
+  Fs.time += 1000
+  match write {
+    :make(spot) => {
+      spot.clear()
+      _ = io.create_new(spot.path(), none)
+      @note_making(spot)
+    }
+    :make_folder(spot) => {
+      spot.clear()
+      expect Fs.mkdir(:path(spot.path()), :default) is :done
+      @note_making(spot)
+    }
+    :touch(spot) => if spot.look() is not none { file_details.chmod(spot.path(), 0o700) }
+    :delete(spot) => spot.clear()
+    :move(from, to) => if from != to and from.look() is not none {
+      to.clear()
+      expect FileControl.rename_new_in(from.open().handle, from.leaf, to.open().handle, to.leaf)
+        is :done
+    }
+    :link(from, to) => if from != to and from.look()?.kind == :file {
+      to.clear()
+      expect FileControl.link_in(from.open().handle, from.leaf, to.open().handle, to.leaf) is :done
+    }
+  }
+}
+
+fn BusyDisk.note_making(edit self, spot: Spot) {
+  entry = spot.look() else panic("it was just made")
+  time = entry.changed.to_nanos() else panic("it's recent")
+  @made[entry.inode] = Making { serial: @next_serial, time }
+  @next_serial += 1
+}
+
+fn survey_beside(turns: Turns) -> History {
+  for name in ["a", "b", "c"] { io.make_folders("tree/{name}") }
+  var disk = BusyDisk { turns_left: turns.reversed() }
+  for write in [Write.make(:a_x), :make_folder(:a_y), :make(:b_x)] { disk.apply(write) }
+
+  _ = tasks.sleep(1500ms)
+  with FileInfo = edit disk { survey("tree", 4, 1s) }
+}
+
+// The same passes, as they'd have been if no number were reused.
+fn without_reuse(reused: History) -> History {
+  var history = History.new()
+  for seen in reused.passes {
+    history.add_pass((edit paths, previous) => {
+      paths = reused.paths
+      var pass = Pass.empty()
+      for id in 0..paths.count() {
+        :found(stamp) = seen.at(id) else continue
+        identity = Identity { ..stamp.identity, inode: stamp.group }
+        pass.record(id, :found(Stamp { ..stamp, identity }), previous)
+      }
+
+      pass
+    })
+  }
+
+  history
+}
+
+// A new file that takes the old one's name and number may be called either.
+fn blur(verdict: Verdict) -> Verdict {
+  if verdict is :replaced { :changed } else { verdict }
+}
+
+fn check(turns: Turns) {
+  history = survey_beside(turns)
+  (got, expected) = (history.conclude(), without_reuse(history).conclude())
+  expect got.moves == expected.moves
+  expect got.later == expected.later
+  expect got.verdicts.map(blur) == expected.verdicts.map(blur)
+}
+
+test "reusing inode numbers changes no conclusion" (turns: Turns) { check(turns) }
