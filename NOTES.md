@@ -8,6 +8,9 @@
   those pairs could then be listed twice or not at all.
 - **How long does a move unsettle its folders?** Taken as until two passes that both come after
   the move agree on them. So it also counts against every earlier pair.
+- **May it open a file on which a writer holds a lease?** Stet reads a birth time only from an open
+  file, and any open signals the holder of a write lease, such as Samba, to give it up. Taken as yes,
+  since the writer isn't blocked, but only for a file whose inode number was seen at another path.
 
 ## Rules that must always hold
 1. A branch is called settled only if every entry in it matched in the same two consecutive passes.
@@ -19,6 +22,9 @@
 6. A file that moves during the listing is never in the manifest twice, and never missing from a
    branch that's called settled.
 7. It never changes my tree, and never makes my writers wait.
+8. A deleted file is never said to have moved to one whose birth time can be read and shows it to be
+   new. A file that really moved still counts under rule 2, even if it was also written to.
+9. It reads no file's contents.
 
 ## Other rules
 - A pair of passes that settles the whole tree wins over a larger part from another pair. Of pairs
@@ -31,6 +37,7 @@
   mounted at two places in the tree, since it's then seen twice.
 - A move into or out of the tree shows only as `appeared` or `vanished`, and so does one whose file
   two passes in a row missed.
+- A new file that takes both the name and the inode number of a deleted one is `changed`.
 - Each entry of a moved folder is listed as a move of its own.
 - Other disks that are mounted in the tree are listed too.
 - `settled` and `flagged` are sorted by path.

@@ -25,7 +25,7 @@ It's one JSON object, with a line for each item. Passes are numbered from 1, and
 | `agreed_passes` | The two passes that the manifest comes from |
 | `settled` | The manifest: `path`, `kind`, `id` (device:inode), `size`, `mode`, `user`, `group`, `links`, `modified_ns`, `changed_ns` and a link's `target` |
 | `churn.flagged` | Every other path that any pass saw: `path`, `why`, the passes that it was `seen_in`, and any `error` |
-| `churn.moves` | Each move: the `pass` that saw it, and the paths that it `was_at` and is `now_at`. `intact` is false if its size or modification time differs, as when it was also written to, or a new file reused its inode |
+| `churn.moves` | Each move: the `pass` that saw it, and the paths that it `was_at` and is `now_at`. `intact` is false if its size or modification time differs, as when it was also written to |
 | `churn.restless` | Each `folder` whose own entries changed, the passes that it `changed_in`, and whether it was `never_still`, with the most restless first |
 
 A settled folder is a complete branch, as it stood just before the second of the two passes. A
@@ -42,6 +42,21 @@ flagged folder may still have settled entries, but they may not be all that it h
 | `in_other_passes` | Neither saw it. This alone doesn't unsettle its folder |
 
 In a name that isn't UTF-8, each bad byte `b` is written as the character U+10FE00 + `b`.
+
+## Reused inode numbers
+A disk such as ext4 gives a deleted file's inode number to a new one, which looks like a move. So if
+a file or folder has changed during the run, and its number was also seen at another path, the
+program opens it to read its birth time. If it was born after the old one's last change that a pass
+saw, it's a new one, and nothing moved. No other file is opened. A writer that holds a write lease on
+such a file is signaled to give it up, as by any open, and the program doesn't wait for that.
+
+Sometimes it can't tell, and then **it reports a move that may not have happened**:
+- The disk keeps no birth times, or Linux is older than 5.8.
+- The new entry can't be opened, as when it's unreadable, leased or gone already. That alone doesn't
+  flag it as `unreadable`.
+- The entry is neither a regular file nor a folder.
+- It was born in the same tick of the disk's clock as that last change, or its birth time is before
+  the run began or after its own change time, as when a file server's clock is behind.
 
 ## What's proved, and what's tested
 Proved, for any passes that were recorded:
@@ -64,4 +79,6 @@ file operation of a run, and beside real writers.
 
 All of it relies on the file system to keep inode numbers and to update the change time at each
 write and rename, as ext4, XFS, Btrfs and tmpfs do. A write through a memory mapping, or one that a
-network client's cache hides, may go unnoticed.
+network client's cache hides, may go unnoticed. It also relies on a file to keep its birth time, and
+on the clock not being set back during a run. A file that an overlay copies up as it's moved is born
+again, so it shows as `vanished` and `appeared`.

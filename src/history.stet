@@ -1,21 +1,31 @@
 // All the passes of one run, and the conclusion that's drawn from them.
+import ./births { Births }
 import ./moves { Move, find_moves, has_move, went }
 import ./passes { Pass, is_churn, is_match }
 import ./paths { PathId, Paths, is_in_branch }
 import ./verdicts { Verdict, count_settled, is_seen, is_whole, judge }
 
-pub type History { pub readonly paths: Paths, pub readonly passes: List<Pass> }
+pub type History {
+  pub readonly paths: Paths,
+  pub readonly births: Births,
+  pub readonly passes: List<Pass>,
+}
 
-pub fn History.new() -> History { History { paths: Paths.new(), passes: [] } }
+pub fn History.new() -> History {
+  History { paths: Paths.new(), births: Births.new(), passes: [] }
+}
 
-// Adds the pass that `read_next` makes, given the paths so far and the pass before.
-pub fn History.add_pass<E>(edit self, read_next: fn(edit Paths, Pass) -> Pass fails E) {
+// Adds the pass that `read_next` makes, given the paths and births so far, and the pass before.
+pub fn History.add_pass<E>(
+  edit self,
+  read_next: fn(edit Paths, edit Births, Pass) -> Pass fails E,
+) {
   claim if succeeds { @passes.size == old @passes.size + 1 }
 
   pass = if @passes.last() is some(previous) {
-    read_next(edit @paths, previous)
+    read_next(edit @paths, edit @births, previous)
   } else {
-    read_next(edit @paths, Pass.empty())
+    read_next(edit @paths, edit @births, Pass.empty())
   }
 
   @passes.push(pass)
@@ -71,11 +81,16 @@ fn is_better(these: [Verdict], those: [Verdict]) -> Bool {
 
 fn History.all_moves(self) -> List<Move> {
   claim every later in 1..@passes.size, from in 0..@paths.count(), to in 0..@paths.count() {
-    if went(@passes[later - 1], @passes[later], from, to) { has_move(result, later, from, to) }
+    if went(@births, @passes[later - 1], @passes[later], from, to) {
+      has_move(result, later, from, to)
+    }
   }
 
   var moves = List<Move>()
-  for later in 1..@passes.size { moves.append(find_moves(@passes, later, @paths.count())) }
+  for later in 1..@passes.size {
+    moves.append(find_moves(@births, @passes, later, @paths.count()))
+  }
+
   moves
 }
 
@@ -131,7 +146,7 @@ spec fn History.unsettles_both_ends_of_moves(self, conclusion: Conclusion) -> Bo
   if conclusion.later < 1 or conclusion.verdicts.size != parents.size { return false }
 
   every later in conclusion.later..@passes.size, from in 0..parents.size, to in 0..parents.size {
-    if went(@passes[later - 1], @passes[later], from, to) {
+    if went(@births, @passes[later - 1], @passes[later], from, to) {
       every top in 0..parents.size {
         if is_in_branch(parents, from, top) or is_in_branch(parents, to, top) {
           conclusion.verdicts[top] is not :settled

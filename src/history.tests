@@ -92,7 +92,7 @@ fn is_within(path: Str, top: Str) -> Bool {
 fn history_of(listings: [Listing]) -> History {
   var history = History.new()
   for listing in listings {
-    history.add_pass((edit paths, previous) => {
+    history.add_pass((edit paths, edit _births, previous) => {
       var pass = Pass.empty()
       for path, node in listing {
         var id = root

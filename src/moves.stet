@@ -1,5 +1,6 @@
-// Finds the files and folders that moved, by following identities from one pass to the next.
-import ./passes { Identity, Pass, Sighting, Stamp, is_churn }
+// Finds the files and folders that moved, by following each from one pass to the next.
+import ./births { Births, Life }
+import ./passes { Pass, Sighting, Stamp, is_churn }
 import ./paths { PathId }
 
 // A list has several paths if the file has hard links, or if one pass saw it on both sides of its
@@ -9,20 +10,21 @@ pub data Move {
   was_at: List<PathId>,
   now_at: List<PathId>,
   // Whether its size and modification time were the same everywhere. If not, it was also written
-  // to, or else it was deleted and a new file got its inode number, which looks just the same.
+  // to, or else it was deleted and a new file got its inode number, and no birth time showed it.
   is_intact: Bool,
 }
 
-pub spec fn is_at(pass: Pass, id: PathId, file: Identity) -> Bool {
-  pass.at(id).stamp() is some(stamp) and stamp.identity == file
+pub spec fn is_at(births: Births, pass: Pass, id: PathId, file: Life) -> Bool {
+  pass.at(id).stamp() is some(stamp) and births.life_of(stamp) == file
 }
 
 // One pass saw a file at `from` and the next saw it at `to`. Two hard links that both stayed where
 // they were don't count.
-pub spec fn went(earlier: Pass, later: Pass, from: PathId, to: PathId) -> Bool {
+pub spec fn went(births: Births, earlier: Pass, later: Pass, from: PathId, to: PathId) -> Bool {
   earlier.at(from).stamp() is some(stamp)
-    and is_at(later, to, stamp.identity)
-    and not (is_at(later, from, stamp.identity) and is_at(earlier, to, stamp.identity))
+    and is_at(births, later, to, births.life_of(stamp))
+    and not (is_at(births, later, from, births.life_of(stamp))
+      and is_at(births, earlier, to, births.life_of(stamp)))
 }
 
 pub spec fn has_move(moves: [Move], later: Int, from: PathId, to: PathId) -> Bool {
@@ -32,26 +34,28 @@ pub spec fn has_move(moves: [Move], later: Int, from: PathId, to: PathId) -> Boo
 }
 
 // Returns the moves that the pass at `later` brought to light. There are `count` paths.
-pub fn find_moves(passes: [Pass], later: Size, count: Size) -> List<Move> {
+pub fn find_moves(births: Births, passes: [Pass], later: Size, count: Size) -> List<Move> {
   require 1 <= later < passes.size
   claim every from in 0..count, to in 0..count {
-    if went(passes[later - 1], passes[later], from, to) { has_move(result, later, from, to) }
+    if went(births, passes[later - 1], passes[later], from, to) {
+      has_move(result, later, from, to)
+    }
   }
 
-  suspects = restless_files(passes[later - 1], passes[later], count)
-  now = locate(suspects, passes[later], count)
-  before = locate(suspects, passes[later - 1], count)
+  files = restless_files(births, passes[later - 1], passes[later], count)
+  now = locate(births, files, passes[later], count)
+  before = locate(births, files, passes[later - 1], count)
 
   // A pass misses a file that moves from a folder that it has yet to read to one that it has read.
   // So a file that the last pass didn't see is looked for in the one before.
-  long_before = if later >= 2 { locate(suspects, passes[later - 2], count) } else { Map() }
+  long_before = if later >= 2 { locate(births, files, passes[later - 2], count) } else { Map() }
 
   var moves = List<Move>()
-  for file in suspects {
+  for file in files {
     invariant every from in 0..count, to in 0..count {
-      if went(passes[later - 1], passes[later], from, to)
+      if went(births, passes[later - 1], passes[later], from, to)
           and passes[later - 1].at(from).stamp() is some(stamp)
-          and not _rest.has(stamp.identity) {
+          and not _rest.has(births.life_of(stamp)) {
         has_move(moves, later, from, to)
       }
     }
@@ -69,18 +73,18 @@ pub fn find_moves(passes: [Pass], later: Size, count: Size) -> List<Move> {
 
 // The files at the paths that differ. Only these can have moved, and leaving out the rest keeps a
 // quiet folder that's mounted in two places from looking like a move.
-fn restless_files(earlier: Pass, later: Pass, count: Size) -> Set<Identity> {
-  claim every id in 0..count, file: Identity {
-    if is_at(earlier, id, file) != is_at(later, id, file) { result.has(file) }
+fn restless_files(births: Births, earlier: Pass, later: Pass, count: Size) -> Set<Life> {
+  claim every id in 0..count, file: Life {
+    if is_at(births, earlier, id, file) != is_at(births, later, id, file) { result.has(file) }
   }
 
-  var files = Set<Identity>()
+  var files = Set<Life>()
   for id in 0..count {
     before = earlier.at(id)
     after = later.at(id)
     if not is_churn(before, after) { continue }
-    if before.stamp() is some(stamp) { files.add(stamp.identity) }
-    if after.stamp() is some(stamp) { files.add(stamp.identity) }
+    if before.stamp() is some(stamp) { files.add(births.life_of(stamp)) }
+    if after.stamp() is some(stamp) { files.add(births.life_of(stamp)) }
   }
 
   files
@@ -89,22 +93,22 @@ fn restless_files(earlier: Pass, later: Pass, count: Size) -> Set<Identity> {
 // Where one pass saw one file, in the order of the paths' numbers, and what it saw there.
 data Places { ids: List<PathId> = [], stamps: List<Stamp> = [] }
 
-fn locate(files: Set<Identity>, pass: Pass, count: Size) -> Map<Identity, Places> {
-  claim every id in 0..count, file: Identity {
+fn locate(births: Births, files: Set<Life>, pass: Pass, count: Size) -> Map<Life, Places> {
+  claim every id in 0..count, file: Life {
     (result.get(file) is some(places) and places.ids.has(id))
-      == (files.has(file) and is_at(pass, id, file))
+      == (files.has(file) and is_at(births, pass, id, file))
   }
 
-  var found = Map<Identity, Places>()
+  var found = Map<Life, Places>()
   for id in 0..count {
-    invariant every other in 0..count, file: Identity {
+    invariant every other in 0..count, file: Life {
       (found.get(file) is some(places) and places.ids.has(other))
-        == (other < id and files.has(file) and is_at(pass, other, file))
+        == (other < id and files.has(file) and is_at(births, pass, other, file))
     }
 
     sighting = pass.at(id)
-    if sighting.stamp() is some(stamp) and files.has(stamp.identity) {
-      edit places = found.get_or_insert(stamp.identity, Places {})
+    if sighting.stamp() is some(stamp) and files.has(births.life_of(stamp)) {
+      edit places = found.get_or_insert(births.life_of(stamp), Places {})
       places.ids.push(id)
       places.stamps.push(stamp)
     }

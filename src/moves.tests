@@ -2,7 +2,7 @@ import ./samples { pass_of, stamp }
 
 // Each row is what one pass saw at three paths. Returns the moves that the last one revealed.
 fn moves_in(rows: [[Sighting; 3]]) -> List<(List<PathId>, List<PathId>)> {
-  find_moves(rows.map(row => pass_of(row)), rows.size - 1, 3)
+  find_moves(Births.new(), rows.map(row => pass_of(row)), rows.size - 1, 3)
     .map(move => (move.was_at, move.now_at))
 }
 
@@ -53,6 +53,6 @@ test "a move is intact only if the file wasn't written to" {
   size = each(0, 9)
   first = pass_of([file(0)])
   second = pass_of([:absent, :found(Stamp { ..stamp(7, 1), size })])
-  expect find_moves([first, second], 1, 2)
+  expect find_moves(Births.new(), [first, second], 1, 2)
     == [Move { later: 1, was_at: [0], now_at: [1], is_intact: size == 0 }]
 }

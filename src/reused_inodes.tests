@@ -129,7 +129,7 @@ fn survey_beside(turns: Turns) -> History {
 fn without_reuse(reused: History) -> History {
   var history = History.new()
   for seen in reused.passes {
-    history.add_pass((edit paths, previous) => {
+    history.add_pass((edit paths, edit _births, previous) => {
       paths = reused.paths
       var pass = Pass.empty()
       for id in 0..paths.count() {

@@ -1,8 +1,10 @@
 // Repeats passes over a tree until two in a row agree, or the limit is reached.
+import system { FileTime }
 import tasks
 import ./history { History }
 import ./passes { Pass }
 import ./paths { root }
+import ./suspects { Suspects }
 import ./walk
 
 pub type PassLimit = Int where it >= 2
@@ -33,17 +35,22 @@ pub fn survey(top: Path, limit: PassLimit, pause: Duration) -> History {
   claim if succeeds { 2 <= result.passes.size <= limit }
   claim if succeeds { result.is_quiet() or result.passes.size == limit }
 
-  var history = History.new()
-  history.add_pass((edit paths, previous) => walk.read_pass(top, edit paths, previous))
+  // A file's times can be up to a tick behind the clock.
+  var history = History.new(), suspects = Suspects.new(FileTime.of(Clock.now() - fine_tick * 2))
+  history.add_pass((edit paths, edit births, previous) => {
+    walk.read_pass(top, edit paths, edit births, edit suspects, previous)
+  })
 
   while history.passes.size < limit and not history.is_quiet() {
     // Nothing cancels this task, so it always sleeps in full.
     _ = tasks.sleep(max(pause, shortest_pause(history)))
-    history.add_pass((edit paths, previous) => walk.read_pass(top, edit paths, previous) catch e {
-      // A writer may be swapping the top folder, which is churn like any other.
-      var pass = Pass.empty()
-      pass.record(root, walk.after_failure(e.reason), previous)
-      pass
+    history.add_pass((edit paths, edit births, previous) => {
+      walk.read_pass(top, edit paths, edit births, edit suspects, previous) catch e {
+        // A writer may be swapping the top folder, which is churn like any other.
+        var pass = Pass.empty()
+        pass.record(root, walk.after_failure(e.reason), previous)
+        pass
+      }
     })
   }
 

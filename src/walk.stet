@@ -5,10 +5,13 @@
 // deep inside, and reads a folder's metadata before its names.
 import file_details
 import io
-import system { FsError }
-import unix { Metadata }
+import system { FileTime, FsError, OpenFile }
+import tasks
+import unix { FileInfo, Metadata }
+import ./births { Births }
 import ./passes { Identity, Pass, Sighting, Stamp }
 import ./paths { PathId, Paths, root }
+import ./suspects { Suspects }
 
 // So that a deep tree doesn't run out of handles, only this many of the innermost folders stay
 // open, and one in this many of the others.
@@ -24,9 +27,16 @@ type Level {
 }
 
 // Fails only if the top folder can't be listed.
-pub fn read_pass(top: Path, edit paths: Paths, previous: Pass) -> Pass uses files.read {
+pub fn read_pass(
+  top: Path,
+  edit paths: Paths,
+  edit births: Births,
+  edit suspects: Suspects,
+  previous: Pass,
+) -> Pass uses files.read, tasks {
   var pass = Pass.empty(), trail = List<Level>()
   trail.push(enter(io.Folder.open_to_read(top), root, "."))
+  note_birth(trail[0], root, ".", trail[0].stamp, edit births, edit suspects)
   pass.record(root, :found(trail[0].stamp), previous)
 
   while not trail.is_empty() {
@@ -38,6 +48,10 @@ pub fn read_pass(top: Path, edit paths: Paths, previous: Pass) -> Pass uses file
 
     id = paths.add(trail[innermost].id, name)
     sighting = visit(edit trail, id, name) catch e { after_failure(e.reason) }
+    if sighting is :found(stamp) and sighting != previous.at(id) {
+      note_birth(trail[trail.size - 1], id, name, stamp, edit births, edit suspects)
+    }
+
     pass.record(id, sighting, previous)
   }
 
@@ -88,6 +102,43 @@ fn reopen_innermost(edit trail: List<Level>) {
 
     trail[depth].folder = folder
   }
+}
+
+// Reads a suspect's birth time at once, since it may soon be gone. `innermost` is the entry itself
+// if that's a folder, and otherwise the folder that it's in.
+fn note_birth(
+  innermost: Level,
+  id: PathId,
+  name: Str,
+  stamp: Stamp,
+  edit births: Births,
+  edit suspects: Suspects,
+) {
+  if not suspects.note(id, stamp) { return }
+
+  folder = innermost.folder else panic("the innermost folder was just visited")
+  born = match stamp.identity.kind {
+    :folder => birth_of(folder.handle)
+    // The entry has been examined, so a failure here only leaves its birth unknown.
+    :file => birth_of_file(folder, name, stamp.identity) catch _ { none }
+    else => none
+  }
+
+  if born is some(time) and suspects.is_telling(time, stamp) { births.add(stamp.identity, time) }
+}
+
+fn birth_of_file(folder: io.Folder, name: Str, identity: Identity) -> FileTime? {
+  // Without the limit, this would wait for a writer to give up its lease on the file.
+  file = tasks.limit_waits(0s, () => folder.open(name))
+
+  // Another file may have taken the name meanwhile.
+  if stamp_of(file_details.metadata_of(file)).identity != identity { return none }
+  birth_of(file.handle)
+}
+
+fn birth_of(handle: OpenFile) -> FileTime? {
+  :ok(details) = FileInfo.id_of(handle) else return none
+  FileTime.from_nanos(try details.created)
 }
 
 // Some failures only mean that a writer removed or replaced the entry between two calls.

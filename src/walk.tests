@@ -13,6 +13,11 @@ fn make_tree() {
   file_details.make_symlink("../outside", "tree/link")
 }
 
+fn read_tree(top: Path, edit paths: Paths, previous: Pass) -> Pass {
+  var births = Births.new(), suspects = Suspects.new(FileTime.from_nanos(0))
+  read_pass(top, edit paths, edit births, edit suspects, previous)
+}
+
 fn describe(sighting: Sighting) -> Text {
   match sighting {
     :found(stamp) => stamp.identity.kind.name
@@ -24,7 +29,7 @@ fn describe(sighting: Sighting) -> Text {
 
 fn list_tree() -> List<Text> {
   var paths = Paths.new()
-  pass = read_pass("tree", edit paths, Pass.empty())
+  pass = read_tree("tree", edit paths, Pass.empty())
   texts = paths.texts()
   List.filled_by(texts.size, id => "{texts[id]}: {describe(pass.at(id))}")
 }
@@ -43,21 +48,21 @@ test "a pass goes on past a folder that it can't list" {
 test "a pass fails if the top isn't a folder" {
   make_tree()
   var paths = Paths.new()
-  expect read_pass("nowhere", edit paths, Pass.empty()) fails io.Error { reason: :missing, .. }
-  expect read_pass("tree/a/x", edit paths, Pass.empty()) fails io.Error { reason: :not_folder, .. }
+  expect read_tree("nowhere", edit paths, Pass.empty()) fails io.Error { reason: :missing, .. }
+  expect read_tree("tree/a/x", edit paths, Pass.empty()) fails io.Error { reason: :not_folder, .. }
 }
 
 test "a change that keeps the size and puts the time back is still noticed" {
   make_tree()
   var paths = Paths.new()
-  first = read_pass("tree", edit paths, Pass.empty())
+  first = read_tree("tree", edit paths, Pass.empty())
   x = paths.texts().find("a/x") else panic("the pass saw a/x")
   before = file_details.metadata("tree/a/x", follow: false) else panic("a/x was just made")
 
   _ = tasks.sleep(1s)
   io.open_to_write("tree/a/x").write_at(0, "HELLO")
   file_details.set_times("tree/a/x", before.modified, before.accessed)
-  second = read_pass("tree", edit paths, first)
+  second = read_tree("tree", edit paths, first)
 
   for id in 0..paths.count() {
     expect compare(first.at(id), second.at(id)) == if id == x { :changed } else { :matched }

@@ -1,0 +1,30 @@
+// Tells apart the files that have had one inode number, by when they were born.
+//
+// A file's change time is never before its own birth, nor after that of the next file to get its
+// number. So a birth divides all the sightings of a number, even those of a file that's gone.
+import system { FileTime }
+import ./passes { Identity, Stamp }
+
+// One file or folder, as far as the known births tell. `born` is the last of them that isn't after
+// its change time.
+pub data Life { identity: Identity, born: FileTime? }
+
+pub type Births { times: Map<Identity, List<FileTime>> }
+
+pub fn Births.new() -> Births { Births { times: Map() } }
+
+pub fn Births.add(edit self, identity: Identity, born: FileTime) {
+  @times.get_or_insert(identity, []).push_unique(born)
+}
+
+pub fn Births.life_of(self, stamp: Stamp) -> Life {
+  var life = Life { identity: stamp.identity, born: none }
+  times = @times.get(stamp.identity) else return life
+  for born in times {
+    if born <= stamp.changed and not (life.born is some(latest) and latest >= born) {
+      life.born = born
+    }
+  }
+
+  life
+}
