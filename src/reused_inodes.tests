@@ -40,6 +40,7 @@ type BusyDisk {
   turns_left: List<Writes>,        // with the next one last
   made: Map<Int, Making> = Map(),  // by inode number
   next_serial: Int = 1000,         // above every inode number
+  id_answer: FileInfo.id_of?,      // given in place of every true birth time
 }
 
 BusyDisk is FileInfo {
@@ -60,6 +61,8 @@ BusyDisk is FileInfo {
   }
 
   fn id_of(self, file: OpenFile) -> FileInfo.id_of {
+    _ = FileInfo.id_of(file)  // A test sees only the calls that are passed on.
+    if @id_answer is some(answer) { return answer }
     :ok(metadata) = FileInfo.stat_of(file) else panic("an open file can be examined")
     :ok(FileIdentity { mount: 1, created: @made.get(metadata.inode)?.time })
   }
@@ -116,9 +119,9 @@ fn BusyDisk.note_making(edit self, spot: Spot) {
   @next_serial += 1
 }
 
-fn survey_beside(turns: Turns) -> History {
+fn survey_beside(turns: Turns, id_answer: FileInfo.id_of? = none) -> History {
   for name in ["a", "b", "c"] { io.make_folders("tree/{name}") }
-  var disk = BusyDisk { turns_left: turns.reversed() }
+  var disk = BusyDisk { turns_left: turns.reversed(), id_answer }
   for write in [Write.make(:a_x), :make_folder(:a_y), :make(:b_x)] { disk.apply(write) }
 
   _ = tasks.sleep(1500ms)
@@ -150,7 +153,7 @@ fn blur(verdict: Verdict) -> Verdict {
   if verdict is :replaced { :changed } else { verdict }
 }
 
-fn check(turns: Turns) {
+test "reusing inode numbers changes no conclusion" (turns: Turns) {
   history = survey_beside(turns)
   (got, expected) = (history.conclude(), without_reuse(history).conclude())
   expect got.moves == expected.moves
@@ -158,4 +161,42 @@ fn check(turns: Turns) {
   expect got.verdicts.map(blur) == expected.verdicts.map(blur)
 }
 
-test "reusing inode numbers changes no conclusion" (turns: Turns) { check(turns) }
+fn in_first_pause(writes: Writes) -> Turns { [[], [], [], writes] }
+
+fn moves_of(history: History) -> List<Text> {
+  texts = history.paths.texts()
+  history.conclude().moves.map(move => {
+    "{move.was_at.map(id => texts[id]).join(" ")} to {move.now_at.map(id => texts[id]).join(" ")}"
+  })
+}
+
+test "a number that's reused within the first pass is no move" {
+  expect moves_of(survey_beside([[], [:delete(:a_x), :make(:c_x)]])) == []
+}
+
+test "a new file is no move, though it has the name of one of the old one's links" {
+  turns: Turns = [[:link(:a_x, :c_x)], [], [], [:delete(:c_x), :make(:a_x)]]
+  expect moves_of(survey_beside(turns)) == []
+}
+
+fn born_at(created: Int?) -> FileInfo.id_of { :ok(FileIdentity { mount: 1, created }) }
+
+test "without a birth time, a reused number is a move, and nothing is unreadable" {
+  answer = each(born_at(none), :unsupported, :failed(:other))
+  history = survey_beside(in_first_pause([:delete(:a_x), :make(:c_x)]), answer)
+  expect moves_of(history) == ["a/x to c/x"]
+  expect history.passes.size == 3 and history.conclude().verdicts[0] is :settled
+}
+
+test "a birth time from a clock that was set back doesn't hide a move" {
+  // a/x was last changed at the start of the test, which is 1.5 s before the run.
+  answer = born_at(Fs.time + each(1_000_000_000, 3_600_000_000_000))
+  expect moves_of(survey_beside(in_first_pause([:move(:a_x, :c_x)]), answer)) == ["a/x to c/x"]
+}
+
+test "a birth time is read only where a number is seen at two paths" {
+  (write, count) =
+    each((Write.touch(:b_x), 0), (:make(:b_x), 0), (:make(:c_x), 0), (:move(:b_x, :c_x), 1))
+  _ = survey_beside(in_first_pause([write]))
+  expect FileInfo.id_of.calls.size == count
+}

@@ -69,6 +69,22 @@ test "a change that keeps the size and puts the time back is still noticed" {
   }
 }
 
+test "a file that can't be opened for its birth time is still found" {
+  make_tree()
+  file_details.make_hard_link("tree/a/x", "tree/twin")
+  file_details.chmod("tree/twin", 0)
+  expect list_tree().last() == "twin: file"
+  expect io.open("tree/twin") fails io.Error { reason: :denied, .. }
+}
+
+test "a file isn't given the birth time of another that took its name" {
+  make_tree()
+  moved = stamp_of(file_details.metadata("tree/a/x", follow: false) else panic("a/x was just made"))
+  io.save("tree/y", "")
+  expect birth_of_file(io.Folder.open_to_read("tree"), "y", moved.identity) is none
+  expect FileInfo.id_of never called
+}
+
 test "an entry that can't be examined is recorded, and the pass goes on" {
   make_tree()
   (reason, expected) = each((FsError.missing, "a: in flux"), (:other, "a: other"))

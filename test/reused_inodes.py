@@ -1,6 +1,7 @@
 #!/usr/bin/env python3
 # Runs the built program while a writer deletes entries and makes new ones with their inode numbers.
 import ctypes
+import fcntl
 import json
 import os
 import signal
@@ -43,14 +44,15 @@ def make_with_inode(path, old, make=append):
     raise NotReused
 
 
-def run_beside(writer, passes, folders=()):
+def run_beside(writer, passes, setup):
     """Runs the program on a new tree. The generator `writer` takes one turn in each pause."""
     os.chdir(tempfile.mkdtemp(dir=home))
-    for folder in ["a", "b", "logs", *folders]:
+    for folder in ["a", "b", "logs"]:
         os.makedirs(f"tree/{folder}")
     os.chdir("tree")
     append("a/x")
     append("logs/app")
+    setup()
 
     closed = watch(".", IN_CLOSE_NOWRITE)
     command = [os.environ["PROGRAM"], ".", "--passes", str(passes), "--pause", "1s"]
@@ -67,7 +69,7 @@ def run_beside(writer, passes, folders=()):
     finally:
         run.kill()
 
-    assert run.returncode == 1
+    assert run.returncode == (0 if report["all_settled"] else 1)
     return {
         "agreed": report["agreed_passes"],
         "settled": ", ".join(line["path"] for line in report["settled"]),
@@ -76,10 +78,10 @@ def run_beside(writer, passes, folders=()):
     }
 
 
-def check(writer, passes, folders=(), **expected):
+def check(writer, passes, setup=lambda: None, **expected):
     for _ in range(10):
         try:
-            got = run_beside(writer, passes, folders)
+            got = run_beside(writer, passes, setup)
         except NotReused:
             continue
         assert got == {"agreed": [1, 2], "moves": []} | expected, f"{writer.__name__}: {got}"
@@ -128,8 +130,34 @@ def new_folder():
     yield
 
 
+def new_pipe():
+    old = os.stat("a/x")
+    os.remove("a/x")
+    make_with_inode("b/y", old, os.mkfifo)
+    os.utime("b/y", ns=(0, 0))
+    yield
+
+
+def moved_under_a_lease():
+    """The lease outlasts the run, which times out if it waits."""
+    os.rename("a/x", "b/y")
+    append("b/y")
+    with open("b/y", "a") as file:
+        fcntl.fcntl(file, fcntl.F_SETLEASE, fcntl.F_WRLCK)
+        yield
+
+
+def written_under_a_lease():
+    with open("a/x", "ab", buffering=0) as file:
+        fcntl.fcntl(file, fcntl.F_SETLEASE, fcntl.F_WRLCK)
+        file.write(b"line\n")
+        yield
+        assert fcntl.fcntl(file, fcntl.F_GETLEASE) == fcntl.F_WRLCK, "the lease was broken"
+
+
 home = os.getcwd()
 signal.alarm(300)  # The wait for the end of a pass has no limit of its own.
+signal.signal(signal.SIGIO, signal.SIG_IGN)  # This asks for a lease back.
 MOVED = {
     "settled": "logs, logs/app",
     "flagged": ". unsettled_inside, a changed, a/x moved, b changed, b/y moved",
@@ -159,7 +187,18 @@ check(
 check(
     new_folder,
     2,
-    folders=["a/d"],
+    setup=lambda: os.mkdir("a/d"),
     settled="a/x, b, logs, logs/app",
     flagged=". unsettled_inside, a changed, a/d vanished, a/e appeared",
+)
+
+# A pipe is never opened, so there's no telling that it's new.
+check(new_pipe, 2, setup=lambda: (os.remove("a/x"), os.mkfifo("a/x")), **MOVED)
+check(moved_under_a_lease, 2, **MOVED)
+check(
+    written_under_a_lease,
+    3,
+    agreed=[2, 3],
+    settled="., a, a/x, b, logs, logs/app",
+    flagged="",
 )
