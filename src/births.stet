@@ -17,7 +17,19 @@ pub fn Births.add(edit self, identity: Identity, born: FileTime) {
   @times.get_or_insert(identity, []).push_unique(born)
 }
 
+spec fn Births.has(self, identity: Identity, born: FileTime) -> Bool {
+  @times.get(identity) is some(times) and times.has(born)
+}
+
 pub fn Births.life_of(self, stamp: Stamp) -> Life {
+  claim result.identity == stamp.identity
+  claim if result.born is some(born) { @has(stamp.identity, born) and born <= stamp.changed }
+  claim every born: FileTime {
+    if @has(stamp.identity, born) and born <= stamp.changed {
+      result.born is some(latest) and born <= latest
+    }
+  }
+
   var life = Life { identity: stamp.identity, born: none }
   times = @times.get(stamp.identity) else return life
   for born in times {
@@ -27,4 +39,12 @@ pub fn Births.life_of(self, stamp: Stamp) -> Life {
   }
 
   life
+}
+
+// Two sightings of one identity are taken for two files if and only if a birth lies between them.
+pub proof fn only_a_birth_divides(births: Births, one: Stamp, other: Stamp) {
+  claim (births.life_of(one) == births.life_of(other))
+    == (one.identity == other.identity and every born: FileTime {
+      if births.has(one.identity, born) { (born <= one.changed) == (born <= other.changed) }
+    })
 }

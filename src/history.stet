@@ -1,6 +1,6 @@
 // All the passes of one run, and the conclusion that's drawn from them.
 import ./births { Births }
-import ./moves { Move, find_moves, has_move, went }
+import ./moves { Move, find_moves, has_move, is_of_one_file, went }
 import ./passes { Pass, is_churn, is_match }
 import ./paths { PathId, Paths, is_in_branch }
 import ./verdicts { Verdict, count_settled, is_seen, is_whole, judge }
@@ -53,6 +53,7 @@ pub fn History.conclude(self) -> Conclusion {
   claim 1 <= result.later < @passes.size, result.verdicts.size == @paths.count()
   claim @settles_only_what_matched(result)
   claim @unsettles_both_ends_of_moves(result)
+  claim every move in result.moves { is_of_one_file(@births, @passes, move) }
 
   // Short of the whole tree, it's the most that any pair of passes settles.
   claim result.verdicts == @judge_pair(result.later, result.moves)
@@ -85,6 +86,8 @@ fn History.all_moves(self) -> List<Move> {
       has_move(result, later, from, to)
     }
   }
+
+  claim every move in result { is_of_one_file(@births, @passes, move) }
 
   var moves = List<Move>()
   for later in 1..@passes.size {

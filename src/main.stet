@@ -1,6 +1,7 @@
 // held-still DIR [--passes N] [--pause TIME]
 import cli
 import io
+import system { Disk, Fs }
 import ./report
 import ./survey { PassLimit, survey }
 import ./verdicts { count_settled, is_whole }
@@ -25,6 +26,9 @@ table Outcome    | code: u8 {
 }
 
 fn main() -> u8 {
+  // Files are opened for their birth times, but never read.
+  claim Fs.read never called, Disk.read_at never called, Disk.read_at_yielding never called
+
   options = cli.read<Options>("held-still") catch e { return cli.report(e) }
   history = survey(options.top.path(), options.passes, options.pause) catch e {
     return io.report(Outcome.cannot_start.code, "held-still: {e}")

@@ -33,6 +33,17 @@ pub spec fn has_move(moves: [Move], later: Int, from: PathId, to: PathId) -> Boo
   }
 }
 
+// All of the move's paths held one and the same file, so a deleted file isn't paired with a new
+// one.
+pub spec fn is_of_one_file(births: Births, passes: [Pass], move: Move) -> Bool {
+  later = move.later
+  1 <= later < passes.size and any file: Life {
+    move.now_at.all(id => is_at(births, passes[later], id, file))
+      and (move.was_at.all(id => is_at(births, passes[later - 1], id, file))
+        or (later >= 2 and move.was_at.all(id => is_at(births, passes[later - 2], id, file))))
+  }
+}
+
 // Returns the moves that the pass at `later` brought to light. There are `count` paths.
 pub fn find_moves(births: Births, passes: [Pass], later: Size, count: Size) -> List<Move> {
   require 1 <= later < passes.size
@@ -41,6 +52,8 @@ pub fn find_moves(births: Births, passes: [Pass], later: Size, count: Size) -> L
       has_move(result, later, from, to)
     }
   }
+
+  claim every move in result { is_of_one_file(births, passes, move) }
 
   files = restless_files(births, passes[later - 1], passes[later], count)
   now = locate(births, files, passes[later], count)
@@ -98,6 +111,8 @@ fn locate(births: Births, files: Set<Life>, pass: Pass, count: Size) -> Map<Life
     (result.get(file) is some(places) and places.ids.has(id))
       == (files.has(file) and is_at(births, pass, id, file))
   }
+
+  claim every file, places in result { places.ids.all(id => is_at(births, pass, id, file)) }
 
   var found = Map<Life, Places>()
   for id in 0..count {
