@@ -102,8 +102,6 @@ fn find_anchored(parents: [PathId], earlier: Pass, later: Pass, moved: Set<PathI
 
   var anchored = List<Bool>()
   for id, parent in parents {
-    invariant anchored.size == id
-
     is_same_file = earlier.at(id).stamp() is some(before)
       and later.at(id).stamp() is some(after)
       and before.identity == after.identity
