@@ -63,22 +63,26 @@ Proved, for any passes that were recorded:
 - A path is settled only if it matched in the two passes, and all that they saw below it is settled.
 - If one pass saw a file at one path and the next saw it moved to another, no branch with either
   path is settled, unless both of the agreed passes come after the first of those.
+- No move joins a file with one that has its inode number but a recorded birth after that file's
+  change time. Only such a birth makes two sightings of one number, disk and kind into two files.
 - Nothing is settled below a folder that was replaced or found to have moved.
 - A path that matched is flagged only for something unsettled in it, or because it or a folder above
   it was found to have moved or wasn't the same file in both passes.
 - Short of the whole tree, no other pair of consecutive passes settles more paths.
 - Each recorded path goes in exactly one of the two lists.
-- It never makes more passes than `--passes`.
+- It never makes more passes than `--passes`, and never reads a file's contents.
 
 Checked at run time: it can't write any file, or read outside the tree.
 
-Only tested: reading the tree from the disk, the length of the pause, noticing a move that a pass
-missed or saw twice, not taking other changes for moves, the restless folders and the JSON. That no
-file is listed twice or lost from a settled branch is tested against a model, with a move at each
-file operation of a run, and beside real writers.
+Only tested: reading the tree from the disk, choosing which birth times to read and reading them, the
+length of the pause, noticing a move that a pass missed or saw twice, not taking other changes for
+moves, the restless folders and the JSON. That no file is listed twice or lost from a settled branch
+is tested against a model, with a move at each file operation of a run, and beside real writers. That
+reused inode numbers change neither the moves nor the manifest is tested with generated writers on a
+simulated disk, and with set cases on a real one.
 
 All of it relies on the file system to keep inode numbers and to update the change time at each
 write and rename, as ext4, XFS, Btrfs and tmpfs do. A write through a memory mapping, or one that a
 network client's cache hides, may go unnoticed. It also relies on a file to keep its birth time, and
 on the clock not being set back during a run. A file that an overlay copies up as it's moved is born
-again, so it shows as `vanished` and `appeared`.
+again, so it may show as `vanished` and `appeared`.
