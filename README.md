@@ -63,8 +63,8 @@ Proved, for any passes that were recorded:
 - A path is settled only if it matched in the two passes, and all that they saw below it is settled.
 - If one pass saw a file at one path and the next saw it moved to another, no branch with either
   path is settled, unless both of the agreed passes come after the first of those.
-- No move joins a file with one that has its inode number but a recorded birth after that file's
-  change time. Only such a birth makes two sightings of one number, disk and kind into two files.
+- No move joins two sightings if a file is recorded as born with their inode number between their
+  change times. Nothing else makes one number, on one disk and of one kind, count as two files.
 - Nothing is settled below a folder that was replaced or found to have moved.
 - A path that matched is flagged only for something unsettled in it, or because it or a folder above
   it was found to have moved or wasn't the same file in both passes.
