@@ -1,7 +1,7 @@
 // All the passes of one run, and the conclusion that's drawn from them.
 import ./births { Births }
 import ./moves { Move, find_moves, has_move, is_of_one_file, went }
-import ./passes { Pass, is_churn, is_match }
+import ./passes { Pass, agree, has_churn, is_match }
 import ./paths { PathId, Paths, is_in_branch }
 import ./verdicts { Verdict, count_settled, is_seen, is_whole, judge }
 
@@ -21,6 +21,7 @@ pub fn History.add_pass<E>(
   read_next: fn(edit Paths, edit Births, Pass) -> Pass fails E,
 ) {
   claim if succeeds { @passes.size == old @passes.size + 1 }
+  claim (old @passes).is_prefix_of(@passes)
 
   pass = if @passes.last() is some(previous) {
     read_next(edit @paths, edit @births, previous)
@@ -33,12 +34,15 @@ pub fn History.add_pass<E>(
 
 // Whether the last two passes saw no writer at work, so that there's no reason for another.
 pub fn History.is_quiet(self) -> Bool {
-  [.., earlier, later] = @passes else return false
-  for id in 0..@paths.count() {
-    if is_churn(earlier.at(id), later.at(id)) { return false }
-  }
+  claim result == @agreed_at(@passes.size - 1)
 
-  true
+  [.., earlier, later] = @passes else return false
+  not has_churn(earlier, later)
+}
+
+// The pass at this index agreed with the one before it.
+pub spec fn History.agreed_at(self, later: Int) -> Bool {
+  1 <= later < @passes.size and agree(@passes[later - 1], @passes[later])
 }
 
 pub data Conclusion {

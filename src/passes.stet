@@ -88,5 +88,28 @@ fn is_replaced(earlier: Sighting, later: Sighting) -> Bool {
 
 // Whether a writer was at work. Failing twice in the same way isn't churn, and nor is it a match.
 pub fn is_churn(earlier: Sighting, later: Sighting) -> Bool {
+  claim result == not is_still(earlier, later)
+
   earlier != later or later is :in_flux
+}
+
+// It matched, or neither pass saw it, or both failed to read it in the same way.
+pub spec fn is_still(earlier: Sighting, later: Sighting) -> Bool {
+  is_match(earlier, later)
+    or (earlier is :absent and later is :absent)
+    or (earlier is :unreadable(first) and later is :unreadable(second) and first == second)
+}
+
+pub spec fn agree(earlier: Pass, later: Pass) -> Bool {
+  every id: PathId { is_still(earlier.at(id), later.at(id)) }
+}
+
+pub fn has_churn(earlier: Pass, later: Pass) -> Bool {
+  claim result == not agree(earlier, later)
+
+  for id in 0..max(earlier.sightings.size, later.sightings.size) {
+    if is_churn(earlier.at(id), later.at(id)) { return true }
+  }
+
+  false
 }

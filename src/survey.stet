@@ -18,6 +18,12 @@ const coarse_tick = 2s
 // a file that's still being written for one that's holding still. Waiting out the tick rules that
 // out.
 fn shortest_pause(history: History) -> Duration {
+  claim result >= 20ms
+  claim (result >= 2010ms)
+    == (history.passes.last() is some(pass) and any id in 0..history.paths.count() {
+      pass.at(id) is :found(stamp) and stamp.changed.subsecond_nanos == 0
+    })
+
   last = history.passes.last() else panic("a pause follows a pass")
   for id in 0..history.paths.count() {
     sighting = last.at(id)
@@ -33,7 +39,16 @@ fn shortest_pause(history: History) -> Duration {
 pub fn survey(top: Path, limit: PassLimit, pause: Duration) -> History {
   claim walk.read_pass.calls.size <= limit
   claim if succeeds { 2 <= result.passes.size <= limit }
-  claim if succeeds { result.is_quiet() or result.passes.size == limit }
+  claim if succeeds { walk.read_pass.calls.size == result.passes.size }
+
+  // It stops as soon as two passes agree, and short of the limit it stops for nothing else.
+  claim if succeeds {
+    every later in 1..result.passes.size - 1 { not result.agreed_at(later) }
+  }
+
+  claim if succeeds {
+    result.agreed_at(result.passes.size - 1) or result.passes.size == limit
+  }
 
   // A file's times can be up to a tick behind the clock.
   var history = History.new(), suspects = Suspects.new(FileTime.of(Clock.now() - fine_tick * 2))
