@@ -2,6 +2,7 @@
 import cli
 import io
 import system { Disk, Fs }
+import unix { FileControl }
 import ./report
 import ./survey { PassLimit, survey }
 import ./verdicts { count_settled, is_whole }
@@ -28,6 +29,10 @@ table Outcome    | code: u8 {
 fn main() -> u8 {
   // Files are opened for their birth times, but never read.
   claim Fs.read never called, Disk.read_at never called, Disk.read_at_yielding never called
+
+  // It changes nothing, and takes no lock that a writer could have to wait for.
+  claim never uses files except [files.read]
+  claim Disk.lock never called, FileControl.flock never called
 
   options = cli.read<Options>("held-still") catch e { return cli.report(e) }
   history = survey(options.top.path(), options.passes, options.pause) catch e {

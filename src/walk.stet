@@ -61,6 +61,9 @@ pub fn read_pass(
 // The stamp is read after the names. So if it matches the pass before, the names are all that the
 // folder has had since then.
 fn enter(take folder: io.Folder, id: PathId, name: Str) -> Level {
+  claim before file_details.metadata_of { io.Folder.list_names returned _ }
+  claim if succeeds { file_details.metadata_of returned _ }
+
   var names_left = folder.list_names()
   names_left.reverse()
   stamp = stamp_of(file_details.metadata_of(folder))
