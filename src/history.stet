@@ -1,6 +1,7 @@
 // All the passes of one run, and the conclusion that's drawn from them.
-import ./births { Births }
-import ./moves { Move, find_moves, has_move, is_of_one_file, went }
+import ./births { Births, Life }
+import ./moves { Move, find_moves, has_move, is_move_of, is_of_one_file, went }
+import ./moving { is_seen_moving }
 import ./passes { Pass, agree, has_churn, is_match }
 import ./paths { PathId, Paths, is_in_branch }
 import ./verdicts { Verdict, count_settled, is_seen, is_whole, judge }
@@ -58,6 +59,12 @@ pub fn History.conclude(self) -> Conclusion {
   claim @settles_only_what_matched(result)
   claim @unsettles_both_ends_of_moves(result)
   claim every move in result.moves { is_of_one_file(@births, @passes, move) }
+  claim @are_the_moves(result.moves)
+
+  // However much it's written to, what stays at one path is in no move.
+  claim every move in result.moves, id in 0..@paths.count() {
+    if @keeps_to_itself(id) { not move.was_at.has(id) and not move.now_at.has(id) }
+  }
 
   // Short of the whole tree, it's the most that any pair of passes settles.
   claim result.verdicts == @judge_pair(result.later, result.moves)
@@ -66,6 +73,18 @@ pub fn History.conclude(self) -> Conclusion {
   }
 
   moves = @all_moves()
+  prove every move in moves, id in 0..@paths.count() {
+    if @keeps_to_itself(id) { not move.was_at.has(id) and not move.now_at.has(id) }
+  } by {
+    prove every file: Life {
+      if is_move_of(@births, @passes, @paths.count(), move, file) and @keeps_to_itself(id) {
+        not move.was_at.has(id) and not move.now_at.has(id)
+      }
+    } by {
+      a_move_takes_two_paths(self, move, file, id)
+    }
+  }
+
   var best = 1, verdicts = @judge_pair(best, moves)
   for later in 2..@passes.size {
     invariant 1 <= best < later, verdicts == @judge_pair(best, moves)
@@ -92,9 +111,22 @@ fn History.all_moves(self) -> List<Move> {
   }
 
   claim every move in result { is_of_one_file(@births, @passes, move) }
+  claim @are_the_moves(result)
 
   var moves = List<Move>()
   for later in 1..@passes.size {
+    invariant every move in moves {
+      any file: Life { is_move_of(@births, @passes, @paths.count(), move, file) }
+    }
+
+    invariant every done in 1..later, file: Life {
+      if is_seen_moving(@births, @passes, done, @paths.count(), file) {
+        any move in moves {
+          move.later == done and is_move_of(@births, @passes, @paths.count(), move, file)
+        }
+      }
+    }
+
     moves.append(find_moves(@births, @passes, later, @paths.count()))
   }
 
@@ -160,5 +192,42 @@ spec fn History.unsettles_both_ends_of_moves(self, conclusion: Conclusion) -> Bo
         }
       }
     }
+  }
+}
+
+// There's a move for each file that a pass saw moving, and for nothing else.
+spec fn History.are_the_moves(self, moves: [Move]) -> Bool {
+  count = @paths.count()
+  (every move in moves {
+    any file: Life { is_move_of(@births, @passes, count, move, file) }
+  })
+    and every later in 1..@passes.size, file: Life {
+      if is_seen_moving(@births, @passes, later, count, file) {
+        any move in moves {
+          move.later == later and is_move_of(@births, @passes, count, move, file)
+        }
+      }
+    }
+}
+
+// Nothing that a pass saw at this path was ever seen at another.
+spec fn History.keeps_to_itself(self, id: PathId) -> Bool {
+  every one in @passes, another in @passes, other in 0..@paths.count() {
+    if one.at(id) is :found(here) and another.at(other) is :found(there) {
+      other == id or here.identity != there.identity
+    }
+  }
+}
+
+proof fn a_move_takes_two_paths(history: History, move: Move, file: Life, id: PathId) {
+  require is_move_of(history.births, history.passes, history.paths.count(), move, file)
+  require history.keeps_to_itself(id)
+  claim not move.was_at.has(id) and not move.now_at.has(id)
+
+  if move.was_at.has(id) or move.now_at.has(id) {
+    prove every other in move.was_at { other == id }
+    prove every other in move.now_at { other == id }
+    prove if move.was_at.size >= 2 { move.was_at[0] < move.was_at[1] }
+    prove if move.now_at.size >= 2 { move.now_at[0] < move.now_at[1] }
   }
 }

@@ -1,5 +1,8 @@
 // Finds the files and folders that moved, by following each from one pass to the next.
 import ./births { Births, Life }
+import ./moving {
+  is_at, is_doubled, is_elsewhere, is_in, is_seen_moving, is_stirring, last_pass_with, paths_of,
+}
 import ./passes { Pass, Sighting, Stamp, is_churn }
 import ./paths { PathId }
 
@@ -12,10 +15,6 @@ pub data Move {
   // Whether its size and modification time were the same everywhere. If not, it was also written
   // to, or else it was deleted and a new file got its inode number, and no birth time showed it.
   is_intact: Bool,
-}
-
-pub spec fn is_at(births: Births, pass: Pass, id: PathId, file: Life) -> Bool {
-  pass.at(id).stamp() is some(stamp) and births.life_of(stamp) == file
 }
 
 // One pass saw a file at `from` and the next saw it at `to`. Two hard links that both stayed where
@@ -44,6 +43,20 @@ pub spec fn is_of_one_file(births: Births, passes: [Pass], move: Move) -> Bool {
   }
 }
 
+// The move has all the paths at which this file was last seen, and all at which it's seen now.
+pub spec fn is_move_of(
+  births: Births,
+  passes: [Pass],
+  count: Size,
+  move: Move,
+  file: Life,
+) -> Bool {
+  is_seen_moving(births, passes, move.later, count, file)
+    and move.was_at
+      == paths_of(births, last_pass_with(births, passes, move.later, count, file), count, file)
+    and move.now_at == paths_of(births, passes[move.later], count, file)
+}
+
 // Returns the moves that the pass at `later` brought to light. There are `count` paths.
 pub fn find_moves(births: Births, passes: [Pass], later: Size, count: Size) -> List<Move> {
   require 1 <= later < passes.size
@@ -54,6 +67,17 @@ pub fn find_moves(births: Births, passes: [Pass], later: Size, count: Size) -> L
   }
 
   claim every move in result { is_of_one_file(births, passes, move) }
+
+  // There's a move for each file that was seen moving, and for nothing else.
+  claim every move in result {
+    move.later == later and any file: Life { is_move_of(births, passes, count, move, file) }
+  }
+
+  claim every file: Life {
+    if is_seen_moving(births, passes, later, count, file) {
+      any move in result { is_move_of(births, passes, count, move, file) }
+    }
+  }
 
   files = restless_files(births, passes[later - 1], passes[later], count)
   now = locate(births, files, passes[later], count)
@@ -73,8 +97,32 @@ pub fn find_moves(births: Births, passes: [Pass], later: Size, count: Size) -> L
       }
     }
 
+    invariant every move in moves {
+      move.later == later and any each: Life { is_move_of(births, passes, count, move, each) }
+    }
+
+    invariant every done: Life {
+      if is_seen_moving(births, passes, later, count, done) and not _rest.has(done) {
+        any move in moves { is_move_of(births, passes, count, move, done) }
+      }
+    }
+
     was = before.get(file) else long_before.get(file) else Places {}
     is_now = now.get(file) else Places {}
+    spec last = last_pass_with(births, passes, later, count, file)
+    prove files.has(file)
+    prove before.has(file) == is_in(births, passes[later - 1], count, file)
+    prove if not is_in(births, last, count, file) { paths_of(births, last, count, file).is_empty() }
+    prove if not is_in(births, passes[later], count, file) {
+      paths_of(births, passes[later], count, file).is_empty()
+    }
+
+    prove are_places_of(was, births, last, count, file)
+    prove are_places_of(is_now, births, passes[later], count, file)
+    prove is_move(was, is_now) == is_seen_moving(births, passes, later, count, file) by {
+      tells_a_move(births, last, passes[later], count, file, was, is_now)
+    }
+
     if is_move(was, is_now) {
       is_intact = are_alike(was.stamps + is_now.stamps)
       moves.push(Move { later, was_at: was.ids, now_at: is_now.ids, is_intact })
@@ -89,6 +137,10 @@ pub fn find_moves(births: Births, passes: [Pass], later: Size, count: Size) -> L
 fn restless_files(births: Births, earlier: Pass, later: Pass, count: Size) -> Set<Life> {
   claim every id in 0..count, file: Life {
     if is_at(births, earlier, id, file) != is_at(births, later, id, file) { result.has(file) }
+  }
+
+  claim every file: Life {
+    result.has(file) == is_stirring(births, earlier, later, count, file)
   }
 
   var files = Set<Life>()
@@ -106,6 +158,15 @@ fn restless_files(births: Births, earlier: Pass, later: Pass, count: Size) -> Se
 // Where one pass saw one file, in the order of the paths' numbers, and what it saw there.
 data Places { ids: List<PathId> = [], stamps: List<Stamp> = [] }
 
+spec fn are_places_of(places: Places, births: Births, pass: Pass, count: Size, file: Life) -> Bool {
+  places.ids == paths_of(births, pass, count, file) and has_stamps_of(places, pass)
+}
+
+spec fn has_stamps_of(places: Places, pass: Pass) -> Bool {
+  places.stamps.size == places.ids.size
+    and every at, id in places.ids { pass.at(id).stamp() == places.stamps[at] }
+}
+
 fn locate(births: Births, files: Set<Life>, pass: Pass, count: Size) -> Map<Life, Places> {
   claim every id in 0..count, file: Life {
     (result.get(file) is some(places) and places.ids.has(id))
@@ -114,11 +175,32 @@ fn locate(births: Births, files: Set<Life>, pass: Pass, count: Size) -> Map<Life
 
   claim every file, places in result { places.ids.all(id => is_at(births, pass, id, file)) }
 
+  claim every file: Life {
+    result.has(file) == (files.has(file) and is_in(births, pass, count, file))
+  }
+
+  claim every file, places in result { are_places_of(places, births, pass, count, file) }
+
   var found = Map<Life, Places>()
   for id in 0..count {
+    invariant every file: Life {
+      found.has(file) == (files.has(file) and is_in(births, pass, id, file))
+    }
+
+    invariant every _, places in found { has_stamps_of(places, pass) }
+    invariant every file, places in found { places.ids == paths_of(births, pass, id, file) }
     invariant every other in 0..count, file: Life {
       (found.get(file) is some(places) and places.ids.has(other))
         == (other < id and files.has(file) and is_at(births, pass, other, file))
+    }
+
+    prove every file: Life {
+      paths_of(births, pass, id + 1, file)
+        == if is_at(births, pass, id, file) {
+          paths_of(births, pass, id, file) + [id]
+        } else {
+          paths_of(births, pass, id, file)
+        }
     }
 
     sighting = pass.at(id)
@@ -145,4 +227,31 @@ fn is_seen_twice(stamps: [Stamp]) -> Bool {
 
 fn are_alike(stamps: [Stamp]) -> Bool {
   stamps.all(stamp => stamp.size == stamps[0].size and stamp.modified == stamps[0].modified)
+}
+
+proof fn tells_a_move(
+  births: Births,
+  earlier: Pass,
+  later: Pass,
+  count: Size,
+  file: Life,
+  was: Places,
+  now: Places,
+) {
+  require are_places_of(was, births, earlier, count, file)
+  require are_places_of(now, births, later, count, file)
+  claim is_move(was, now)
+    == (is_elsewhere(births, earlier, later, count, file)
+      or is_doubled(births, earlier, count, file)
+      or is_doubled(births, later, count, file))
+
+  prove is_seen_twice(was.stamps) == is_doubled(births, earlier, count, file)
+  prove is_seen_twice(now.stamps) == is_doubled(births, later, count, file)
+  prove was.ids.is_empty() == not is_in(births, earlier, count, file)
+  prove now.ids.is_empty() == not is_in(births, later, count, file)
+  prove if every id in 0..count {
+    is_at(births, earlier, id, file) == is_at(births, later, id, file)
+  } {
+    paths_of(births, earlier, count, file) == paths_of(births, later, count, file)
+  }
 }

@@ -1,0 +1,99 @@
+// What it means for a file to be seen moving, in terms of the passes alone. Only claims use this.
+import ./births { Births, Life }
+import ./passes { Pass, is_still }
+import ./paths { PathId }
+
+pub spec fn is_at(births: Births, pass: Pass, id: PathId, file: Life) -> Bool {
+  pass.at(id).stamp() is some(stamp) and births.life_of(stamp) == file
+}
+
+// The pass at `later` shows that this file moved. It's at other paths than it last was, or it or
+// the pass that last saw the file has it at more paths than it has names.
+pub spec fn is_seen_moving(
+  births: Births,
+  passes: [Pass],
+  later: Int,
+  count: Size,
+  file: Life,
+) -> Bool {
+  if not (1 <= later < passes.size) { return false }
+
+  before = last_pass_with(births, passes, later, count, file)
+  now = passes[later]
+  is_stirring(births, passes[later - 1], now, count, file)
+    and (is_elsewhere(births, before, now, count, file)
+      or is_doubled(births, before, count, file)
+      or is_doubled(births, now, count, file))
+}
+
+// The pass before `later`, or the one before that if it missed the file.
+pub spec fn last_pass_with(
+  births: Births,
+  passes: [Pass],
+  later: Int,
+  count: Size,
+  file: Life,
+) -> Pass {
+  require 1 <= later < passes.size
+
+  if later == 1 or is_in(births, passes[later - 1], count, file) {
+    passes[later - 1]
+  } else {
+    passes[later - 2]
+  }
+}
+
+pub spec fn is_in(births: Births, pass: Pass, count: Size, file: Life) -> Bool {
+  any id in 0..count { is_at(births, pass, id, file) }
+}
+
+// The two passes differ at one of the file's paths.
+pub spec fn is_stirring(
+  births: Births,
+  earlier: Pass,
+  later: Pass,
+  count: Size,
+  file: Life,
+) -> Bool {
+  any id in 0..count {
+    (is_at(births, earlier, id, file) or is_at(births, later, id, file))
+      and not is_still(earlier.at(id), later.at(id))
+  }
+}
+
+// Both passes saw the file, and not at the same paths.
+pub spec fn is_elsewhere(
+  births: Births,
+  earlier: Pass,
+  later: Pass,
+  count: Size,
+  file: Life,
+) -> Bool {
+  is_in(births, earlier, count, file) and is_in(births, later, count, file) and any id in 0..count {
+    is_at(births, earlier, id, file) != is_at(births, later, id, file)
+  }
+}
+
+// The pass saw the file at several paths, and no sighting has enough hard links to explain that.
+pub spec fn is_doubled(births: Births, pass: Pass, count: Size, file: Life) -> Bool {
+  ids = paths_of(births, pass, count, file)
+  ids.size >= 2
+    and (file.identity.kind is :folder or every id in 0..count {
+      if is_at(births, pass, id, file) { pass.at(id) is :found(stamp) and stamp.links < ids.size }
+    })
+}
+
+// Where the pass saw the file, in the order of the paths' numbers.
+pub spec fn paths_of(births: Births, pass: Pass, count: Size, file: Life) -> [PathId] {
+  claim every id: PathId {
+    result.has(id) == (id < count and is_at(births, pass, id, file))
+  }
+
+  claim every i in 0..result.size, j in i + 1..result.size { result[i] < result[j] }
+  claim result.is_empty() == not is_in(births, pass, count, file)
+  decreases count
+
+  if count == 0 { return [] }
+  rest = paths_of(births, pass, count - 1, file)
+  if is_at(births, pass, count - 1, file) { rest + [count - 1] } else { rest }
+}
