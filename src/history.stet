@@ -1,10 +1,12 @@
 // All the passes of one run, and the conclusion that's drawn from them.
+part lemmas/history
+
 import ./births { Births, Life }
 import ./moves { Move, find_moves, has_move, is_move_of, is_of_one_file, went }
-import ./moving { is_seen_moving }
+import ./moving { is_at, is_seen_moving, last_pass_with }
 import ./passes { Pass, agree, has_churn, is_match }
-import ./paths { PathId, Paths, is_in_branch }
-import ./verdicts { Verdict, count_settled, is_seen, is_whole, judge }
+import ./paths { PathId, Paths, is_in_branch, root }
+import ./verdicts { Verdict, count_settled, is_anchored, is_calm_branch, is_seen, is_whole, judge }
 
 pub type History {
   pub readonly paths: Paths,
@@ -66,11 +68,19 @@ pub fn History.conclude(self) -> Conclusion {
     if @keeps_to_itself(id) { not move.was_at.has(id) and not move.now_at.has(id) }
   }
 
-  // Short of the whole tree, it's the most that any pair of passes settles.
-  claim result.verdicts == @judge_pair(result.later, result.moves)
-  claim is_whole(result.verdicts) or every other in 1..@passes.size {
-    count_settled(@judge_pair(other, result.moves)) <= count_settled(result.verdicts)
+  // Nothing is flagged without a cause in the passes themselves.
+  claim @are_the_verdicts(result.later, result.verdicts)
+
+  // It's the whole tree if any pair of passes settles that, and otherwise the most that any does.
+  claim every other in 1..@passes.size {
+    if @settles(other, root) { is_whole(result.verdicts) }
   }
+
+  claim is_whole(result.verdicts)
+    or every other in 1..@passes.size { @size_settled(other) <= count_settled(result.verdicts) }
+
+  // A readable tree that held still for the last two passes settles, whatever came before.
+  claim if @ends_still() { is_whole(result.verdicts) }
 
   moves = @all_moves()
   prove every move in moves, id in 0..@paths.count() {
@@ -88,12 +98,19 @@ pub fn History.conclude(self) -> Conclusion {
   var best = 1, verdicts = @judge_pair(best, moves)
   for later in 2..@passes.size {
     invariant 1 <= best < later, verdicts == @judge_pair(best, moves)
-    invariant every other in 1..later { not is_better(@judge_pair(other, moves), verdicts) }
+    invariant @are_the_verdicts(best, verdicts)
+    invariant every other in 1..later {
+      if @settles(other, root) { is_whole(verdicts) }
+    }
+
+    invariant is_whole(verdicts)
+      or every other in 1..later { @size_settled(other) <= count_settled(verdicts) }
 
     candidate = @judge_pair(later, moves)
     if not is_better(verdicts, candidate) { (best, verdicts) = (later, candidate) }
   }
 
+  proof a_still_tree_settles(self)
   Conclusion { later: best, verdicts, moves }
 }
 
@@ -137,8 +154,16 @@ fn History.all_moves(self) -> List<Move> {
 // only in passes that were made afterward.
 fn History.judge_pair(self, later: Size, moves: [Move]) -> List<Verdict> {
   require 1 <= later < @passes.size
+  proved require @are_the_moves(moves)
+  claim @are_the_verdicts(later, result)
+  claim count_settled(result) == @size_settled(later)
 
-  judge(@paths.parents, @passes[later - 1], @passes[later], moved_since(later, moves))
+  moved = moved_since(later, moves)
+  verdicts = judge(@paths.parents, @passes[later - 1], @passes[later], moved)
+  proof moves_touch(self, later, moves, moved)
+  proof judges_by_the_passes(self, later, moved, verdicts)
+  proof counts_the_settled(self, later, verdicts)
+  verdicts
 }
 
 fn moved_since(later: Size, moves: [Move]) -> Set<PathId> {
@@ -219,15 +244,62 @@ spec fn History.keeps_to_itself(self, id: PathId) -> Bool {
   }
 }
 
-proof fn a_move_takes_two_paths(history: History, move: Move, file: Life, id: PathId) {
-  require is_move_of(history.births, history.passes, history.paths.count(), move, file)
-  require history.keeps_to_itself(id)
-  claim not move.was_at.has(id) and not move.now_at.has(id)
+// A move had this path at either end, and was seen by the pass at `since` or a later one.
+pub spec fn History.is_touched(self, since: Size, id: PathId) -> Bool {
+  count = @paths.count()
+  any later in max(since, 1)..@passes.size, file: Life {
+    is_seen_moving(@births, @passes, later, count, file)
+      and (is_at(@births, last_pass_with(@births, @passes, later, count, file), id, file)
+        or is_at(@births, @passes[later], id, file))
+  }
+}
 
-  if move.was_at.has(id) or move.now_at.has(id) {
-    prove every other in move.was_at { other == id }
-    prove every other in move.now_at { other == id }
-    prove if move.was_at.size >= 2 { move.was_at[0] < move.was_at[1] }
-    prove if move.now_at.size >= 2 { move.now_at[0] < move.now_at[1] }
+// The pass at `later` and the one before found the same file at this path and at each one above it,
+// and no move touched any of those.
+pub spec fn History.is_in_place(self, later: Size, id: PathId) -> Bool {
+  1 <= later < @passes.size and every above in 0..@paths.count() {
+    if is_in_branch(@paths.parents, id, above) {
+      @passes[later - 1].at(above) is :found(before)
+        and @passes[later].at(above) is :found(after)
+        and before.identity == after.identity
+        and not @is_touched(later, above)
+    }
+  }
+}
+
+// What it means for the pass at `later` and the one before to settle a branch.
+pub spec fn History.settles(self, later: Size, top: PathId) -> Bool {
+  if not (1 <= later < @passes.size) { return false }
+
+  first = @passes[later - 1]
+  second = @passes[later]
+  is_seen(first, second, top) and every id in 0..@paths.count() {
+    if is_in_branch(@paths.parents, id, top) {
+      if is_seen(first, second, id) {
+        is_match(first.at(id), second.at(id)) and @is_in_place(later, id)
+      } else {
+        not @is_touched(later, id)
+      }
+    }
+  }
+}
+
+spec fn History.are_the_verdicts(self, later: Size, verdicts: [Verdict]) -> Bool {
+  verdicts.size == @paths.count() and every id, verdict in verdicts {
+    (verdict is :settled) == @settles(later, id) and (verdict is :moved) == @is_touched(later, id)
+  }
+}
+
+spec fn History.size_settled(self, later: Size) -> Int {
+  range_list(0, @paths.count()).count(id => 0 <= id < @paths.count() and @settles(later, id))
+}
+
+// The last two passes saw the top, and matched at all that they saw and at the folder that it's in.
+spec fn History.ends_still(self) -> Bool {
+  [.., first, second] = @passes else return false
+  is_seen(first, second, root) and every id, parent in @paths.parents {
+    if is_seen(first, second, id) {
+      is_match(first.at(id), second.at(id)) and is_seen(first, second, parent)
+    }
   }
 }

@@ -25,6 +25,14 @@ pub spec fn is_in_branch(parents: [PathId], id: Int, top: Int) -> Bool {
     or (root < id < parents.size and parents[id] < id and is_in_branch(parents, parents[id], top))
 }
 
+pub proof fn is_in_parents_branch(parents: [PathId], id: Int, top: Int) {
+  require is_tree(parents), 0 <= top < parents.size
+  claim if is_in_branch(parents, id, top) { is_in_branch(parents, id, parents[top]) }
+  decreases max(id, 0)
+
+  if id != top and root < id < parents.size { is_in_parents_branch(parents, parents[id], top) }
+}
+
 pub fn Paths.new() -> Paths { Paths { parents: [root], names: ["."], ids: Map() } }
 
 pub fn Paths.count(self) -> Size { @parents.size }

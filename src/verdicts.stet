@@ -1,6 +1,6 @@
 // Decides which paths two consecutive passes have settled, and why each of the others is flagged.
 import ./passes { Pass, compare, is_match }
-import ./paths { PathId, is_in_branch, is_tree, root }
+import ./paths { PathId, is_in_branch, is_in_parents_branch, is_tree, root }
 
 pub type Verdict =
   | settled
@@ -58,6 +58,12 @@ pub fn judge(parents: [PathId], earlier: Pass, later: Pass, moved: Set<PathId>) 
     }
   }
 
+  claim every top in 0..parents.size {
+    (result[top] is :settled) == is_calm_branch(parents, earlier, later, moved, top)
+  }
+
+  claim every id in 0..parents.size { (result[id] is :moved) == moved.has(id) }
+
   anchored = find_anchored(parents, earlier, later, moved)
   own = List.filled_by(parents.size, id => {
     verdict = own_verdict(earlier, later, id)
@@ -70,11 +76,41 @@ pub fn judge(parents: [PathId], earlier: Pass, later: Pass, moved: Set<PathId>) 
     }
   })
 
+  prove every id in 0..parents.size {
+    own[id].unsettles_folder() == not is_calm(parents, earlier, later, moved, id)
+  }
+
   unsettle_folders(parents, own)
 }
 
+pub spec fn is_calm_branch(
+  parents: [PathId],
+  earlier: Pass,
+  later: Pass,
+  moved: Set<PathId>,
+  top: PathId,
+) -> Bool {
+  is_seen(earlier, later, top) and every id in 0..parents.size {
+    if is_in_branch(parents, id, top) { is_calm(parents, earlier, later, moved, id) }
+  }
+}
+
+// The path gives no cause to flag the branches that it's in.
+spec fn is_calm(
+  parents: [PathId],
+  earlier: Pass,
+  later: Pass,
+  moved: Set<PathId>,
+  id: PathId,
+) -> Bool {
+  not moved.has(id)
+    and (not is_seen(earlier, later, id)
+      or (is_match(earlier.at(id), later.at(id))
+        and is_anchored(parents, earlier, later, moved, id)))
+}
+
 // The path and each folder above it held the same file in both passes, and no move touched them.
-spec fn is_anchored(
+pub spec fn is_anchored(
   parents: [PathId],
   earlier: Pass,
   later: Pass,
@@ -115,6 +151,12 @@ spec fn has_unsettled_entry(parents: [PathId], verdicts: [Verdict], folder: Int)
   any id in folder + 1..parents.size { parents[id] == folder and verdicts[id].unsettles_folder() }
 }
 
+spec fn has_trouble(parents: [PathId], own: [Verdict], top: Int) -> Bool {
+  any id, verdict in own {
+    is_in_branch(parents, id, top) and verdict.unsettles_folder()
+  }
+}
+
 // Flags each folder that has something unsettled at any depth below it.
 fn unsettle_folders(parents: [PathId], own: [Verdict]) -> List<Verdict> {
   proved require is_tree(parents), own.size == parents.size
@@ -130,6 +172,14 @@ fn unsettle_folders(parents: [PathId], own: [Verdict]) -> List<Verdict> {
     }
   }
 
+  claim every id in 0..parents.size {
+    if own[id].unsettles_folder() { result[id] == own[id] }
+  }
+
+  claim every top in 0..parents.size {
+    if result[top].unsettles_folder() { has_trouble(parents, own, top) }
+  }
+
   // Going backward reaches a folder only after all that's in it.
   var verdicts = copy own
   for id in reverse 1..parents.size {
@@ -138,7 +188,17 @@ fn unsettle_folders(parents: [PathId], own: [Verdict]) -> List<Verdict> {
       if verdicts[done].unsettles_folder() { verdicts[parents[done]].unsettles_folder() }
     }
 
+    invariant every top in 0..parents.size {
+      if verdicts[top].unsettles_folder() { has_trouble(parents, own, top) }
+    }
+
     parent = parents[id]
+    prove every below in 0..parents.size {
+      if is_in_branch(parents, below, id) { is_in_branch(parents, below, parent) }
+    } by {
+      is_in_parents_branch(parents, below, id)
+    }
+
     if verdicts[id].unsettles_folder() and not verdicts[parent].unsettles_folder() {
       verdicts[parent] = :unsettled_inside
     }

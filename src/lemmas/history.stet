@@ -1,0 +1,115 @@
+part of history
+
+proof fn a_move_takes_two_paths(history: History, move: Move, file: Life, id: PathId) {
+  require is_move_of(history.births, history.passes, history.paths.count(), move, file)
+  require history.keeps_to_itself(id)
+  claim not move.was_at.has(id) and not move.now_at.has(id)
+
+  if move.was_at.has(id) or move.now_at.has(id) {
+    prove every other in move.was_at { other == id }
+    prove every other in move.now_at { other == id }
+    prove if move.was_at.size >= 2 { move.was_at[0] < move.was_at[1] }
+    prove if move.now_at.size >= 2 { move.now_at[0] < move.now_at[1] }
+  }
+}
+
+// Given the right moves, what `judge` claims is what the passes themselves call for.
+proof fn judges_by_the_passes(
+  history: History,
+  later: Size,
+  moved: Set<PathId>,
+  verdicts: [Verdict],
+) {
+  require 1 <= later < history.passes.size, verdicts.size == history.paths.count()
+  require every id in 0..verdicts.size { moved.has(id) == history.is_touched(later, id) }
+  require every top, verdict in verdicts {
+    (verdict is :settled) == is_calm_branch(
+      history.paths.parents,
+      history.passes[later - 1],
+      history.passes[later],
+      moved,
+      top,
+    )
+  }
+
+  claim every id, verdict in verdicts { (verdict is :settled) == history.settles(later, id) }
+
+  parents = history.paths.parents
+  prove every id in 0..parents.size {
+    is_anchored(parents, history.passes[later - 1], history.passes[later], moved, id)
+      == history.is_in_place(later, id)
+  } by {
+    anchored_is_in_place(history, later, moved, id)
+  }
+}
+
+proof fn counts_the_settled(history: History, later: Size, verdicts: [Verdict]) {
+  require verdicts.size == history.paths.count()
+  require every id, verdict in verdicts { (verdict is :settled) == history.settles(later, id) }
+  claim count_settled(verdicts) == history.size_settled(later)
+}
+
+proof fn moves_touch(history: History, later: Size, moves: [Move], moved: Set<PathId>) {
+  require 1 <= later, history.are_the_moves(moves)
+  require every id: PathId {
+    moved.has(id) == any move in moves {
+      move.later >= later and (move.was_at.has(id) or move.now_at.has(id))
+    }
+  }
+
+  claim every id in 0..history.paths.count() { moved.has(id) == history.is_touched(later, id) }
+}
+
+proof fn anchored_is_in_place(history: History, later: Size, moved: Set<PathId>, id: PathId) {
+  require 1 <= later < history.passes.size, id < history.paths.count()
+  require every each in 0..history.paths.count() {
+    moved.has(each) == history.is_touched(later, each)
+  }
+
+  claim is_anchored(
+    history.paths.parents,
+    history.passes[later - 1],
+    history.passes[later],
+    moved,
+    id,
+  ) == history.is_in_place(later, id)
+  decreases id
+
+  if id != root {
+    anchored_is_in_place(history, later, moved, history.paths.parents[id])
+  }
+}
+
+proof fn a_still_tree_settles(history: History) {
+  require history.passes.size >= 2
+  claim if history.ends_still() { history.settles(history.passes.size - 1, root) }
+
+  if history.ends_still() {
+    later = history.passes.size - 1
+    prove every id in 0..history.paths.count() { not history.is_touched(later, id) }
+    prove every id in 0..history.paths.count() {
+      if is_seen(history.passes[later - 1], history.passes[later], id) {
+        history.is_in_place(later, id)
+      }
+    } by {
+      stays_in_place(history, id)
+    }
+  }
+}
+
+proof fn stays_in_place(history: History, id: PathId) {
+  require history.ends_still(), id < history.paths.count()
+  require every each in 0..history.paths.count() {
+    not history.is_touched(history.passes.size - 1, each)
+  }
+
+  require is_seen(
+    history.passes[history.passes.size - 2],
+    history.passes[history.passes.size - 1],
+    id,
+  )
+  claim history.is_in_place(history.passes.size - 1, id)
+  decreases id
+
+  if id != root { stays_in_place(history, history.paths.parents[id]) }
+}
