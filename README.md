@@ -41,7 +41,10 @@ flagged folder may still have settled entries, but they may not be all that it h
 | `unreadable` | It couldn't be listed or examined |
 | `in_other_passes` | Neither saw it. This alone doesn't unsettle its folder |
 
-In a name that isn't UTF-8, each bad byte `b` is written as the character U+10FE00 + `b`.
+In a name or a link's target that isn't UTF-8, each bad byte `b` is written as the character
+U+10FE00 + `b`. So is each of the four bytes of a valid character in U+10FE80..U+10FEFF, which keeps
+two different names from ever having the same path. To get the bytes back, replace each character in
+that range with its low byte.
 
 ## Reused inode numbers
 A disk such as ext4 gives a deleted file's inode number to a new one, which looks like a move. So if

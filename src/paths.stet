@@ -7,11 +7,19 @@ pub const root: PathId = 0
 
 pub type Paths {
   pub readonly parents: List<PathId>,  // the root is its own parent
-  names: List<Text>,
+  pub readonly names: List<Text>,
   ids: Map<(PathId, Text), PathId>,
 }
   claim is_tree(@parents), @names.size == @parents.size
   claim every _, id in @ids { id < @parents.size }
+  claim @names[root] == ".", every id in 1..@names.size { is_name(@names[id]) }
+
+  // One name in one folder has one number.
+  claim every id in 1..@names.size { @ids.get((@parents[id], @names[id])) == id }
+  claim every key, id in @ids { id != root and @parents[id] == key.0 and @names[id] == key.1 }
+
+// Linux lists no other names, and either of these would make two paths read the same.
+fn is_name(name: Str) -> Bool { name != "." and not name.has('/') }
 
 pub spec fn is_tree(parents: [PathId]) -> Bool {
   parents.size > 0 and parents[root] == root and every id in 1..parents.size { parents[id] < id }
@@ -39,7 +47,9 @@ pub fn Paths.count(self) -> Size { @parents.size }
 
 // Returns the number of the entry with this name in this folder, and gives it one if it's new.
 pub fn Paths.add(edit self, folder: PathId, take name: Text) -> PathId {
-  require folder < @parents.size
+  require folder < @parents.size, is_name(name)
+  claim root < result < @parents.size, @parents[result] == folder, @names[result] == old name
+  claim (old @parents).is_prefix_of(@parents), (old @names).is_prefix_of(@names)
 
   key = (folder, name)
   if @ids.get(key) is some(known) { return known }
@@ -54,14 +64,64 @@ pub fn Paths.add(edit self, folder: PathId, take name: Text) -> PathId {
 // Returns each path as text, such as a/b, by its number. The root is ".".
 pub fn Paths.texts(self) -> List<Text> {
   claim result.size == @parents.size
+  claim every id in 0..result.size { @is_spelled(result, id) }
+
+  // No two paths read the same.
+  claim every one in 0..result.size, other in 0..one { result[one] != result[other] }
 
   var texts = List<Text>()
   for id, name in @names {
+    invariant texts.size == id, every done in 0..id { @is_spelled(texts, done) }
+
     parent = @parents[id]
     texts.push(if parent == root { name } else { "{texts[parent]}/{name}" })
   }
 
+  prove every one in 0..texts.size, other in 0..one { texts[one] != texts[other] } by {
+    read_differently(self, texts, one, other)
+  }
+
   texts
+}
+
+spec fn Paths.is_spelled(self, texts: [Text], id: Int) -> Bool {
+  0 <= id < min(texts.size, @parents.size)
+    and if @parents[id] == root {
+      texts[id] == @names[id]
+    } else {
+      @parents[id] < id and texts[id].bytes == texts[@parents[id]].bytes + ['/'] + @names[id].bytes
+    }
+}
+
+proof fn read_differently(paths: Paths, texts: [Text], one: PathId, other: PathId) {
+  require texts.size == paths.count(), every id in 0..texts.size { paths.is_spelled(texts, id) }
+  require one < texts.size, other < texts.size, one != other
+  claim texts[one] != texts[other]
+  decreases one
+
+  (above_one, above_other) = (paths.parents[one], paths.parents[other])
+  prove paths.is_spelled(texts, one) and paths.is_spelled(texts, other)
+  if above_one != root { prove texts[one].bytes[texts[above_one].size] == '/' }
+  if above_other != root { prove texts[other].bytes[texts[above_other].size] == '/' }
+  if above_one != root and above_other != root {
+    if above_one != above_other { read_differently(paths, texts, above_one, above_other) }
+    splits_at_last_slash(
+      texts[above_one].bytes,
+      paths.names[one].bytes,
+      texts[above_other].bytes,
+      paths.names[other].bytes,
+    )
+  }
+}
+
+proof fn splits_at_last_slash(folder: [u8], name: [u8], other_folder: [u8], other_name: [u8]) {
+  require not name.has('/'), not other_name.has('/')
+  claim if folder + ['/'] + name == other_folder + ['/'] + other_name {
+    folder == other_folder and name == other_name
+  }
+
+  prove (folder + ['/'] + name)[folder.size] == '/'
+  prove (other_folder + ['/'] + other_name)[other_folder.size] == '/'
 }
 
 test "a path keeps its number, and a name in another folder is another path" {

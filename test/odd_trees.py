@@ -1,5 +1,6 @@
 #!/usr/bin/env python3
 # Compares the built program's manifest with the system's own answers, on odd, deep and large trees.
+import itertools
 import json
 import os
 import resource
@@ -23,6 +24,17 @@ def raw(text):
     return b"".join(
         bytes([ord(c) - 0x10FE00]) if 0x10FE80 <= ord(c) <= 0x10FEFF else c.encode() for c in text
     )
+
+
+def spelled(name):
+    """Escapes a name as README.md says that the report does."""
+
+    def spell(char):
+        if 0xDC80 <= ord(char) <= 0xDCFF or 0x10FE80 <= ord(char) <= 0x10FEFF:
+            return "".join(chr(0x10FE00 + byte) for byte in char.encode(errors="surrogateescape"))
+        return char
+
+    return "".join(map(spell, name.decode(errors="surrogateescape")))
 
 
 def snapshot(top):
@@ -73,6 +85,20 @@ os.mkfifo("odd/pipe")
 for name, target in [(b"loop", b"loop"), (b"up", b".."), (b"out", b"/"), (b"broken", b"\xff")]:
     os.symlink(target, b"odd/" + name)
 check_exactly(b"odd")
+
+# Names that could be taken for each other: bad bytes, the characters that stand for them, the ones
+# on each side of those, the replacement character, and the halves of a character.
+PIECES = [b"\x80", b"\xff", b"\xf4\x8f", b"\xbb\xbf", b"\xed\xa0\x80", b"\xc0\xaf", b"\\", b"x"]
+PIECES += [char.encode() for char in "\U0010fe7f\U0010fe80\U0010feff\U0010ff00\ufffd"]
+names = {b"".join(parts) for size in (1, 2, 3) for parts in itertools.product(PIECES, repeat=size)}
+names |= {spelled(piece).encode() for piece in PIECES + [spelled(b"\xff").encode()]}
+os.mkdir("alike")
+for name in names:
+    os.symlink(name, b"alike/" + name)
+check_exactly(b"alike")
+lines = manifest("alike")
+assert [line["path"] for line in lines] == sorted(["."] + [spelled(name) for name in names])
+assert all(line["target"] == line["path"] for line in lines[1:])
 
 for folder in range(200):
     os.makedirs(f"large/{folder}")
