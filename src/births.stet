@@ -14,10 +14,14 @@ pub type Births { times: Map<Identity, List<FileTime>> }
 pub fn Births.new() -> Births { Births { times: Map() } }
 
 pub fn Births.add(edit self, identity: Identity, born: FileTime) {
+  claim every other: Identity, time: FileTime {
+    @has(other, time) == ((old self).has(other, time) or (other == identity and time == born))
+  }
+
   @times.get_or_insert(identity, []).push_unique(born)
 }
 
-spec fn Births.has(self, identity: Identity, born: FileTime) -> Bool {
+pub spec fn Births.has(self, identity: Identity, born: FileTime) -> Bool {
   @times.get(identity) is some(times) and times.has(born)
 }
 

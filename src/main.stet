@@ -6,6 +6,7 @@ import unix { FileControl }
 import ./report
 import ./survey { PassLimit, survey }
 import ./verdicts { count_settled, is_whole }
+import ./walk
 
 // Lists a busy tree until two passes in a row agree, and prints a manifest of what held still, with
 // an account of the churn everywhere else.
@@ -29,6 +30,8 @@ table Outcome    | code: u8 {
 fn main() -> u8 {
   // Files are opened for their birth times, but never read.
   claim Fs.read never called, Disk.read_at never called, Disk.read_at_yielding never called
+  claim never uses io.open
+  claim never uses io.Folder.open except [walk.note_birth]
 
   // It changes nothing, and takes no lock that a writer could have to wait for.
   claim never uses files except [files.read]

@@ -1,6 +1,7 @@
 // Repeats passes over a tree until two in a row agree, or the limit is reached.
 import system { FileTime }
 import tasks
+import ./births { Births }
 import ./history { History }
 import ./passes { Pass }
 import ./paths { root }
@@ -50,6 +51,22 @@ pub fn survey(top: Path, limit: PassLimit, pause: Duration) -> History {
     result.agreed_at(result.passes.size - 1) or result.passes.size == limit
   }
 
+  // Each pass starts out knowing all that the earlier ones saw.
+  claim before walk.read_pass(suspects: known, previous: previous) {
+    known.has_noted_all(previous)
+      and every walk.read_pass returned pass { known.has_noted_all(pass) }
+  }
+
+  // The births that it goes by are just those that it read, from a tick before its start onward.
+  claim before walk.read_pass(suspects: known) {
+    Clock.now.calls.size == 1
+      and any Clock.now returned start { known.since == FileTime.of(start - 20ms) }
+  }
+
+  claim if succeeds {
+    any Suspects.new(since) returned _ { walk.has_births_read(result.births, Births.new(), since) }
+  }
+
   // A file's times can be up to a tick behind the clock.
   var history = History.new(), suspects = Suspects.new(FileTime.of(Clock.now() - fine_tick * 2))
   history.add_pass((edit paths, edit births, previous) => {
@@ -57,6 +74,11 @@ pub fn survey(top: Path, limit: PassLimit, pause: Duration) -> History {
   })
 
   while history.passes.size < limit and not history.is_quiet() {
+    invariant history.passes.last() is some(last) and suspects.has_noted_all(last)
+    invariant every walk.read_pass returned pass { suspects.has_noted_all(pass) }
+    invariant Suspects.new(suspects.since) returned _
+    invariant walk.has_births_read(history.births, Births.new(), suspects.since)
+
     // Nothing cancels this task, so it always sleeps in full.
     _ = tasks.sleep(max(pause, shortest_pause(history)))
     history.add_pass((edit paths, edit births, previous) => {

@@ -34,12 +34,34 @@ pub fn read_pass(
   edit suspects: Suspects,
   previous: Pass,
 ) -> Pass uses files.read, tasks {
+  claim suspects.extends(old suspects)
+  claim if succeeds and (old suspects).has_noted_all(previous) { suspects.has_noted_all(result) }
+
+  // A birth is read wherever it could rule out a move: before recording anything new that changed
+  // in the run, and whose number an earlier pass or this one has seen at another path.
+  claim before Pass.record(so_far, id, sighting) {
+    if (old suspects).has_noted_all(previous)
+        and sighting is :found(stamp)
+        and sighting != previous.at(id)
+        and stamp.changed >= (old suspects).since
+        and ((old suspects).saw_elsewhere(stamp.identity.inode, id)
+          or has_elsewhere(so_far, stamp.identity.inode, id)) {
+      read_birth(stamp: stamp) called
+    }
+  }
+
+  claim has_births_read(births, old births, suspects.since)
+
   var pass = Pass.empty(), trail = List<Level>()
   trail.push(enter(io.Folder.open_to_read(top), root, "."))
   note_birth(trail[0], root, ".", trail[0].stamp, edit births, edit suspects)
   pass.record(root, :found(trail[0].stamp), previous)
 
   while not trail.is_empty() {
+    invariant suspects.extends(old suspects)
+    invariant if (old suspects).has_noted_all(previous) { suspects.has_noted_all(pass) }
+    invariant has_births_read(births, old births, suspects.since)
+
     innermost = trail.size - 1
     name = trail[innermost].names_left.pop() else {
       _ = trail.pop()
@@ -56,6 +78,22 @@ pub fn read_pass(
   }
 
   pass
+}
+
+spec fn has_elsewhere(pass: Pass, inode: Int, id: PathId) -> Bool {
+  any other: PathId {
+    other != id and pass.at(other) is :found(seen) and seen.identity.inode == inode
+  }
+}
+
+// The births are those that were known, and each that has been read since and can be believed.
+pub spec fn has_births_read(births: Births, known: Births, since: FileTime) -> Bool {
+  every identity: Identity, born: FileTime {
+    births.has(identity, born)
+      == (known.has(identity, born) or any read_birth(stamp: stamp) returned answer {
+        answer == born and stamp.identity == identity and since <= born <= stamp.changed
+      })
+  }
 }
 
 // The stamp is read after the names. So if it matches the pass before, the names are all that the
@@ -117,17 +155,45 @@ fn note_birth(
   edit births: Births,
   edit suspects: Suspects,
 ) {
+  // Nothing else is opened.
+  claim (read_birth called)
+    == (stamp.changed >= suspects.since and (old suspects).saw_elsewhere(stamp.identity.inode, id))
+
   if not suspects.note(id, stamp) { return }
 
+  born = read_birth(innermost, name, stamp)
+  if born is some(time) and suspects.is_telling(time, stamp) { births.add(stamp.identity, time) }
+}
+
+fn read_birth(innermost: Level, name: Str, stamp: Stamp) -> FileTime? {
+  // The disk is asked about any folder, and about any file that opens and is still the same one.
+  claim if stamp.identity.kind is :folder { FileInfo.id_of called }
+  claim if stamp.identity.kind is :file { io.Folder.open(path: name) called }
+  claim if stamp.identity.kind is not :folder {
+    (FileInfo.id_of called) == any file_details.metadata_of returned opened {
+      stamp_of(opened).identity == stamp.identity
+    }
+  }
+
+  claim not (io.Folder.open returned _) or file_details.metadata_of called
+
+  // The result is the disk's answer, and none only if it gave none.
+  claim every born: FileTime {
+    (result == born)
+      == any FileInfo.id_of returned answer {
+        answer is :ok(details)
+          and details.created is some(nanos)
+          and born == FileTime.from_nanos(nanos)
+      }
+  }
+
   folder = innermost.folder else panic("the innermost folder was just visited")
-  born = match stamp.identity.kind {
+  match stamp.identity.kind {
     :folder => birth_of(folder.handle)
     // The entry has been examined, so a failure here only leaves its birth unknown.
     :file => birth_of_file(folder, name, stamp.identity) catch _ { none }
     else => none
   }
-
-  if born is some(time) and suspects.is_telling(time, stamp) { births.add(stamp.identity, time) }
 }
 
 fn birth_of_file(folder: io.Folder, name: Str, identity: Identity) -> FileTime? {
