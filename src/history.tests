@@ -5,72 +5,128 @@ import ./passes { Sighting }
 import ./paths { root }
 import ./samples { stamp }
 
-table Spot | path: Str {
-  a_x      | "a/x"
-  a_y      | "a/y"
-  b_x      | "b/x"
-  b_in_x   | "b/in/x"
-  x        | "x"
-}
+// A folder keeps its case wherever it's moved to. Its inode number is its position here.
+type Folder = top | a | b | inner
+type Name = a | b | x | y
+data Spot { folder: Folder, name: Name }
 
-fn Spot.folder(self) -> Str { parent_of(@path) }
+// Chooses one of the entries that the tree has at the time.
+type Pick = Int where 0 <= it < 8
 
-type Write = make(Spot) | touch(Spot) | delete(Spot) | move(Spot, Spot)
+type Write =
+  | make(Spot)
+  | touch(Pick)
+  | delete(Pick)
+  | move(Pick, Spot)  // a file or a folder
+  | move_back         // undoes the last move
+  | link(Pick, Spot)
 
-// The writes come just before the pass reads the folder at this position in `folders`.
+// The write comes just before the pass reads this many folders.
 data Step { position: Position, write: Write }
 type Position = Int where 0 <= it < 4
 type Steps = List<Step> where it.size <= 3
 type Rounds = List<Steps> where 2 <= it.size <= 5
 
-const folders = [".", "a", "b", "b/in"]
-
-data Node { inode: Int, changed: Int }
+data Node { inode: Int, changed: Int, links: Int = 1 }
 type Listing = Map<Text, Node>
 
+fn is_folder(inode: Int) -> Bool { inode < Folder.all.size }
+
 // Inode numbers are never reused here, and every change gets a new time.
-type World { nodes: Listing, clock: Int = 10 }
-
-fn World.new() -> World {
-  var nodes = Listing()
-  for path in [".", "a", "b", "b/in", "a/x", "b/in/x"] {
-    nodes[path] = Node { inode: nodes.size, changed: 0 }
-  }
-
-  World { nodes }
+type World {
+  entries: Map<Spot, Int>,
+  changed: Map<Int, Int> = Map(),
+  clock: Int = 10,
+  last_move: (Spot, Spot)? = none,
+  has_moved_a_folder: Bool = false,
 }
 
-fn World.touch(edit self, path: Str) {
+// The tree starts out with a/x and b/a/x.
+fn World.new() -> World {
+  entries = Map.of_pairs([
+    (Spot { folder: :top, name: :a }, Int(Folder.a)),
+    (Spot { folder: :top, name: :b }, Int(Folder.b)),
+    (Spot { folder: :b, name: :a }, Int(Folder.inner)),
+    (Spot { folder: :a, name: :x }, 4),
+    (Spot { folder: :inner, name: :x }, 5),
+  ])
+
+  World { entries }
+}
+
+fn World.pick(self, pick: Pick) -> Spot { @entries.keys()[pick % @entries.size] }
+
+fn World.node(self, inode: Int) -> Node {
+  links = if is_folder(inode) { 2 } else { @entries.count((_, each) => each == inode) }
+  Node { inode, changed: @changed.get(inode) else 0, links }
+}
+
+fn World.touch(edit self, inode: Int) {
   @clock += 1
-  if edit @nodes.get(path) is some(node) { node.changed = @clock }
+  @changed[inode] = @clock
+}
+
+fn World.unlink(edit self, spot: Spot) {
+  inode = @entries.swap_remove(spot) else return
+  for each in [inode, Int(spot.folder)] { @touch(each) }
+}
+
+// Replaces any file that's there.
+fn World.link(edit self, inode: Int, spot: Spot) {
+  @unlink(spot)
+  @entries[spot] = inode
+  for each in [inode, Int(spot.folder)] { @touch(each) }
+}
+
+fn World.has_folder_at(self, spot: Spot) -> Bool {
+  @entries.get(spot) is some(inode) and is_folder(inode)
+}
+
+fn World.is_inside(self, folder: Folder, outer: Int) -> Bool {
+  Int(folder) == outer
+    or @entries.any((spot, inode) => inode == Int(folder) and @is_inside(spot.folder, outer))
+}
+
+fn World.move(edit self, from: Spot, to: Spot) {
+  inode = @entries.get(from) else return
+  if from == to or @has_folder_at(to) or @is_inside(to.folder, inode) { return }
+
+  @unlink(from)
+  @link(inode, to)
+  @last_move = (from, to)
+  if is_folder(inode) { @has_moved_a_folder = true }
 }
 
 fn World.apply(edit self, write: Write) {
   match write {
-    :make(spot) => {
-      @touch(spot.folder())
-      @nodes[spot.path] = Node { inode: @clock, changed: @clock }
-    }
-    :touch(spot) => @touch(spot.path)
-    :delete(spot) => if @nodes.swap_remove(spot.path) is not none { @touch(spot.folder()) }
-    :move(from, to) => if @nodes.swap_remove(from.path) is some(node) {
-      @nodes[to.path] = node
-      for path in [from.folder(), to.folder(), to.path] { @touch(path) }
+    :make(spot) => if not @has_folder_at(spot) { @link(@clock, spot) }
+    :touch(pick) => @touch(@entries[@pick(pick)])
+    :delete(pick) => if not @has_folder_at(@pick(pick)) { @unlink(@pick(pick)) }
+    :move(pick, to) => @move(@pick(pick), to)
+    :move_back => if @last_move is some((from, to)) { @move(to, from) }
+    :link(pick, to) => if not @has_folder_at(@pick(pick)) and not @has_folder_at(to) {
+      @link(@entries[@pick(pick)], to)
     }
   }
 }
 
-// Reads one folder at a time, with the writes in between.
+// Reads one folder at a time, with the writes in between. As with an open handle, a folder that has
+// been found is read even if it has moved since.
 fn World.list(edit self, steps: Steps) -> Listing {
-  var listing = Listing()
-  for position, folder in folders {
+  var listing = Listing(), to_read: List<(Text, Int)> = [(".", Int(Folder.top))], position = 0
+  while to_read.pop() is some((path, folder)) {
     for step in steps {
       if step.position == position { @apply(step.write) }
     }
 
-    for path, node in @nodes {
-      if path == folder or (not is_folder(path) and parent_of(path) == folder) {
-        listing[path] = node
+    position += 1
+    listing[path] = @node(folder)
+    for name in Name.all.reversed() {
+      inode = @entries.get(Spot { folder: Folder.all[folder], name }) else continue
+      if is_folder(inode) {
+        to_read.push((join(path, name), inode))
+      } else {
+        listing[join(path, name)] = @node(inode)
       }
     }
   }
@@ -78,7 +134,9 @@ fn World.list(edit self, steps: Steps) -> Listing {
   listing
 }
 
-fn is_folder(path: Str) -> Bool { folders.has(path) }
+fn join(folder: Str, name: Name) -> Text {
+  if folder == "." { name.name } else { "{folder}/{name.name}" }
+}
 
 fn parent_of(path: Str) -> Str {
   (before, after) = path.cut_last('/')
@@ -100,8 +158,8 @@ fn history_of(listings: [Listing]) -> History {
           for name in path.split('/') { id = paths.add(id, name) }
         }
 
-        kind: system.FileKind = if is_folder(path) { :folder } else { :file }
-        pass.record(id, Sighting.found(stamp(node.inode, node.changed, kind)), previous)
+        kind: system.FileKind = if is_folder(node.inode) { :folder } else { :file }
+        pass.record(id, Sighting.found(stamp(node.inode, node.changed, kind, node.links)), previous)
       }
 
       pass
@@ -115,23 +173,46 @@ fn paths_of(listing: Listing, inode: Int) -> List<Text> {
   listing.keys().filter(path => listing[path].inode == inode).sorted()
 }
 
-// The paths of each file that the pass at `later`, and the last one to see it, show at several.
-fn model_moved(listings: [Listing], later: Int) -> List<Text> {
-  var moved = List<Text>()
-  for node in listings[later - 1].values() + listings[later].values() {
-    var places = paths_of(listings[later - 1], node.inode)
-    if places.is_empty() and later >= 2 { places = paths_of(listings[later - 2], node.inode) }
-    places.append(paths_of(listings[later], node.inode))
-    if Set.of(places).size > 1 { moved.append(places) }
+fn has_too_many_paths(listing: Listing, inode: Int) -> Bool {
+  paths = paths_of(listing, inode)
+  paths.size > 1 and (is_folder(inode) or paths.all(path => listing[path].links < paths.size))
+}
+
+data ModelMove { was_at: List<Text>, now_at: List<Text> }
+
+// The files that the pass at `later` shows at other paths than the last one to see them, or that
+// either shows twice.
+fn model_moves(listings: [Listing], later: Int) -> List<ModelMove> {
+  (first, second) = (listings[later - 1], listings[later])
+  var moves = List<ModelMove>()
+  for inode in Set.of((first.values() + second.values()).map(node => node.inode)) {
+    paths = paths_of(first, inode) + paths_of(second, inode)
+    if paths.all(path => first.get(path) == second.get(path)) { continue }
+
+    last =
+      listings[if later >= 2 and paths_of(first, inode).is_empty() { later - 2 } else { later - 1 }]
+    (was_at, now_at) = (paths_of(last, inode), paths_of(second, inode))
+    is_elsewhere = was_at != now_at and was_at.size > 0 and now_at.size > 0
+    if is_elsewhere or has_too_many_paths(last, inode) or has_too_many_paths(second, inode) {
+      moves.push(ModelMove { was_at, now_at })
+    }
   }
 
-  moved
+  moves
 }
 
 fn model_settled(listings: [Listing], later: Int) -> List<Text> {
   (first, second) = (listings[later - 1], listings[later])
-  var trouble = (first.keys() + second.keys()).filter(path => first.get(path) != second.get(path))
-  for each in later..listings.size { trouble.append(model_moved(listings, each)) }
+  seen = first.keys() + second.keys()
+  var displaced = seen.filter(path => first.get(path)?.inode != second.get(path)?.inode)
+  for each in later..listings.size {
+    for move in model_moves(listings, each) { displaced.append(move.was_at + move.now_at) }
+  }
+
+  trouble = displaced + seen.filter(path => {
+    first.get(path) != second.get(path) or displaced.any(above => is_within(path, above))
+  })
+
   second.keys().filter(top => not trouble.any(path => is_within(path, top))).sorted()
 }
 
@@ -141,7 +222,7 @@ test "a file isn't listed twice when both passes see its folder in two places" {
     listing["."] = Node { inode: 0, changed: 0 }
     for later, folder in ["a", "b"] {
       listing[folder] = Node { inode: 1, changed: time + later }
-      listing["{folder}/x"] = Node { inode: 2, changed: 0 }
+      listing["{folder}/x"] = Node { inode: 4, changed: 0 }
     }
 
     listing
@@ -151,10 +232,10 @@ test "a file isn't listed twice when both passes see its folder in two places" {
     == [:unsettled_inside, :moved, :in_moved_folder, :moved, :in_moved_folder]
 }
 
-test "the conclusion is the model's, and no file is listed twice or lost" (rounds: Rounds) {
-  var world = World.new(), listings = List<Listing>(), truths = List<Listing>()
+fn check_against_model(rounds: Rounds) {
+  var world = World.new(), listings = List<Listing>(), pauses = List<World>()
   for steps in rounds {
-    truths.push(world.nodes)
+    pauses.push(world)
     listings.push(world.list(steps))
   }
 
@@ -178,13 +259,56 @@ test "the conclusion is the model's, and no file is listed twice or lost" (round
 
   expect settled.sorted() == expected
 
-  // The settled branches are just as they really were in the pause between the two passes.
-  truth = truths[conclusion.later]
-  for path in settled {
-    expect truth.get(path) == listings[conclusion.later].get(path)
+  for later in 1..listings.size {
+    moves = conclusion.moves.filter(move => move.later == later).map(move => ModelMove {
+      was_at: move.was_at.map(id => texts[id]).sorted(),
+      now_at: move.now_at.map(id => texts[id]).sorted(),
+    })
+
+    model = model_moves(listings, later)
+    expect moves.size == model.size and Set.of(moves) == Set.of(model)
   }
 
+  check_against_truth(settled, listings[conclusion.later], pauses[conclusion.later])
+}
+
+// The settled branches are just as they really were in the pause between the two passes.
+fn check_against_truth(settled: [Text], listing: Listing, take pause: World) {
+  for path in settled {
+    node = listing[path]
+    expect node == pause.node(node.inode)
+    copies = settled.count(other => listing[other].inode == node.inode)
+    expect copies <= if is_folder(node.inode) { 1 } else { node.links }
+
+    for spot, inode in pause.entries {
+      entry = join(path, spot.name)
+      if Int(spot.folder) == node.inode {
+        expect settled.has(entry) and listing[entry].inode == inode
+      }
+    }
+  }
+
+  // Their paths are too, unless a folder above them may have been away at that moment.
+  if pause.has_moved_a_folder { return }
+
+  truth = pause.list([])
+  for path in settled { expect truth.get(path) == listing.get(path) }
   for path, _ in truth {
     expect settled.has(path) == settled.any(top => is_within(path, top))
   }
+}
+
+test "the conclusion is the model's, and no file is listed twice or lost" (rounds: Rounds) {
+  check_against_model(rounds)
+}
+
+// This is how two passes come to make the same mistake, and drawn rounds seldom do it.
+test "nor is one when anything goes back and forth in step with the passes" {
+  (pick, to) = (each(0..5), Spot { folder: each(Folder.all), name: :y })
+  (there, back) = (each(0..4), each(0..4))
+  steps: Steps = [
+    Step { position: there, write: :move(pick, to) },
+    Step { position: back, write: :move_back },
+  ]
+  check_against_model([steps, steps, steps])
 }
