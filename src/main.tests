@@ -1,4 +1,5 @@
 // These tests run the real main on a simulated machine.
+import file_details
 import io
 import json
 import sim
@@ -200,6 +201,41 @@ test "the restless folders are listed, with the most restless first" with scenar
   })
 }
 
+test "a folder that's removed is the churn of the one that it was in" with scenarios {
+  with_tree(() => {
+    as_writer(() => io.make_folders("tree/a/empty"))
+    result = run_beside(2, _ => as_writer(() => io.remove("tree/a/empty")))
+    restless = json.parse(result.stdout).at("churn").at("restless").items()
+    expect restless.map(line => line.at("folder").text()) == ["a"]
+  })
+}
+
+test "a settled line has the owner and size that the agreed passes saw" with scenarios {
+  with_tree(() => {
+    main_host().edit_disk(disk => { disk.ignores_modes = true })
+    as_writer(() => file_details.chown("tree/a/x", 7, 8))
+    result = run_beside(3, pause => {
+      write_file("tree/logs/app", "line\n".repeat(pause))
+      if pause == 2 { write_file("tree/a/x", "much longer") }
+    })
+
+    expect result.stdout.contains(`"passes":3,"agreed_passes":[1,2]`)
+    line = result.stdout.lines().first_where(each => each.starts_with(`{"path":"a/x",`)) else ""
+    expect line.contains(`"size":3,"mode":"0644","user":7,"group":8,"links":1,`)
+  })
+}
+
+test "a move lists each of a file's hard links, and the flagged paths are sorted" with scenarios {
+  with_tree(() => {
+    as_writer(() => file_details.make_hard_link("tree/a/x", "tree/b/twin"))
+    result = run_beside(2, _ => as_writer(() => io.rename("tree/b/twin", "tree/a/twin")))
+    expect result.stdout.contains(`"was_at":["a/x","b/twin"],"now_at":["a/x","a/twin"]`)
+    expect flagged(result) == [
+      ". unsettled_inside", "a changed", "a/twin moved", "a/x moved", "b changed", "b/twin moved",
+    ]
+  })
+}
+
 test "a folder that can't be read is flagged, and isn't retried" with scenarios {
   with_tree(() => {
     main_host().edit_disk(disk => { disk.denied = ["tree/b"] })
@@ -207,7 +243,8 @@ test "a folder that can't be read is flagged, and isn't retried" with scenarios 
     expect result.exit_code == 1
     expect result.stderr == "held-still: 4 of 6 paths settled in 2 passes\n"
     expect flagged(result) == [". unsettled_inside", "b unreadable"]
-    expect result.stdout.contains(`"error":"access is denied"`)
+    expect result.stdout.starts_with(`{"all_settled":false,`)
+    expect result.stdout.contains(`"seen_in":[1,2],"error":"access is denied"`)
   })
 }
 

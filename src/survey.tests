@@ -1,3 +1,4 @@
+import file_details
 import io
 import system { FakeDisk }
 
@@ -57,4 +58,10 @@ test "the pause outlasts a tick of the disk's clock, however short a one is aske
   start = Clock.monotonic()
   expect survey("tree", 2, 0s).passes.size == 2
   expect expected <= Clock.monotonic() - start <= expected + 5ms
+}
+
+test "a top folder that can no longer be read is flagged as unreadable" {
+  history = survey_beside(9, 1, _ => file_details.chmod("tree", 0))
+  expect history.passes.size == 3
+  expect history.conclude().verdicts == [:unreadable, :in_other_passes]
 }

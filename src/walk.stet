@@ -110,6 +110,11 @@ fn enter(take folder: io.Folder, id: PathId, name: Str) -> Level {
 
 // Looks at an entry of the innermost folder, and enters it if it's a folder too.
 fn visit(edit trail: List<Level>, id: PathId, name: Str) -> Sighting {
+  // A folder's stamp is the one that was read after its names.
+  claim if succeeds and result is :found(stamp) and stamp.identity.kind is :folder {
+    any enter returned level { level.stamp == stamp }
+  }
+
   reopen_innermost(edit trail)
   folder = trail[trail.size - 1].folder else panic("the innermost folder was just opened")
   metadata = file_details.metadata_in(folder, name) else return :in_flux

@@ -91,3 +91,28 @@ test "an entry that can't be examined is recorded, and the pass goes on" {
   FileInfo.stat.answer_next(:failed(reason))
   expect list_tree() == [".: folder", expected, "link: link"]
 }
+
+test after_failure {
+  :missing    => :in_flux
+  :not_folder => :in_flux
+  :link       => :in_flux
+  :invalid    => :in_flux
+  :busy       => :in_flux
+  :changed    => :in_flux
+  :denied     => :unreadable(:denied)
+  :other      => :unreadable(:other)
+}
+
+test "a folder that was closed in a deep walk isn't taken for another that has its name" {
+  make_tree()
+  top = io.Folder.open_to_read("tree")
+  closed = Level { ..enter(top.subfolder("a"), 1, "a"), folder: none }
+  var trail: List<Level> = [enter(top, root, "."), closed]
+  expect visit(edit trail, 2, "x") is :found(_)
+
+  trail[1].folder = none
+  io.rename("tree/a", "away")
+  io.make_folders("tree/a")
+  io.save("tree/a/x", "")
+  expect visit(edit trail, 2, "x") fails io.Error { reason: :changed, .. }
+}
