@@ -52,6 +52,11 @@ pub fn Pass.record(edit self, id: PathId, take sighting: Sighting, previous: Pas
   }
 }
 
+// The pass saw no path beyond the first `count`.
+pub spec fn Pass.is_within(self, count: Size) -> Bool {
+  every id: PathId { id < count or @at(id) is :absent }
+}
+
 pub type Comparison =
   | matched
   | unseen      // neither pass saw it

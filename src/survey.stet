@@ -42,6 +42,11 @@ pub fn survey(top: Path, limit: PassLimit, pause: Duration) -> History {
   claim if succeeds { 2 <= result.passes.size <= limit }
   claim if succeeds { walk.read_pass.calls.size == result.passes.size }
 
+  // Whatever a pass saw has a number, and so gets a verdict.
+  claim if succeeds {
+    every pass in result.passes { pass.is_within(result.paths.count()) }
+  }
+
   // It stops as soon as two passes agree, and short of the limit it stops for nothing else.
   claim if succeeds {
     every later in 1..result.passes.size - 1 { not result.agreed_at(later) }
@@ -74,6 +79,7 @@ pub fn survey(top: Path, limit: PassLimit, pause: Duration) -> History {
   })
 
   while history.passes.size < limit and not history.is_quiet() {
+    invariant every pass in history.passes { pass.is_within(history.paths.count()) }
     invariant history.passes.last() is some(last) and suspects.has_noted_all(last)
     invariant every walk.read_pass returned pass { suspects.has_noted_all(pass) }
     invariant Suspects.new(suspects.since) returned _

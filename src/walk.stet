@@ -34,6 +34,11 @@ pub fn read_pass(
   edit suspects: Suspects,
   previous: Pass,
 ) -> Pass uses files.read, tasks {
+  claim paths.count() >= (old paths).count()
+  claim if succeeds {
+    result.is_within(paths.count()) and result.at(root) is :found(_)
+  }
+
   claim suspects.extends(old suspects)
   claim if succeeds and (old suspects).has_noted_all(previous) { suspects.has_noted_all(result) }
 
@@ -58,6 +63,8 @@ pub fn read_pass(
   pass.record(root, :found(trail[0].stamp), previous)
 
   while not trail.is_empty() {
+    invariant paths.count() >= (old paths).count(), pass.is_within(paths.count())
+    invariant pass.at(root) is :found(_)
     invariant suspects.extends(old suspects)
     invariant if (old suspects).has_noted_all(previous) { suspects.has_noted_all(pass) }
     invariant has_births_read(births, old births, suspects.since)
