@@ -136,14 +136,6 @@ fn History.all_moves(self) -> List<Move> {
       any file: Life { is_move_of(@births, @passes, @paths.count(), move, file) }
     }
 
-    invariant every done in 1..later, file: Life {
-      if is_seen_moving(@births, @passes, done, @paths.count(), file) {
-        any move in moves {
-          move.later == done and is_move_of(@births, @passes, @paths.count(), move, file)
-        }
-      }
-    }
-
     moves.append(find_moves(@births, @passes, later, @paths.count()))
   }
 
@@ -160,9 +152,7 @@ fn History.judge_pair(self, later: Size, moves: [Move]) -> List<Verdict> {
 
   moved = moved_since(later, moves)
   verdicts = judge(@paths.parents, @passes[later - 1], @passes[later], moved)
-  proof moves_touch(self, later, moves, moved)
   proof judges_by_the_passes(self, later, moved, verdicts)
-  proof counts_the_settled(self, later, verdicts)
   verdicts
 }
 

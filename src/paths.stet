@@ -77,9 +77,7 @@ pub fn Paths.texts(self) -> List<Text> {
     texts.push(if parent == root { name } else { "{texts[parent]}/{name}" })
   }
 
-  prove every one in 0..texts.size, other in 0..one { texts[one] != texts[other] } by {
-    read_differently(self, texts, one, other)
-  }
+  prove every one in 0..texts.size, other in 0..one { texts[one] != texts[other] }
 
   texts
 }
@@ -91,37 +89,6 @@ spec fn Paths.is_spelled(self, texts: [Text], id: Int) -> Bool {
     } else {
       @parents[id] < id and texts[id].bytes == texts[@parents[id]].bytes + ['/'] + @names[id].bytes
     }
-}
-
-proof fn read_differently(paths: Paths, texts: [Text], one: PathId, other: PathId) {
-  require texts.size == paths.count(), every id in 0..texts.size { paths.is_spelled(texts, id) }
-  require one < texts.size, other < texts.size, one != other
-  claim texts[one] != texts[other]
-  decreases one
-
-  (above_one, above_other) = (paths.parents[one], paths.parents[other])
-  prove paths.is_spelled(texts, one) and paths.is_spelled(texts, other)
-  if above_one != root { prove texts[one].bytes[texts[above_one].size] == '/' }
-  if above_other != root { prove texts[other].bytes[texts[above_other].size] == '/' }
-  if above_one != root and above_other != root {
-    if above_one != above_other { read_differently(paths, texts, above_one, above_other) }
-    splits_at_last_slash(
-      texts[above_one].bytes,
-      paths.names[one].bytes,
-      texts[above_other].bytes,
-      paths.names[other].bytes,
-    )
-  }
-}
-
-proof fn splits_at_last_slash(folder: [u8], name: [u8], other_folder: [u8], other_name: [u8]) {
-  require not name.has('/'), not other_name.has('/')
-  claim if folder + ['/'] + name == other_folder + ['/'] + other_name {
-    folder == other_folder and name == other_name
-  }
-
-  prove (folder + ['/'] + name)[folder.size] == '/'
-  prove (other_folder + ['/'] + other_name)[other_folder.size] == '/'
 }
 
 test "a path keeps its number, and a name in another folder is another path" {

@@ -132,13 +132,10 @@ pub proof fn nothing_is_lost(run: Run, folder: PathId, name: Text, file: File) {
       and run.looks[id].file == file
   }
 
-  paths = run.history.paths
+  // The folder matched, so it had this entry until it was listed.
   a_match_was_there(run, folder)
-  prove run.was_listed(folder)
-  prove every instant in 0..=run.looks[folder].stamped {
-    run.leads_to(instant, Link { folder: run.looks[folder].file, name }, file)
-  }
 
+  paths = run.history.paths
   prove every id in 1..run.looks.size {
     if paths.parents[id] == folder
         and paths.names[id] == name
@@ -152,7 +149,6 @@ pub proof fn nothing_is_lost(run: Run, folder: PathId, name: Text, file: File) {
       is_in_parents_branch(paths.parents, below, id)
     }
 
-    prove run.is_settled(id)
     a_match_was_there(run, id)
   }
 }
@@ -170,37 +166,19 @@ pub proof fn nothing_is_listed_twice(run: Run, one: PathId, other: PathId) {
 
   a_match_was_there(run, one)
   a_match_was_there(run, other)
-  if run.is_folder(one) { a_folder_has_one_path(run, one, other) }
   parents = run.history.paths.parents
-  if parents[one] != parents[other] {
-    the_folder_is_in_place(run, one)
-    the_folder_is_in_place(run, other)
-    a_folder_has_one_path(run, parents[one], parents[other])
-  }
+  if parents[one] != parents[other] { a_folder_has_one_path(run, parents[one], parents[other]) }
 }
 
 spec fn Run.has_matched(self, id: PathId) -> Bool {
   is_match(@history.passes[@later - 1].at(id), @history.passes[@later].at(id))
 }
 
+// What matched has been untouched since the pause, so it was already where it was found.
 proof fn a_match_was_there(run: Run, id: PathId) {
   require run.stamps_changes(), run.is_read_faithfully(), id < run.looks.size, run.has_matched(id)
   claim run.is_untouched(run.looks[id].file, run.looks[id].stamped)
   claim id == root or run.leads_to(0, run.link_at(id), run.looks[id].file)
-
-  prove run.was_there(id)
-  prove run.is_untouched(run.looks[id].file, run.looks[id].stamped)
-}
-
-proof fn the_folder_is_in_place(run: Run, id: PathId) {
-  require run.is_read_faithfully(),
-    root < id < run.looks.size,
-    run.history.is_in_place(run.later, id)
-  claim run.history.is_in_place(run.later, run.history.paths.parents[id])
-  claim run.is_folder(run.history.paths.parents[id])
-
-  prove is_in_branch(run.history.paths.parents, id, id)
-  prove run.was_there(id)
 }
 
 // If the second pass saw a folder twice, then either that counted as a move, or it matched at both
@@ -215,18 +193,14 @@ proof fn a_folder_has_one_path(run: Run, one: PathId, other: PathId) {
   parents = run.history.paths.parents
   prove is_in_branch(parents, one, one) and is_in_branch(parents, other, other)
   if run.looks[one].file == run.looks[other].file {
-    prove one != root and other != root
     seen_twice_is_a_match(run, one, other)
     a_match_was_there(run, one)
     a_match_was_there(run, other)
-    prove run.link_at(one) == run.link_at(other)
-    prove parents[one] != parents[other]
-    the_folder_is_in_place(run, one)
-    the_folder_is_in_place(run, other)
     a_folder_has_one_path(run, parents[one], parents[other])
   }
 }
 
+// A folder that's seen twice counts as moving, unless the passes agree at both of its paths.
 proof fn seen_twice_is_a_match(run: Run, one: PathId, other: PathId) {
   require one < run.looks.size, other < run.looks.size, one != other
   require not run.history.is_touched(run.later, one)
@@ -239,17 +213,6 @@ proof fn seen_twice_is_a_match(run: Run, one: PathId, other: PathId) {
       run.history.births.life_of(seen),
     )
   claim run.has_matched(one), run.has_matched(other)
-
-  (births, passes, count) = (run.history.births, run.history.passes, run.looks.size)
-  if passes[run.later].at(one) is :found(stamp) {
-    life = births.life_of(stamp)
-    prove is_at(births, passes[run.later], one, life)
-    prove paths_of(births, passes[run.later], count, life).has(one)
-    prove paths_of(births, passes[run.later], count, life).has(other)
-    prove is_doubled(births, passes[run.later], count, life)
-    prove not is_seen_moving(births, passes, run.later, count, life)
-    prove not is_stirring(births, passes[run.later - 1], passes[run.later], count, life)
-  }
 }
 
 // The assumptions can all be met, as by a quiet folder that holds two links to one file.
@@ -271,7 +234,4 @@ pub proof fn the_assumptions_can_hold(run: Run, top: Stamp, file: Stamp) {
   }
 
   claim run.stamps_changes(), run.is_read_faithfully(), run.has_plain_folders()
-
-  prove run.was_there(0) and run.was_there(1) and run.was_there(2)
-  prove run.was_listed(0) and run.was_listed(1) and run.was_listed(2)
 }

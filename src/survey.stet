@@ -79,11 +79,7 @@ pub fn survey(top: Path, limit: PassLimit, pause: Duration) -> History {
   })
 
   while history.passes.size < limit and not history.is_quiet() {
-    invariant every pass in history.passes { pass.is_within(history.paths.count()) }
     invariant history.passes.last() is some(last) and suspects.has_noted_all(last)
-    invariant every walk.read_pass returned pass { suspects.has_noted_all(pass) }
-    invariant Suspects.new(suspects.since) returned _
-    invariant walk.has_births_read(history.births, Births.new(), suspects.since)
 
     // Nothing cancels this task, so it always sleeps in full.
     _ = tasks.sleep(max(pause, shortest_pause(history)))

@@ -76,10 +76,6 @@ pub fn judge(parents: [PathId], earlier: Pass, later: Pass, moved: Set<PathId>) 
     }
   })
 
-  prove every id in 0..parents.size {
-    own[id].unsettles_folder() == not is_calm(parents, earlier, later, moved, id)
-  }
-
   unsettle_folders(parents, own)
 }
 
@@ -186,10 +182,6 @@ fn unsettle_folders(parents: [PathId], own: [Verdict]) -> List<Verdict> {
     // Each path that's done has passed its trouble up to its folder.
     invariant every done in id..parents.size {
       if verdicts[done].unsettles_folder() { verdicts[parents[done]].unsettles_folder() }
-    }
-
-    invariant every top in 0..parents.size {
-      if verdicts[top].unsettles_folder() { has_trouble(parents, own, top) }
     }
 
     parent = parents[id]

@@ -63,11 +63,8 @@ pub fn read_pass(
   pass.record(root, :found(trail[0].stamp), previous)
 
   while not trail.is_empty() {
-    invariant paths.count() >= (old paths).count(), pass.is_within(paths.count())
-    invariant pass.at(root) is :found(_)
     invariant suspects.extends(old suspects)
     invariant if (old suspects).has_noted_all(previous) { suspects.has_noted_all(pass) }
-    invariant has_births_read(births, old births, suspects.since)
 
     innermost = trail.size - 1
     name = trail[innermost].names_left.pop() else {

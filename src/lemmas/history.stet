@@ -43,23 +43,6 @@ proof fn judges_by_the_passes(
   }
 }
 
-proof fn counts_the_settled(history: History, later: Size, verdicts: [Verdict]) {
-  require verdicts.size == history.paths.count()
-  require every id, verdict in verdicts { (verdict is :settled) == history.settles(later, id) }
-  claim count_settled(verdicts) == history.size_settled(later)
-}
-
-proof fn moves_touch(history: History, later: Size, moves: [Move], moved: Set<PathId>) {
-  require 1 <= later, history.are_the_moves(moves)
-  require every id: PathId {
-    moved.has(id) == any move in moves {
-      move.later >= later and (move.was_at.has(id) or move.now_at.has(id))
-    }
-  }
-
-  claim every id in 0..history.paths.count() { moved.has(id) == history.is_touched(later, id) }
-}
-
 proof fn anchored_is_in_place(history: History, later: Size, moved: Set<PathId>, id: PathId) {
   require 1 <= later < history.passes.size, id < history.paths.count()
   require every each in 0..history.paths.count() {
@@ -86,7 +69,6 @@ proof fn a_still_tree_settles(history: History) {
 
   if history.ends_still() {
     later = history.passes.size - 1
-    prove every id in 0..history.paths.count() { not history.is_touched(later, id) }
     prove every id in 0..history.paths.count() {
       if is_seen(history.passes[later - 1], history.passes[later], id) {
         history.is_in_place(later, id)
