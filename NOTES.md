@@ -33,8 +33,9 @@
   2.01 s if any change time in the last pass is a whole second, which suggests a coarse disk.
 - An entry that two passes fail to read in the same way is flagged, but causes no more retries.
 - If the top folder goes away or is swapped after the first pass, that's churn and not an error.
+- A file is in the manifest once for each of its hard links, and for each place where it's mounted.
 - Gaining or losing a hard link within the tree counts as a move. So does a change to a folder that's
-  mounted at two places in the tree, since it's then seen twice.
+  mounted at two places in the tree, or to a file in it, since it's then seen twice.
 - A move into or out of the tree shows only as `appeared` or `vanished`, and so does one whose file
   two passes in a row missed.
 - A new file that takes both the name and the inode number of a deleted one is `changed`.

@@ -29,7 +29,8 @@ It's one JSON object, with a line for each item. Passes are numbered from 1, and
 | `churn.restless` | Each `folder` whose own entries changed, the passes that it `changed_in`, and whether it was `never_still`, with the most restless first |
 
 A settled folder is a complete branch, as it stood just before the second of the two passes. A
-flagged folder may still have settled entries, but they may not be all that it holds.
+flagged folder may still have settled entries, but they may not be all that it holds, and it may have
+been moved away and back between the passes.
 
 | `why` | In the two passes |
 |-|-|
@@ -64,25 +65,48 @@ Sometimes it can't tell, and then **it reports a move that may not have happened
 ## What's proved, and what's tested
 Proved, for any passes that were recorded:
 - A path is settled only if it matched in the two passes, and all that they saw below it is settled.
-- If one pass saw a file at one path and the next saw it moved to another, no branch with either
-  path is settled, unless both of the agreed passes come after the first of those.
+- A move is reported for each file that's seen moving, and for nothing else. That means that two
+  consecutive passes differ at one of its paths, and either it's at other paths than when it was last
+  seen, up to two passes back, or one of those passes has it at more paths than it has names. What's
+  only ever seen at one path is in no move, however much it's written to.
+- If a move was seen by the second of the agreed passes or a later one, no branch with a path at
+  either end is settled. Nor is anything below such a path, or below a folder that was replaced.
+- Every other branch that matched throughout is settled. A readable tree that held still for the last
+  two passes is settled in full.
+- It's the whole tree if any pair of consecutive passes settles that, and otherwise no pair settles
+  more paths.
 - No move joins two sightings if a file is recorded as born with their inode number between their
   change times. Nothing else makes one number, on one disk and of one kind, count as two files.
-- Nothing is settled below a folder that was replaced or found to have moved.
-- A path that matched is flagged only for something unsettled in it, or because it or a folder above
-  it was found to have moved or wasn't the same file in both passes.
-- Short of the whole tree, no other pair of consecutive passes settles more paths.
-- Each recorded path goes in exactly one of the two lists.
-- It never makes more passes than `--passes`, and never reads a file's contents.
+- Each recorded path goes in exactly one of the two lists, and no two paths have the same text.
+
+Proved of a run, whatever the disk answers:
+- It stops as soon as two passes in a row agree, and otherwise makes exactly `--passes` of them,
+  unless the first can't list the top. They agree if each path matched or was unreadable in the same
+  way.
+- It tries to read the birth time of each file or folder that differs from the pass before, changed
+  during the run, and has an inode number that was already seen at another path. It goes by just the
+  birth times that the disk gave it, from the start of the run to that entry's change time.
+- It reads a folder's change time after its names.
+- It changes no file, takes no lock and reads no file's contents.
+
+Proved of the real tree, however files and folders move or are linked (src/real_tree.stet):
+- Each entry that a settled folder had just before the second pass is in the manifest.
+- A file is in the manifest twice only as two hard links that it had at that moment.
+
+Those two rest on assumptions. One is that each change to a folder's entries stamps the folder and the
+file with a change time, which after the pause is one that the first pass didn't see. Another, for
+the second, is that no folder is mounted twice, and the top isn't met below itself. The last is that
+the walk records what's there and misses no name that stays put. That's only tested, with a writer
+that acts between any two operations on a simulated disk, and beside real writers.
 
 Checked at run time: it can't write any file, or read outside the tree.
 
-Only tested: reading the tree from the disk, choosing which birth times to read and reading them, the
-length of the pause, noticing a move that a pass missed or saw twice, not taking other changes for
-moves, the restless folders and the JSON. That no file is listed twice or lost from a settled branch
-is tested against a model, with a move at each file operation of a run, and beside real writers. That
-reused inode numbers change neither the moves nor the manifest is tested with generated writers on a
-simulated disk, and with set cases on a real one.
+Also only tested: that it waits out the pause, that it doesn't wait for a lease, that a birth time is
+read from the right entry, the escapes in names, `intact`, most values of `why`, which pair wins a
+tie, the restless folders, the JSON and the exit code. The whole conclusion is compared with a slow
+model, beside generated writers that move files and folders and make hard links. That reused inode
+numbers change neither the moves nor the manifest is tested with generated writers on a simulated
+disk, and with set cases on a real one.
 
 All of it relies on the file system to keep inode numbers and to update the change time at each
 write and rename, as ext4, XFS, Btrfs and tmpfs do. A write through a memory mapping, or one that a
