@@ -83,11 +83,15 @@ Proved of a run, whatever the disk answers:
 - It stops as soon as two passes in a row agree, and otherwise makes exactly `--passes` of them,
   unless the first can't list the top. They agree if each path matched or was unreadable in the same
   way.
+- Before each pass but the first, it asks to sleep for at least `--pause` and at least 20 ms, or
+  2.01 s if the last pass saw a change time that's a whole second.
 - It tries to read the birth time of each file or folder that differs from the pass before, changed
   during the run, and has an inode number that was already seen at another path. It goes by just the
   birth times that the disk gave it, from the start of the run to that entry's change time.
 - It reads a folder's change time after its names.
 - It changes no file, takes no lock and reads no file's contents.
+- Once the passes are made, it exits with 3 if writing the report failed. Otherwise it exits with 0
+  if the whole tree settled, and 1 if it didn't.
 
 Proved of the real tree, however files and folders move or are linked (src/real_tree.stet):
 - Each entry that a settled folder had just before the second pass is in the manifest.
@@ -99,14 +103,15 @@ the second, is that no folder is mounted twice, and the top isn't met below itse
 the walk records what's there and misses no name that stays put. That's only tested, with a writer
 that acts between any two operations on a simulated disk, and beside real writers.
 
-Checked at run time: it can't write any file, or read outside the tree.
+Checked at run time: it can't write any file, or read outside the tree. No name in a listing is `.`
+or has a slash, which is what keeps two paths from having the same text.
 
-Also only tested: that it waits out the pause, that it doesn't wait for a lease, that a birth time is
-read from the right entry, the escapes in names, `intact`, most values of `why`, which pair wins a
-tie, the restless folders, the JSON and the exit code. The whole conclusion is compared with a slow
-model, beside generated writers that move files and folders and make hard links. That reused inode
-numbers change neither the moves nor the manifest is tested with generated writers on a simulated
-disk, and with set cases on a real one.
+Also only tested: that a sleep lasts as long as it asked, that it doesn't wait for a lease, that a
+birth time is read from the right entry, the escapes in names, `intact`, most values of `why`, which
+pair wins a tie, the restless folders, the JSON, and the exit code of a run that can't start. The
+whole conclusion is compared with a slow model, beside generated writers that move files and folders
+and make hard links. That reused inode numbers change neither the moves nor the manifest is tested
+with generated writers on a simulated disk, and with set cases on a real one.
 
 All of it relies on the file system to keep inode numbers and to update the change time at each
 write and rename, as ext4, XFS, Btrfs and tmpfs do. A write through a memory mapping, or one that a

@@ -3,6 +3,8 @@ import cli
 import io
 import system { Disk, Fs }
 import unix { FileControl }
+import ./history { History }
+import ./paths { root }
 import ./report
 import ./survey { PassLimit, survey }
 import ./verdicts { count_settled, is_whole }
@@ -36,6 +38,17 @@ fn main() -> u8 {
   // It changes nothing, and takes no lock that a writer could have to wait for.
   claim never uses files except [files.read]
   claim Disk.lock never called, FileControl.flock never called
+
+  // The run has the limit and the pause that the user gave.
+  claim before survey(_, limit, pause) {
+    any cli.read<Options> returned given { limit == given.passes and pause == given.pause }
+  }
+
+  // The exit code says whether the whole tree settled, unless the output was lost.
+  claim every History.conclude returned concluded {
+    code = if concluded.verdicts[root] is :settled { 0 } else { 1 }
+    result == if io.with_stdout failed { 3 } else { code }
+  }
 
   options = cli.read<Options>("held-still") catch e { return cli.report(e) }
   history = survey(options.top.path(), options.passes, options.pause) catch e {

@@ -36,6 +36,9 @@ fn shortest_pause(history: History) -> Duration {
   fine_tick * 2
 }
 
+// Nothing cancels this task, so it always sleeps in full. A claim can't name tasks.sleep itself.
+fn sleep(time: Duration) { _ = tasks.sleep(time) }
+
 // Fails only if the first pass can't list the top folder.
 pub fn survey(top: Path, limit: PassLimit, pause: Duration) -> History {
   claim walk.read_pass.calls.size <= limit
@@ -54,6 +57,14 @@ pub fn survey(top: Path, limit: PassLimit, pause: Duration) -> History {
 
   claim if succeeds {
     result.agreed_at(result.passes.size - 1) or result.passes.size == limit
+  }
+
+  // It pauses before each pass but the first, for as long as was asked or as the last pass needs.
+  claim before walk.read_pass { sleep.calls.size == walk.read_pass.calls.size }
+  claim before sleep(time) {
+    any shortest_pause(so_far) returned shortest {
+      so_far.passes.size == walk.read_pass.calls.size and time == max(pause, shortest)
+    }
   }
 
   // Each pass starts out knowing all that the earlier ones saw.
@@ -80,9 +91,10 @@ pub fn survey(top: Path, limit: PassLimit, pause: Duration) -> History {
 
   while history.passes.size < limit and not history.is_quiet() {
     invariant history.passes.last() is some(last) and suspects.has_noted_all(last)
+    invariant walk.read_pass.calls.size == history.passes.size
+    invariant sleep.calls.size == history.passes.size - 1
 
-    // Nothing cancels this task, so it always sleeps in full.
-    _ = tasks.sleep(max(pause, shortest_pause(history)))
+    sleep(max(pause, shortest_pause(history)))
     history.add_pass((edit paths, edit births, previous) => {
       walk.read_pass(top, edit paths, edit births, edit suspects, previous) catch e {
         // A writer may be swapping the top folder, which is churn like any other.
