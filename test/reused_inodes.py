@@ -8,6 +8,7 @@ import signal
 import struct
 import subprocess
 import tempfile
+import time
 
 IN_CLOSE_NOWRITE = 0x10
 libc = ctypes.CDLL(None)
@@ -79,17 +80,20 @@ def run_beside(writer, passes, setup):
 
 
 def check(writer, passes, setup=lambda: None, **expected):
-    for _ in range(10):
+    for _ in range(1 if skipped else 15):
         try:
             got = run_beside(writer, passes, setup)
         except NotReused:
+            # A script that runs beside this one takes every free number for a few seconds.
+            time.sleep(2)
             continue
         assert got == {"agreed": [1, 2], "moves": []} | expected, f"{writer.__name__}: {got}"
         return
 
+    # The cases that need no reused number still run.
+    skipped.append(writer.__name__)
     with open(os.environ["SKIP_FILE"], "w") as skip:
-        skip.write("this disk doesn't reuse inode numbers")
-    raise SystemExit
+        skip.write(f"this disk didn't reuse an inode number for {', '.join(skipped)}")
 
 
 def new_file_after_the_best_pair():
@@ -156,6 +160,7 @@ def written_under_a_lease():
 
 
 home = os.getcwd()
+skipped = []
 signal.alarm(300)  # The wait for the end of a pass has no limit of its own.
 signal.signal(signal.SIGIO, signal.SIG_IGN)  # This asks for a lease back.
 MOVED = {
