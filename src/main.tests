@@ -236,6 +236,15 @@ test "a move lists each of a file's hard links, and the flagged paths are sorted
   })
 }
 
+test "a quiet branch settles though a folder with a hard link to its file is moved" with scenarios {
+  with_tree(() => {
+    as_writer(() => file_details.make_hard_link("tree/a/x", "tree/b/twin"))
+    result = run_beside(2, _ => as_writer(() => io.rename("tree/b", "tree/c")))
+    expect settled(result) == ["a", "a/x", "logs", "logs/app"]
+    expect flagged(result).has("b/twin moved") and flagged(result).has("c/twin moved")
+  })
+}
+
 test "a folder that can't be read is flagged, and isn't retried" with scenarios {
   with_tree(() => {
     main_host().edit_disk(disk => { disk.denied = ["tree/b"] })
