@@ -312,3 +312,29 @@ test "nor is one when anything goes back and forth in step with the passes" {
   ]
   check_against_model([steps, steps, steps])
 }
+
+// With no writer at work during a pass, each listing is the truth. So this needs no rule for moves.
+fn check_only_ends_are_moved(pauses: [List<Write>]) {
+  var world = World.new(), listings = List<Listing>()
+  for writes in pauses {
+    for write in writes { world.apply(write) }
+    listings.push(world.list([]))
+  }
+
+  history = history_of(listings)
+  texts = history.paths.texts()
+  for id, verdict in history.conclude().verdicts {
+    inodes = listings.map(listing => listing.get(texts[id])?.inode)
+    if verdict is :moved { expect inodes.any(inode => inode != inodes[0]) }
+  }
+}
+
+test "a path that nothing left or entered isn't called moved" (rounds: Rounds) {
+  check_only_ends_are_moved(rounds.map(steps => steps.map(step => step.write)))
+}
+
+test "nor is a hard link, whatever becomes of another" {
+  link = Write.link(each(3, 4), Spot { folder: each(Folder.all), name: :y })
+  (pick, to) = (each(0..6), Spot { folder: :a, name: :b })
+  check_only_ends_are_moved([[link], [each(Write.move(pick, to), :link(pick, to), :delete(pick))]])
+}
