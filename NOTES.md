@@ -36,6 +36,7 @@
 - A file is in the manifest once for each of its hard links, and for each place where it's mounted.
 - Gaining or losing a hard link within the tree counts as a move. So does a change to a folder that's
   mounted at two places in the tree, or to a file in it, since it's then seen twice.
+- A move lists all of a file's hard links, even those that stayed and are settled.
 - A move into or out of the tree shows only as `appeared` or `vanished`, and so does one whose file
   two passes in a row missed.
 - A new file that takes both the name and the inode number of a deleted one is `changed`.

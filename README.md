@@ -70,7 +70,9 @@ Proved, for any passes that were recorded:
   seen, up to two passes back, or one of those passes has it at more paths than it has names. What's
   only ever seen at one path is in no move, however much it's written to.
 - If a move was seen by the second of the agreed passes or a later one, no branch with a path at
-  either end is settled. Nor is anything below such a path, or below a folder that was replaced.
+  either end is settled. Nor is anything below such a path, or below a folder that was replaced. A
+  hard link that stayed where it was isn't an end, unless a pass saw the file differ from one of its
+  paths to another, or at more paths than it has names.
 - Every other branch that matched throughout is settled. A readable tree that held still for the last
   two passes is settled in full.
 - It's the whole tree if any pair of consecutive passes settles that, and otherwise no pair settles

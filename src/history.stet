@@ -3,7 +3,7 @@ part lemmas/history
 
 import ./births { Births, Life }
 import ./moves { Move, find_moves, has_move, is_move_of, is_of_one_file, went }
-import ./moving { is_at, is_seen_moving, last_pass_with }
+import ./moving { is_at, is_end, is_seen_at_rest, is_seen_moving }
 import ./passes { Pass, agree, has_churn, is_match }
 import ./paths { PathId, Paths, is_in_branch, root }
 import ./verdicts { Verdict, count_settled, is_anchored, is_calm_branch, is_seen, is_whole, judge }
@@ -110,8 +110,10 @@ pub fn History.conclude(self) -> Conclusion {
     if not is_better(verdicts, candidate) { (best, verdicts) = (later, candidate) }
   }
 
+  conclusion = Conclusion { later: best, verdicts, moves }
   proof a_still_tree_settles(self)
-  Conclusion { later: best, verdicts, moves }
+  proof ends_are_unsettled(self, conclusion)
+  conclusion
 }
 
 // The whole tree beats any part of it, even a part from when the tree was larger.
@@ -158,16 +160,12 @@ fn History.judge_pair(self, later: Size, moves: [Move]) -> List<Verdict> {
 
 fn moved_since(later: Size, moves: [Move]) -> Set<PathId> {
   claim every id: PathId {
-    result.has(id) == any move in moves {
-      move.later >= later and (move.was_at.has(id) or move.now_at.has(id))
-    }
+    result.has(id) == any move in moves { move.later >= later and move.ends.has(id) }
   }
 
   var moved = Set<PathId>()
   for move in moves {
-    if move.later < later { continue }
-    moved.extend(move.was_at)
-    moved.extend(move.now_at)
+    if move.later >= later { moved.extend(move.ends) }
   }
 
   moved
@@ -194,7 +192,7 @@ spec fn History.settles_only_what_matched(self, conclusion: Conclusion) -> Bool 
 }
 
 // If a file went from one path to another, in the two passes or after them, then no branch that has
-// either path is settled.
+// either path is settled, unless that path is a hard link that stayed.
 spec fn History.unsettles_both_ends_of_moves(self, conclusion: Conclusion) -> Bool {
   parents = @paths.parents
   if conclusion.later < 1 or conclusion.verdicts.size != parents.size { return false }
@@ -202,12 +200,24 @@ spec fn History.unsettles_both_ends_of_moves(self, conclusion: Conclusion) -> Bo
   every later in conclusion.later..@passes.size, from in 0..parents.size, to in 0..parents.size {
     if went(@births, @passes[later - 1], @passes[later], from, to) {
       every top in 0..parents.size {
-        if is_in_branch(parents, from, top) or is_in_branch(parents, to, top) {
+        if (is_in_branch(parents, from, top) and not @is_link_that_stayed(later, from))
+            or (is_in_branch(parents, to, top) and not @is_link_that_stayed(later, to)) {
           conclusion.verdicts[top] is not :settled
         }
       }
     }
   }
+}
+
+// The pass at `later` and the one before found the same file here, and both saw it at rest.
+spec fn History.is_link_that_stayed(self, later: Int, id: PathId) -> Bool {
+  if not (1 <= later < @passes.size) { return false }
+
+  :found(stamp) = @passes[later].at(id) else return false
+  file = @births.life_of(stamp)
+  is_at(@births, @passes[later - 1], id, file)
+    and is_seen_at_rest(@births, @passes[later - 1], @paths.count(), file)
+    and is_seen_at_rest(@births, @passes[later], @paths.count(), file)
 }
 
 // There's a move for each file that a pass saw moving, and for nothing else.
@@ -239,8 +249,7 @@ pub spec fn History.is_touched(self, since: Size, id: PathId) -> Bool {
   count = @paths.count()
   any later in max(since, 1)..@passes.size, file: Life {
     is_seen_moving(@births, @passes, later, count, file)
-      and (is_at(@births, last_pass_with(@births, @passes, later, count, file), id, file)
-        or is_at(@births, @passes[later], id, file))
+      and is_end(@births, @passes, later, count, file, id)
   }
 }
 

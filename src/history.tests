@@ -178,7 +178,12 @@ fn has_too_many_paths(listing: Listing, inode: Int) -> Bool {
   paths.size > 1 and (is_folder(inode) or paths.all(path => listing[path].links < paths.size))
 }
 
-data ModelMove { was_at: List<Text>, now_at: List<Text> }
+fn is_caught_changing(listing: Listing, inode: Int) -> Bool {
+  has_too_many_paths(listing, inode)
+    or Set.of(listing.values().filter(node => node.inode == inode)).size > 1
+}
+
+data ModelMove { was_at: List<Text>, now_at: List<Text>, ends: List<Text> }
 
 // The files that the pass at `later` shows at other paths than the last one to see them, or that
 // either shows twice.
@@ -194,7 +199,11 @@ fn model_moves(listings: [Listing], later: Int) -> List<ModelMove> {
     (was_at, now_at) = (paths_of(last, inode), paths_of(second, inode))
     is_elsewhere = was_at != now_at and was_at.size > 0 and now_at.size > 0
     if is_elsewhere or has_too_many_paths(last, inode) or has_too_many_paths(second, inode) {
-      moves.push(ModelMove { was_at, now_at })
+      is_unsure = is_caught_changing(last, inode) or is_caught_changing(second, inode)
+      ends = Set.of(was_at + now_at)
+        .keys()
+        .filter(path => is_unsure or was_at.has(path) != now_at.has(path))
+      moves.push(ModelMove { was_at, now_at, ends: ends.sorted() })
     }
   }
 
@@ -206,7 +215,7 @@ fn model_settled(listings: [Listing], later: Int) -> List<Text> {
   seen = first.keys() + second.keys()
   var displaced = seen.filter(path => first.get(path)?.inode != second.get(path)?.inode)
   for each in later..listings.size {
-    for move in model_moves(listings, each) { displaced.append(move.was_at + move.now_at) }
+    for move in model_moves(listings, each) { displaced.append(move.ends) }
   }
 
   trouble = displaced + seen.filter(path => {
@@ -263,6 +272,7 @@ fn check_against_model(rounds: Rounds) {
     moves = conclusion.moves.filter(move => move.later == later).map(move => ModelMove {
       was_at: move.was_at.map(id => texts[id]).sorted(),
       now_at: move.now_at.map(id => texts[id]).sorted(),
+      ends: Set.of(move.ends).map(id => texts[id]).sorted(),
     })
 
     model = model_moves(listings, later)

@@ -231,7 +231,7 @@ test "a move lists each of a file's hard links, and the flagged paths are sorted
     result = run_beside(2, _ => as_writer(() => io.rename("tree/b/twin", "tree/a/twin")))
     expect result.stdout.contains(`"was_at":["a/x","b/twin"],"now_at":["a/x","a/twin"]`)
     expect flagged(result) == [
-      ". unsettled_inside", "a changed", "a/twin moved", "a/x moved", "b changed", "b/twin moved",
+      ". unsettled_inside", "a changed", "a/twin moved", "a/x changed", "b changed", "b/twin moved",
     ]
   })
 }

@@ -1,7 +1,8 @@
 // Finds the files and folders that moved, by following each from one pass to the next.
 import ./births { Births, Life }
 import ./moving {
-  is_at, is_doubled, is_elsewhere, is_in, is_seen_moving, is_stirring, last_pass_with, paths_of,
+  is_at, is_doubled, is_elsewhere, is_end, is_in, is_seen_at_rest, is_seen_moving, is_stirring,
+  last_pass_with, paths_of,
 }
 import ./passes { Pass, Sighting, Stamp, is_churn }
 import ./paths { PathId }
@@ -12,6 +13,7 @@ pub data Move {
   later: Size,  // the index of the pass that saw it at `now_at`
   was_at: List<PathId>,
   now_at: List<PathId>,
+  ends: List<PathId>,  // the paths in those two, but for any hard links that stayed where they were
   // Whether its size and modification time were the same everywhere. If not, it was also written
   // to, or else it was deleted and a new file got its inode number, and no birth time showed it.
   is_intact: Bool,
@@ -55,6 +57,9 @@ pub spec fn is_move_of(
     and move.was_at
       == paths_of(births, last_pass_with(births, passes, move.later, count, file), count, file)
     and move.now_at == paths_of(births, passes[move.later], count, file)
+    and every id: PathId {
+      move.ends.has(id) == is_end(births, passes, move.later, count, file, id)
+    }
 }
 
 // Returns the moves that the pass at `later` brought to light. There are `count` paths.
@@ -125,7 +130,11 @@ pub fn find_moves(births: Births, passes: [Pass], later: Size, count: Size) -> L
 
     if is_move(was, is_now) {
       is_intact = are_alike(was.stamps + is_now.stamps)
-      moves.push(Move { later, was_at: was.ids, now_at: is_now.ids, is_intact })
+      ends = ends_of(was, is_now)
+      proof finds_the_ends(births, passes, later, count, file, was, is_now)
+      move = Move { later, was_at: was.ids, now_at: is_now.ids, ends, is_intact }
+      prove is_move_of(births, passes, count, move, file)
+      moves.push(move)
     }
   }
 
@@ -219,6 +228,24 @@ fn is_move(was: Places, now: Places) -> Bool {
   has_other_paths or is_seen_twice(was.stamps) or is_seen_twice(now.stamps)
 }
 
+// A pass can see a file at a path just before it leaves. So being in both lists shows that a link
+// stayed only if neither pass caught the file in the middle of a change.
+fn ends_of(was: Places, now: Places) -> List<PathId> {
+  if not (is_at_rest(was.stamps) and is_at_rest(now.stamps)) { return was.ids + now.ids }
+  without(was.ids, now.ids) + without(now.ids, was.ids)
+}
+
+fn without(ids: [PathId], others: [PathId]) -> List<PathId> {
+  claim every id: PathId { result.has(id) == (ids.has(id) and not others.has(id)) }
+
+  unwanted = Set.of(others)
+  ids.filter(id => not unwanted.has(id))
+}
+
+fn is_at_rest(stamps: [Stamp]) -> Bool {
+  not is_seen_twice(stamps) and stamps.all(stamp => stamp == stamps[0])
+}
+
 // Whether one pass saw a file under more names than it has. A folder only ever has one.
 fn is_seen_twice(stamps: [Stamp]) -> Bool {
   stamps.size >= 2
@@ -254,4 +281,37 @@ proof fn tells_a_move(
   } {
     paths_of(births, earlier, count, file) == paths_of(births, later, count, file)
   }
+}
+
+proof fn finds_the_ends(
+  births: Births,
+  passes: [Pass],
+  later: Size,
+  count: Size,
+  file: Life,
+  was: Places,
+  now: Places,
+) {
+  require 1 <= later < passes.size
+  require are_places_of(
+    was,
+    births,
+    last_pass_with(births, passes, later, count, file),
+    count,
+    file,
+  )
+  require are_places_of(now, births, passes[later], count, file)
+  claim every id: PathId {
+    ends_of(was, now).has(id) == is_end(births, passes, later, count, file, id)
+  }
+
+  tells_rest(births, last_pass_with(births, passes, later, count, file), count, file, was)
+  tells_rest(births, passes[later], count, file, now)
+}
+
+proof fn tells_rest(births: Births, pass: Pass, count: Size, file: Life, places: Places) {
+  require are_places_of(places, births, pass, count, file)
+  claim is_at_rest(places.stamps) == is_seen_at_rest(births, pass, count, file)
+
+  prove is_seen_twice(places.stamps) == is_doubled(births, pass, count, file)
 }

@@ -54,5 +54,12 @@ test "a move is intact only if the file wasn't written to" {
   first = pass_of([file(0)])
   second = pass_of([:absent, :found(Stamp { ..stamp(7, 1), size })])
   expect find_moves(Births.new(), [first, second], 1, 2)
-    == [Move { later: 1, was_at: [0], now_at: [1], is_intact: size == 0 }]
+    == [Move { later: 1, was_at: [0], now_at: [1], ends: [0, 1], is_intact: size == 0 }]
+}
+
+test "a path that the file may have left just after it was seen there is an end" {
+  // With 2, the other link is outside the tree, so only the change time gives the move away.
+  (links, changed) = each((1, 0), (1, 1), (2, 1))
+  passes = [pass_of([file(0, links)]), pass_of([file(0, links), file(changed, links)])]
+  expect find_moves(Births.new(), passes, 1, 2).map(move => Set.of(move.ends)) == [Set.of([0, 1])]
 }

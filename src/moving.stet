@@ -26,6 +26,36 @@ pub spec fn is_seen_moving(
       or is_doubled(births, now, count, file))
 }
 
+// The file may have left or entered this path. It didn't if it was there both before and after, and
+// both passes saw it at rest: that's a hard link that stayed while another one moved.
+pub spec fn is_end(
+  births: Births,
+  passes: [Pass],
+  later: Int,
+  count: Size,
+  file: Life,
+  id: PathId,
+) -> Bool {
+  if not (1 <= later < passes.size and id < count) { return false }
+
+  before = last_pass_with(births, passes, later, count, file)
+  now = passes[later]
+  if is_seen_at_rest(births, before, count, file) and is_seen_at_rest(births, now, count, file) {
+    is_at(births, before, id, file) != is_at(births, now, id, file)
+  } else {
+    is_at(births, before, id, file) or is_at(births, now, id, file)
+  }
+}
+
+// The file looked the same wherever the pass saw it, and had a hard link for each of those paths.
+pub spec fn is_seen_at_rest(births: Births, pass: Pass, count: Size, file: Life) -> Bool {
+  not is_doubled(births, pass, count, file) and every one in 0..count, other in 0..count {
+    if is_at(births, pass, one, file) and is_at(births, pass, other, file) {
+      pass.at(one) == pass.at(other)
+    }
+  }
+}
+
 // The pass before `later`, or the one before that if it missed the file.
 pub spec fn last_pass_with(
   births: Births,

@@ -95,3 +95,42 @@ proof fn stays_in_place(history: History, id: PathId) {
 
   if id != root { stays_in_place(history, history.paths.parents[id]) }
 }
+
+proof fn ends_are_unsettled(history: History, conclusion: Conclusion) {
+  require 1 <= conclusion.later < history.passes.size
+  require history.are_the_verdicts(conclusion.later, conclusion.verdicts)
+  claim history.unsettles_both_ends_of_moves(conclusion)
+
+  count = history.paths.count()
+  since = conclusion.later
+  prove every later in since..history.passes.size, from in 0..count, to in 0..count {
+    if went(history.births, history.passes[later - 1], history.passes[later], from, to) {
+      (history.is_touched(since, from) or history.is_link_that_stayed(later, from))
+        and (history.is_touched(since, to) or history.is_link_that_stayed(later, to))
+    }
+  } by {
+    going_touches(history, since, later, from, to)
+  }
+
+  prove every id in 0..count, top in 0..count {
+    if history.is_touched(since, id) and is_in_branch(history.paths.parents, id, top) {
+      not history.settles(since, top)
+    }
+  } by {
+    prove is_in_branch(history.paths.parents, id, id)
+  }
+}
+
+proof fn going_touches(history: History, since: Size, later: Size, from: PathId, to: PathId) {
+  require 1 <= since <= later < history.passes.size
+  require from < history.paths.count(), to < history.paths.count()
+  require went(history.births, history.passes[later - 1], history.passes[later], from, to)
+  claim history.is_touched(since, from) or history.is_link_that_stayed(later, from)
+  claim history.is_touched(since, to) or history.is_link_that_stayed(later, to)
+
+  if history.passes[later - 1].at(from) is :found(stamp) {
+    file = history.births.life_of(stamp)
+    prove is_at(history.births, history.passes[later - 1], from, file)
+    prove is_seen_moving(history.births, history.passes, later, history.paths.count(), file)
+  }
+}
