@@ -39,7 +39,7 @@ def make_with_inode(path, old, make=append):
     # The disk gives out its lowest free number, so any below the old one have to be used up.
     for spare in range(1000):
         make(path)
-        if os.stat(path).st_ino == old.st_ino:
+        if os.lstat(path).st_ino == old.st_ino:
             return
         os.rename(path, f"../spare{spare}")
     raise NotReused
@@ -142,6 +142,13 @@ def new_pipe():
     yield
 
 
+def new_link():
+    old = os.lstat("a/link")
+    os.remove("a/link")
+    make_with_inode("b/y", old, lambda path: os.symlink("new", path))
+    yield
+
+
 def moved_under_a_lease():
     """The lease outlasts the run, which times out if it waits."""
     os.rename("a/x", "b/y")
@@ -195,6 +202,13 @@ check(
     setup=lambda: os.mkdir("a/d"),
     settled="a/x, b, logs, logs/app",
     flagged=". unsettled_inside, a changed, a/d vanished, a/e appeared",
+)
+check(
+    new_link,
+    2,
+    setup=lambda: os.symlink("old", "a/link"),
+    settled="a/x, logs, logs/app",
+    flagged=". unsettled_inside, a changed, a/link vanished, b changed, b/y appeared",
 )
 
 # A pipe is never opened, so there's no telling that it's new.
