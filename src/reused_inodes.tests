@@ -23,6 +23,7 @@ table Spot | folder: Str | leaf: Str {
 type Write =
   | make(Spot)
   | make_folder(Spot)
+  | make_symlink(Spot)  // each leads to a place of its own
   | touch(Spot)
   | delete(Spot)
   | move(Spot, Spot)
@@ -98,7 +99,14 @@ fn BusyDisk.apply(edit self, write: Write) fails io.Error {
       expect Fs.mkdir(:path(spot.path()), :default) is :done
       @note_making(spot)
     }
-    :touch(spot) => if spot.look() is not none { file_details.chmod(spot.path(), 0o700) }
+    :make_symlink(spot) => {
+      spot.clear()
+      expect FileControl.any_link_in("{@next_serial}", spot.open().handle, spot.leaf) is :done
+      @note_making(spot)
+    }
+    :touch(spot) => if spot.look()?.kind is some(:file | :folder) {
+      file_details.chmod(spot.path(), 0o700)
+    }
     :delete(spot) => spot.clear()
     :move(from, to) => if from != to and from.look() is not none {
       to.clear()
@@ -153,12 +161,26 @@ fn blur(verdict: Verdict) -> Verdict {
   if verdict is :replaced { :changed } else { verdict }
 }
 
-test "reusing inode numbers changes no conclusion" (turns: Turns) {
+fn check_against_no_reuse(turns: Turns) {
   history = survey_beside(turns)
   (got, expected) = (history.conclude(), without_reuse(history).conclude())
   expect got.moves == expected.moves
   expect got.later == expected.later
   expect got.verdicts.map(blur) == expected.verdicts.map(blur)
+}
+
+test "reusing inode numbers changes no conclusion" (turns: Turns) { check_against_no_reuse(turns) }
+
+// Drawn turns seldom pass a number from one entry of a rare kind to another.
+test "nor does it when any kind of entry takes the number of any other, at any turn" {
+  first = each(Write.make(:a_x), :make_folder(:a_x), :make_symlink(:a_x))
+  second = each(Write.make(:c_x), :make_folder(:c_x), :make_symlink(:c_x))
+  var turns: List<Writes> = [[first]]
+  turns.grow_by(each(0..4), [])
+  turns.push([:delete(:a_x), second])
+  turns.grow_by(2, [])
+  turns.push([:move(:c_x, :b_x)])
+  check_against_no_reuse(turns)
 }
 
 fn in_first_pause(writes: Writes) -> Turns { [[], [], [], writes] }
