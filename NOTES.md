@@ -23,7 +23,8 @@
    branch that's called settled.
 7. It never changes my tree, and never makes my writers wait.
 8. A deleted file is never said to have moved to one whose birth time can be read and shows it to be
-   new. A file that really moved still counts under rule 2, even if it was also written to.
+   new, nor a symbolic link to one with another target. A file that really moved still counts under
+   rule 2, even if it was also written to.
 9. It reads no file's contents.
 
 ## Other rules

@@ -52,13 +52,14 @@ A disk such as ext4 gives a deleted file's inode number to a new one, which look
 a file or folder has changed during the run, and its number was also seen at another path, the
 program opens it to read its birth time. If it was born after the old one's last change that a pass
 saw, it's a new one, and nothing moved. No other file is opened. A writer that holds a write lease on
-such a file is signaled to give it up, as by any open, and the program doesn't wait for that.
+such a file is signaled to give it up, as by any open, and the program doesn't wait for that. A
+symbolic link can't be opened, but it's a new one if its target differs.
 
 Sometimes it can't tell, and then **it reports a move that may not have happened**:
 - The disk keeps no birth times, or Linux is older than 5.8.
 - The new entry can't be opened, as when it's unreadable, leased or gone already. That alone doesn't
   flag it as `unreadable`.
-- The entry is neither a regular file nor a folder.
+- The entry is a pipe, a socket, a device, or a symbolic link with the old one's target.
 - It was born in the same tick of the disk's clock as that last change, or its birth time is before
   the run began or after its own change time, as when a file server's clock is behind.
 
@@ -78,7 +79,8 @@ Proved, for any passes that were recorded:
 - It's the whole tree if any pair of consecutive passes settles that, and otherwise no pair settles
   more paths.
 - No move joins two sightings if a file is recorded as born with their inode number between their
-  change times. Nothing else makes one number, on one disk and of one kind, count as two files.
+  change times, or if they're links with different targets. Nothing else makes one number, on one disk
+  and of one kind, count as two files.
 - Each recorded path goes in exactly one of the two lists, and no two paths have the same text.
 
 Proved of a run, whatever the disk answers:

@@ -6,8 +6,8 @@ import system { FileTime }
 import ./passes { Identity, Stamp }
 
 // One file or folder, as far as the known births tell. `born` is the last of them that isn't after
-// its change time.
-pub data Life { identity: Identity, born: FileTime? }
+// its change time. A symbolic link's birth can't be read, but it keeps one target for life.
+pub data Life { identity: Identity, born: FileTime?, target: Text? }
 
 pub type Births { times: Map<Identity, List<FileTime>> }
 
@@ -26,7 +26,7 @@ pub spec fn Births.has(self, identity: Identity, born: FileTime) -> Bool {
 }
 
 pub fn Births.life_of(self, stamp: Stamp) -> Life {
-  claim result.identity == stamp.identity
+  claim result.identity == stamp.identity, result.target == stamp.target
   claim if result.born is some(born) { @has(stamp.identity, born) and born <= stamp.changed }
   claim every born: FileTime {
     if @has(stamp.identity, born) and born <= stamp.changed {
@@ -34,7 +34,7 @@ pub fn Births.life_of(self, stamp: Stamp) -> Life {
     }
   }
 
-  var life = Life { identity: stamp.identity, born: none }
+  var life = Life { identity: stamp.identity, born: none, target: stamp.target }
   times = @times.get(stamp.identity) else return life
   for born in times {
     if born <= stamp.changed and not (life.born is some(latest) and latest >= born) {
@@ -45,10 +45,11 @@ pub fn Births.life_of(self, stamp: Stamp) -> Life {
   life
 }
 
-// Two sightings of one identity are taken for two files if and only if a birth lies between them.
+// Two sightings of one identity are taken for two files if and only if a birth lies between them,
+// or they're links with different targets.
 pub proof fn only_a_birth_divides(births: Births, one: Stamp, other: Stamp) {
   claim (births.life_of(one) == births.life_of(other))
-    == (one.identity == other.identity and every born: FileTime {
+    == (one.identity == other.identity and one.target == other.target and every born: FileTime {
       if births.has(one.identity, born) { (born <= one.changed) == (born <= other.changed) }
     })
 }
