@@ -166,6 +166,16 @@ def written_under_a_lease():
         assert fcntl.fcntl(file, fcntl.F_GETLEASE) == fcntl.F_WRLCK, "the lease was broken"
 
 
+def leased_with_a_folders_number():
+    old = os.stat("a/d")
+    os.rmdir("a/d")
+    make_with_inode("a/y", old)
+    with open("a/y", "a") as file:
+        fcntl.fcntl(file, fcntl.F_SETLEASE, fcntl.F_WRLCK)
+        yield
+        assert fcntl.fcntl(file, fcntl.F_GETLEASE) == fcntl.F_WRLCK, "the lease was broken"
+
+
 home = os.getcwd()
 skipped = []
 signal.alarm(300)  # The wait for the end of a pass has no limit of its own.
@@ -220,4 +230,12 @@ check(
     agreed=[2, 3],
     settled="., a, a/x, b, logs, logs/app",
     flagged="",
+)
+check(
+    leased_with_a_folders_number,
+    3,
+    setup=lambda: os.mkdir("a/d"),
+    agreed=[2, 3],
+    settled="., a, a/x, a/y, b, logs, logs/app",
+    flagged="a/d in_other_passes",
 )
