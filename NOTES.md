@@ -10,7 +10,8 @@
   the move agree on them. So it also counts against every earlier pair.
 - **May it open a file on which a writer holds a lease?** Stet reads a birth time only from an open
   file, and any open signals the holder of a write lease, such as Samba, to give it up. Taken as yes,
-  since the writer isn't blocked, but only for a file whose inode number was seen at another path.
+  since the writer isn't blocked, but only for a changed file whose device and inode number were seen
+  on a file at another path. That includes one with two hard links in the tree that's only written to.
 
 ## Rules that must always hold
 1. A branch is called settled only if every entry in it matched in the same two consecutive passes.

@@ -49,11 +49,11 @@ that range with its low byte.
 
 ## Reused inode numbers
 A disk such as ext4 gives a deleted file's inode number to a new one, which looks like a move. So if
-a file or folder has changed during the run, and its number was also seen at another path, the
-program opens it to read its birth time. If it was born after the old one's last change that a pass
-saw, it's a new one, and nothing moved. No other file is opened. A writer that holds a write lease on
-such a file is signaled to give it up, as by any open, and the program doesn't wait for that. A
-symbolic link can't be opened, but it's a new one if its target differs.
+a file or folder has changed during the run, and one of its kind was seen with its `id` at another
+path, the program opens it to read its birth time. If it was born after the old one's last change
+that a pass saw, it's a new one, and nothing moved. No other file is opened. A writer that holds a
+write lease on such a file is signaled to give it up, as by any open, and the program doesn't wait
+for that. A symbolic link can't be opened, but it's a new one if its target differs.
 
 Sometimes it can't tell, and then **it reports a move that may not have happened**:
 - The disk keeps no birth times, or Linux is older than 5.8.
@@ -90,7 +90,7 @@ Proved of a run, whatever the disk answers:
 - Before each pass but the first, it asks to sleep for at least `--pause` and at least 20 ms, or
   2.01 s if the last pass saw a change time that's a whole second.
 - It tries to read the birth time of each file or folder that differs from the pass before, changed
-  during the run, and has an inode number that was already seen at another path. It goes by just the
+  during the run, and has an `id` and kind that were already seen at another path. It goes by just the
   birth times that the disk gave it, from the start of the run to that entry's change time.
 - It reads a folder's change time after its names.
 - It changes no file, takes no lock and reads no file's contents.

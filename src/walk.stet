@@ -43,14 +43,14 @@ pub fn read_pass(
   claim if succeeds and (old suspects).has_noted_all(previous) { suspects.has_noted_all(result) }
 
   // A birth is read wherever it could rule out a move: before recording anything new that changed
-  // in the run, and whose number an earlier pass or this one has seen at another path.
+  // in the run, and whose identity an earlier pass or this one has seen at another path.
   claim before Pass.record(so_far, id, sighting) {
     if (old suspects).has_noted_all(previous)
         and sighting is :found(stamp)
         and sighting != previous.at(id)
         and stamp.changed >= (old suspects).since
-        and ((old suspects).saw_elsewhere(stamp.identity.inode, id)
-          or has_elsewhere(so_far, stamp.identity.inode, id)) {
+        and ((old suspects).saw_elsewhere(stamp.identity, id)
+          or has_elsewhere(so_far, stamp.identity, id)) {
       read_birth(stamp: stamp) called
     }
   }
@@ -84,9 +84,9 @@ pub fn read_pass(
   pass
 }
 
-spec fn has_elsewhere(pass: Pass, inode: Int, id: PathId) -> Bool {
+spec fn has_elsewhere(pass: Pass, identity: Identity, id: PathId) -> Bool {
   any other: PathId {
-    other != id and pass.at(other) is :found(seen) and seen.identity.inode == inode
+    other != id and pass.at(other) is :found(seen) and seen.identity == identity
   }
 }
 
@@ -166,7 +166,7 @@ fn note_birth(
 ) {
   // Nothing else is opened.
   claim (read_birth called)
-    == (stamp.changed >= suspects.since and (old suspects).saw_elsewhere(stamp.identity.inode, id))
+    == (stamp.changed >= suspects.since and (old suspects).saw_elsewhere(stamp.identity, id))
 
   if not suspects.note(id, stamp) { return }
 
