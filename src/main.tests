@@ -257,6 +257,14 @@ test "a folder that can't be read is flagged, and isn't retried" with scenarios 
   })
 }
 
+test "a top folder that goes away has vanished, and isn't seen after that" with scenarios {
+  with_tree(() => {
+    result = run_beside(2, _ => as_writer(() => io.remove_tree("tree")))
+    expect result.exit_code == 1
+    expect result.stdout.contains(`{"path":".","why":"vanished","seen_in":[1]}`)
+  })
+}
+
 test "a bad command line or a missing tree ends with 2" with scenarios {
   with_tree(() => {
     expect run_command("nowhere")
