@@ -265,6 +265,25 @@ test "a top folder that goes away has vanished, and isn't seen after that" with 
   })
 }
 
+test "a path is seen in just the passes that it was there for" with scenarios {
+  path: Path = each("tree", "tree/a", "tree/a/x")
+  is_there = [true, each(true, false), each(true, false), false]
+  with_tree(() => {
+    result = run_beside(4, pause => as_writer(() => {
+      if not is_there[pause - 1] { io.rename("away", path) }
+      io.save("tree/a/x", "{pause}")
+      if not is_there[pause] { io.rename(path, "away") }
+    }))
+
+    name = "{path}".cut('/').1 else "."
+    lines = json.parse(result.stdout).at("churn").at("flagged").items()
+    line = lines.first_where(each => each.at("path").text() == name) else panic("it never settles")
+    expect line.at("seen_in").items().map(pass => pass.int())
+      == [1, 2, 3, 4].filter(pass => is_there[pass - 1])
+    expect result.stdout.contains(`"passes":4,`)
+  })
+}
+
 test "a bad command line or a missing tree ends with 2" with scenarios {
   with_tree(() => {
     expect run_command("nowhere")
