@@ -85,8 +85,8 @@ Proved, for any passes that were recorded:
 
 Proved of a run, whatever the disk answers:
 - It stops as soon as two passes in a row agree, and otherwise makes exactly `--passes` of them,
-  unless the first can't list the top. They agree if each path matched or was unreadable in the same
-  way.
+  unless the first can't list the top. They agree if the top was there, and each path matched or was
+  unreadable in the same way.
 - Before each pass but the first, it asks to sleep for at least `--pause` and at least 20 ms, or
   2.01 s if the last pass saw a change time that's a whole second.
 - It tries to read the birth time of each file or folder that differs from the pass before, changed

@@ -35,17 +35,20 @@ pub fn History.add_pass<E>(
   @passes.push(pass)
 }
 
-// Whether the last two passes saw no writer at work, so that there's no reason for another.
+// Whether the last two passes saw no writer at work, so that there's no reason for another. A top
+// that's missing may be in the middle of a swap, so it's waited for.
 pub fn History.is_quiet(self) -> Bool {
   claim result == @agreed_at(@passes.size - 1)
 
   [.., earlier, later] = @passes else return false
-  not has_churn(earlier, later)
+  not has_churn(earlier, later) and later.at(root) is not :absent
 }
 
-// The pass at this index agreed with the one before it.
+// The pass at this index saw the top, and agreed with the one before it.
 pub spec fn History.agreed_at(self, later: Int) -> Bool {
-  1 <= later < @passes.size and agree(@passes[later - 1], @passes[later])
+  1 <= later < @passes.size
+    and agree(@passes[later - 1], @passes[later])
+    and @passes[later].at(root) is not :absent
 }
 
 pub data Conclusion {

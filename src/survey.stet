@@ -99,7 +99,10 @@ pub fn survey(top: Path, limit: PassLimit, pause: Duration) -> History {
       walk.read_pass(top, edit paths, edit births, edit suspects, previous) catch e {
         // A writer may be swapping the top folder, which is churn like any other.
         var pass = Pass.empty()
-        pass.record(root, walk.after_failure(e.reason), previous)
+        if e.reason is not (:missing | :not_folder) {
+          pass.record(root, walk.after_failure(e.reason), previous)
+        }
+
         pass
       }
     })
