@@ -1,6 +1,7 @@
 import file_details
 import io
 import system { FakeDisk }
+import unix { FileInfo }
 
 with Fs, Disk, FileInfo, FileControl = FakeDisk.new()
 
@@ -64,4 +65,12 @@ test "a top folder that can no longer be read is flagged as unreadable" {
   history = survey_beside(9, 1, _ => file_details.chmod("tree", 0))
   expect history.passes.size == 3
   expect history.conclude().verdicts == [:unreadable, :in_other_passes]
+}
+
+test "an entry that the disk keeps refusing as busy is unreadable, and isn't retried" {
+  io.make_folders("tree/quiet")
+  for _ in 0..2 { FileInfo.stat.answer_next(:failed(:busy)) }
+  history = survey("tree", 5, 0s)
+  expect history.passes.size == 2
+  expect history.conclude().verdicts == [:unsettled_inside, :unreadable]
 }
