@@ -92,6 +92,25 @@ test "an entry that can't be examined is recorded, and the pass goes on" {
   expect list_tree() == [".: folder", expected, "link: link"]
 }
 
+test "any error is recorded as it is, unless it says that the entry is gone or is another" {
+  make_tree()
+  reason = each(FsError.all)
+  FileInfo.stat.answer_next(:failed(reason))
+  is_gone = reason is :missing | :not_folder | :link | :changed
+  expect list_tree()[1] == if is_gone { "a: in flux" } else { "a: {reason.name}" }
+}
+
+test "an entry that's swapped as it's read is in flux, whatever error that causes" {
+  make_tree()
+  (was, now) = each(("a", "link"), ("a", "file"), ("a", "locked"), ("link", "a"), ("link", "file"))
+  io.save("tree/file", "")
+  file_details.make_folder("tree/locked", 0)
+  stale = file_details.metadata("tree/{was}", follow: false) else panic("it was just made")
+  io.rename("tree/{now}", "tree/0")
+  FileInfo.stat.answer_next(:ok(stale))
+  expect list_tree()[1] == "0: in flux"
+}
+
 test after_failure {
   :missing    => :in_flux
   :not_folder => :in_flux
