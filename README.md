@@ -34,7 +34,7 @@ been moved away and back between the passes.
 
 | `why` | In the two passes |
 |-|-|
-| `changed`, `replaced` | Its change time or other metadata differed, or another file had its name |
+| `changed`, `replaced` | Its change time or other metadata differed, even as it was being read, or another file had its name |
 | `appeared`, `vanished` | Only one of them saw it |
 | `moved` | A file was seen leaving it or arriving at it, then or later |
 | `in_moved_folder` | It matched, but a folder above it was moved or replaced |

@@ -124,7 +124,10 @@ fn visit(edit trail: List<Level>, id: PathId, name: Str) -> Sighting {
   metadata = file_details.metadata_in(folder, name) else return :in_flux
   match metadata.kind {
     :folder => {
-      level = enter(folder.subfolder(name), id, name)
+      level = enter(folder.subfolder(name), id, name) catch e {
+        fail true_cause(e, folder, name, stamp_of(metadata))
+      }
+
       stamp = level.stamp
       trail.push(level)
       distant = trail.size - 1 - open_levels
@@ -132,11 +135,21 @@ fn visit(edit trail: List<Level>, id: PathId, name: Str) -> Sighting {
       :found(stamp)
     }
     :link => {
-      target = file_details.link_target_in(folder, name)
+      target = file_details.link_target_in(folder, name) catch e {
+        fail true_cause(e, folder, name, stamp_of(metadata))
+      }
+
       :found(Stamp { ..stamp_of(metadata), target: system.decode_file_name(target) })
     }
     else => :found(stamp_of(metadata))
   }
+}
+
+// Reading an entry that was just swapped can fail as denied or invalid, as a real fault does. The
+// fault is real only if the entry is still as it was.
+fn true_cause(take failure: io.Error, folder: io.Folder, name: Str, before: Stamp) -> io.Error {
+  is_unchanged = file_details.metadata_in(folder, name) is some(now) and stamp_of(now) == before
+  if is_unchanged { failure } else { folder.error(name, :changed) }
 }
 
 // Goes down by name from the nearest open folder. Fails if one on the way was moved or replaced.
@@ -145,7 +158,10 @@ fn reopen_innermost(edit trail: List<Level>) {
     trail.find_last_where(level => level.folder is not none) else panic("the top stays open")
   for depth in nearest + 1..trail.size {
     above = trail[depth - 1].folder else panic("the folder above was just opened")
-    folder = above.subfolder(trail[depth].name)
+    folder = above.subfolder(trail[depth].name) catch e {
+      fail true_cause(e, above, trail[depth].name, trail[depth].stamp)
+    }
+
     if stamp_of(file_details.metadata_of(folder)).identity != trail[depth].stamp.identity {
       fail folder.error("", :changed)
     }
@@ -221,11 +237,7 @@ fn birth_of(handle: OpenFile) -> FileTime? {
 
 // Some failures only mean that a writer removed or replaced the entry between two calls.
 pub fn after_failure(reason: FsError) -> Sighting {
-  if reason is :missing | :not_folder | :link | :invalid | :busy | :changed {
-    :in_flux
-  } else {
-    :unreadable(reason)
-  }
+  if reason is :missing | :not_folder | :link | :changed { :in_flux } else { :unreadable(reason) }
 }
 
 fn stamp_of(metadata: Metadata) -> Stamp {

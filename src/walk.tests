@@ -115,9 +115,9 @@ test after_failure {
   :missing    => :in_flux
   :not_folder => :in_flux
   :link       => :in_flux
-  :invalid    => :in_flux
-  :busy       => :in_flux
   :changed    => :in_flux
+  :invalid    => :unreadable(:invalid)
+  :busy       => :unreadable(:busy)
   :denied     => :unreadable(:denied)
   :other      => :unreadable(:other)
 }
@@ -133,5 +133,6 @@ test "a folder that was closed in a deep walk isn't taken for another that has i
   io.rename("tree/a", "away")
   io.make_folders("tree/a")
   io.save("tree/a/x", "")
+  file_details.chmod("tree/a", each(0o755, 0))
   expect visit(edit trail, 2, "x") fails io.Error { reason: :changed, .. }
 }
