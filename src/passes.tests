@@ -1,3 +1,4 @@
+import tasks
 import ./samples { stamp }
 
 test compare {
@@ -31,4 +32,21 @@ test "a pass has what was recorded, and nothing at any other path" {
   second.record(0, :found(stamp(2)), first)
   expect [0, 1, 2, 3].map(id => second.at(id))
     == [:found(stamp(2)), :absent, :found(stamp(1)), :absent]
+}
+
+// As in a spool, each pass sees the top and 1,000 names that no other pass does.
+test "a pass needs little memory for the paths that it didn't see" {
+  count = tasks.isolated(limits: tasks.Limits { memory: 64 << 20 }, () => {
+    var passes = List<Pass>()
+    for round in 0..200 {
+      var pass = Pass.empty()
+      pass.record(0, :in_flux, Pass.empty())
+      for name in 1..=1000 { pass.record(round * 1000 + name, :in_flux, Pass.empty()) }
+      passes.push(pass)
+    }
+
+    passes.size
+  })
+
+  expect count == 200
 }
