@@ -50,3 +50,16 @@ test "a pass needs little memory for the paths that it didn't see" {
 
   expect count == 200
 }
+
+type FarId = Int where 0 <= it < 4_000_000
+type FewIds = List<FarId> where it.size <= 20
+
+test "a pass that saw few paths is small, whichever they are" (ids: FewIds) {
+  has_all = tasks.isolated(limits: tasks.Limits { memory: 2 << 20 }, () => {
+    var pass = Pass.empty()
+    for id in ids { pass.record(id, :found(stamp(id)), Pass.empty()) }
+    ids.all(id => pass.at(id) == :found(stamp(id)))
+  })
+
+  expect has_all
+}
