@@ -30,22 +30,38 @@ pub fn Sighting.stamp(self) -> read Stamp? {
   if self is :found(stamp) { stamp } else { none }
 }
 
-// The sightings are shared with the pass before wherever they're equal, so a retry needs memory for
-// little but the churn.
-pub type Pass { sightings: List<Frozen<Sighting>?> }
+// The sightings of a run of paths, by their numbers. It ends at the last one that the pass saw.
+type Page = List<Frozen<Sighting>?>
 
-pub fn Pass.empty() -> Pass { Pass { sightings: [] } }
+const page_size = 256
+
+// The sightings are shared with the pass before wherever they're equal. They're kept in pages so
+// that the paths that have come and gone, which may be most of them, cost a later pass very little.
+pub type Pass { pages: List<Page> }
+
+pub fn Pass.empty() -> Pass { Pass { pages: [] } }
+
+fn Pass.slot(self, id: PathId) -> read Frozen<Sighting>? {
+  (page, place) = (id / page_size, id % page_size)
+  if page < @pages.size and place < @pages[page].size and @pages[page][place] is some(seen) {
+    seen
+  } else {
+    none
+  }
+}
 
 pub fn Pass.at(self, id: PathId) -> Sighting {
-  if id < @sightings.size and @sightings[id] is some(seen) { seen.value } else { :absent }
+  if @slot(id) is some(seen) { seen.value } else { :absent }
 }
 
 pub fn Pass.record(edit self, id: PathId, take sighting: Sighting, previous: Pass) {
   claim @at(id) == old sighting
   claim every other: PathId { other == id or @at(other) == (old self).at(other) }
 
-  if id >= @sightings.size { @sightings.grow_to(id + 1, none) }
-  @sightings[id] = if previous.sightings.get(id) is some(some(seen)) and seen.value == sighting {
+  (page, place) = (id / page_size, id % page_size)
+  if page >= @pages.size { @pages.grow_to(page + 1, []) }
+  if place >= @pages[page].size { @pages[page].grow_to(place + 1, none) }
+  @pages[page][place] = if previous.slot(id) is some(seen) and seen.value == sighting {
     seen
   } else {
     Frozen.of(sighting)
@@ -112,7 +128,7 @@ pub spec fn agree(earlier: Pass, later: Pass) -> Bool {
 pub fn has_churn(earlier: Pass, later: Pass) -> Bool {
   claim result == not agree(earlier, later)
 
-  for id in 0..max(earlier.sightings.size, later.sightings.size) {
+  for id in 0..max(earlier.pages.size, later.pages.size) * page_size {
     if is_churn(earlier.at(id), later.at(id)) { return true }
   }
 
