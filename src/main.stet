@@ -38,6 +38,7 @@ fn main() -> u8 {
   // It changes nothing, and takes no lock that a writer could have to wait for.
   claim never uses files except [files.read]
   claim Disk.lock never called, FileControl.flock never called
+  claim FileInfo.has_writer_in never called  // This counts as a read, but it takes a lease.
 
   // The run has the limit and the pause that the user gave.
   claim before survey(_, limit, pause) {
@@ -49,6 +50,9 @@ fn main() -> u8 {
     code = if concluded.verdicts[root] is :settled { 0 } else { 1 }
     result == if io.with_stdout failed { 3 } else { code }
   }
+
+  // A run that has a conclusion always tries to print it.
+  claim after History.conclude(_) returned _ { io.with_stdout called }
 
   options = cli.read<Options>("held-still") catch e { return cli.report(e) }
   history = survey(options.top.path(), options.passes, options.pause) catch e {

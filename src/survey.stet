@@ -42,6 +42,7 @@ fn sleep(time: Duration) { _ = tasks.sleep(time) }
 // Fails only if the first pass can't list the top folder.
 pub fn survey(top: Path, limit: PassLimit, pause: Duration) -> History {
   claim walk.read_pass.calls.size <= limit
+  claim if fails { walk.read_pass.calls.size == 1 and walk.read_pass failed }
   claim if succeeds { 2 <= result.passes.size <= limit }
   claim if succeeds { walk.read_pass.calls.size == result.passes.size }
 
