@@ -1,8 +1,9 @@
 # held-still
 
 Makes a manifest of a Linux tree while its writers keep working. One listing can show a moving file
-twice or miss it, so this lists the tree again until two passes in a row agree. If they never do, it
-gives the largest part on which two consecutive passes agreed, and flags the rest.
+twice or miss it, so this lists the tree again until two passes in a row agree. If they never do, or
+some of it is unreadable, it gives the largest part on which two consecutive passes agreed, and flags
+the rest. Those need not be the last two.
 
 Build it with `stet build -o held-still`. Then:
 
@@ -13,8 +14,11 @@ Build it with `stet build -o held-still`. Then:
 (100ms). A short pause is likelier to fit between two writes, and a long one lets a burst finish.
 
 It exits with 0 if the whole tree settled, 1 if only part did, 2 for a bad command line or a tree
-that it can't list, and 3 if the output was lost. It reads only names and metadata, takes no locks
-and follows no link below the top. A million files take about 4 seconds and 350 MB for two passes.
+that it can't list, and 3 if the output was lost. If its reader closes the pipe, it exits with 141.
+It reads only names and metadata, takes no locks and follows no link below the top.
+
+A million files take 4 to 6 seconds and 350 MB for two passes. Each pass also costs time for every
+path that any pass saw: 800 passes that each find 1,000 new names take about 40 seconds and 320 MB.
 
 ## The report
 It's one JSON object, with a line for each item. Passes are numbered from 1, and the top is `.`.
@@ -81,7 +85,8 @@ Proved, for any passes that were recorded:
 - No move joins two sightings if a file is recorded as born with their inode number between their
   change times, or if they're links with different targets. Nothing else makes one number, on one disk
   and of one kind, count as two files.
-- Each recorded path goes in exactly one of the two lists, and no two paths have the same text.
+- Each recorded path is put in exactly one of the two lists, and no two paths have the same text.
+  Printing the lists is only tested.
 
 Proved of a run, whatever the disk answers:
 - It stops as soon as two passes in a row agree, and otherwise makes exactly `--passes` of them,
@@ -95,7 +100,8 @@ Proved of a run, whatever the disk answers:
 - It reads a folder's change time after its names.
 - It changes no file, takes no lock and reads no file's contents.
 - Once the passes are made, it exits with 3 if writing the report failed. Otherwise it exits with 0
-  if the whole tree settled, and 1 if it didn't.
+  if the whole tree settled, and 1 if it didn't. A closed pipe ends it before that, with 141, which
+  is only tested.
 
 Proved of the real tree, however files and folders move or are linked (src/real_tree.stet):
 - Each entry that a settled folder had just before the second pass is in the manifest.
@@ -112,10 +118,11 @@ or has a slash, which is what keeps two paths from having the same text.
 
 Also only tested: that a sleep lasts as long as it asked, that it doesn't wait for a lease, that a
 birth time is read from the right entry, the escapes in names, `intact`, most values of `why`, which
-pair wins a tie, the restless folders, the JSON, and the exit code of a run that can't start. The
-whole conclusion is compared with a slow model, beside generated writers that move files and folders
-and make hard links. That reused inode numbers change neither the moves nor the manifest is tested
-with generated writers on a simulated disk, and with set cases on a real one.
+pair wins a tie, the restless folders, which errors count as churn, `seen_in`, the memory that a
+pass needs, the JSON, and the exit code of a run that can't start. The whole conclusion is compared
+with a slow model, beside generated writers that move files and folders and make hard links. That
+reused inode numbers change neither the moves nor the manifest is tested with generated writers on a
+simulated disk, and with set cases on a real one.
 
 All of it relies on the file system to keep inode numbers and to update the change time at each
 write and rename, as ext4, XFS, Btrfs and tmpfs do. A write through a memory mapping, or one that a
