@@ -305,7 +305,10 @@ proof fn finds_the_ends(
     ends_of(was, now).has(id) == is_end(births, passes, later, count, file, id)
   }
 
+  // The stamps tell whether the file was at rest before the move,
   tells_rest(births, last_pass_with(births, passes, later, count, file), count, file, was)
+
+  // and after it.
   tells_rest(births, passes[later], count, file, now)
 }
 
