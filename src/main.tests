@@ -296,8 +296,15 @@ test "a bad command line or a missing tree ends with 2" with scenarios {
 }
 
 test "a refusal says what was wrong" with scenarios {
-  (arguments, word) =
-    each(("tree/a/x", "folder"), ("tree --passes 1", "--passes"), ("tree --pause 5", "--pause"))
+  (arguments, word) = each(
+    ("", "DIR"),
+    ("tree tree/a", "DIR"),
+    ("tree/a/x", "folder"),
+    ("tree --passes 1", "--passes"),
+    ("tree --passes two", "--passes"),
+    ("tree --passes", "--passes"),
+    ("tree --pause 5", "--pause"),
+  )
 
   with_tree(() => {
     result = run_command(arguments)
