@@ -257,6 +257,100 @@ test "a folder that can't be read is flagged, and isn't retried" with scenarios 
   })
 }
 
+const spooled: List<Text> = ["spool/1", "spool/2", "spool/3", "spool/4"]
+
+// The tree has a log, the spooled files, and the empty folders done and lost+found.
+fn with_volume(lost_and_found_mode: Int, scene: fn()) {
+  scenarios.run(main, autostart: false, () => {
+    for path in spooled + ["log"] { write_file("tree/{path}", "") }
+    as_writer(() => {
+      io.make_folders("tree/done")
+      file_details.make_folder("tree/lost+found", lost_and_found_mode)
+    })
+
+    scene()
+  })
+}
+
+fn pack_spool() {
+  write_file("tree/done/batch", "packed")
+  for path in spooled { scenarios.remove_file("tree/{path}") }
+}
+
+fn log_then_pack(pause: Int) {
+  if pause == 1 { write_file("tree/log", "line") }
+  if pause == 2 { pack_spool() }
+}
+
+test "an unreadable folder doesn't make the manifest out of date" with scenarios {
+  passes = each(5, 4)
+  with_volume(0, () => {
+    result = run_beside(passes, log_then_pack)
+    expect result.exit_code == 1
+    expect settled(result) == ["done", "done/batch", "log", "spool"]
+    expect result.stdout.starts_with(`{"all_settled":false,"passes":4,"agreed_passes":[3,4],`)
+    expect flagged(result)
+      == [". unsettled_inside", "lost+found unreadable"]
+        + spooled.map(path => "{path} in_other_passes")
+    expect result.stdout.contains(`"unreadable","seen_in":[1,2,3,4],"error":"access is denied"`)
+    expect result.stdout.count(`"in_other_passes","seen_in":[1,2]}`) == 4
+  })
+}
+
+test "nor does an entry that can't be examined" with scenarios {
+  passes = each(5, 4)
+  with_volume(0o755, () => {
+    write_file("tree/lost+found/orphan", "")
+    as_writer(() => file_details.chmod("tree/lost+found", 0o444))
+    result = run_beside(passes, log_then_pack)
+    expect result.exit_code == 1
+    expect settled(result) == ["done", "done/batch", "log", "spool"]
+    expect result.stdout.starts_with(`{"all_settled":false,"passes":4,"agreed_passes":[3,4],`)
+    expect flagged(result)[..3]
+      == [". unsettled_inside", "lost+found unsettled_inside", "lost+found/orphan unreadable"]
+    expect result.stdout.contains(`"unreadable","seen_in":[1,2,3,4],"error":"access is denied"`)
+  })
+}
+
+test "a folder that has become unreadable isn't settled by the passes before that" with scenarios {
+  with_volume(0, () => {
+    result = run_beside(5, pause => {
+      if pause == 1 { write_file("tree/log", "line") }
+      if pause == 2 { as_writer(() => file_details.chmod("tree/spool", 0)) }
+    })
+
+    expect result.exit_code == 1
+    expect settled(result) == ["done", "log"]
+    expect result.stdout.starts_with(`{"all_settled":false,"passes":4,"agreed_passes":[3,4],`)
+    expect result.stdout.contains(
+      `{"path":"spool","why":"unreadable","seen_in":[1,2,3,4],"error":"access is denied"}`
+    )
+    expect flagged(result)[3..] == spooled.map(path => "{path} in_other_passes")
+  })
+}
+
+test "if the passes never agree, the largest part wins though the tree has shrunk" with scenarios {
+  with_volume(0, () => {
+    result = run_beside(4, pause => {
+      write_file("tree/log", "line\n".repeat(pause))
+      if pause == 2 { pack_spool() }
+    })
+
+    expect result.exit_code == 1
+    expect settled(result) == ["done", "spool"] + spooled
+    expect result.stdout.starts_with(`{"all_settled":false,"passes":4,"agreed_passes":[1,2],`)
+  })
+}
+
+test "a readable tree that has shrunk settles in full" with scenarios {
+  with_volume(0o755, () => {
+    result = run_beside(5, log_then_pack)
+    expect result.exit_code == 0
+    expect settled(result) == [".", "done", "done/batch", "log", "lost+found", "spool"]
+    expect result.stdout.starts_with(`{"all_settled":true,"passes":4,"agreed_passes":[3,4],`)
+  })
+}
+
 test "a top folder that goes away has vanished, and isn't seen after that" with scenarios {
   with_tree(() => {
     result = run_beside(2, _ => as_writer(() => io.remove_tree("tree")))
