@@ -74,12 +74,30 @@ pub fn History.conclude(self) -> Conclusion {
   // Nothing is flagged without a cause in the passes themselves.
   claim @are_the_verdicts(result.later, result.verdicts)
 
-  // It's the whole tree if any pair of passes settles that, and otherwise the most that any does.
-  claim every other in 1..@passes.size {
+  // If the last two passes agree, the manifest is theirs, and lacks only what they couldn't read.
+  claim if @ends_agreed() { result.later == @passes.size - 1 }
+  claim if @ends_agreed() and @is_walked(@passes[@passes.size - 1]) {
+    every top, verdict in result.verdicts {
+      (verdict is :settled) == @is_read_in_full(@passes[@passes.size - 1], top)
+    }
+  }
+
+  // What either of the two passes couldn't read isn't settled, and nor is any folder above it.
+  claim every top, verdict in result.verdicts {
+    if verdict is :settled {
+      @is_read_in_full(@passes[result.later - 1], top)
+        and @is_read_in_full(@passes[result.later], top)
+    }
+  }
+
+  // Unless the last two agree, it's the whole tree if any pair of passes settles that, and
+  // otherwise the most that any does.
+  claim @ends_agreed() or every other in 1..@passes.size {
     if @settles(other, root) { is_whole(result.verdicts) }
   }
 
-  claim is_whole(result.verdicts)
+  claim @ends_agreed()
+    or is_whole(result.verdicts)
     or every other in 1..@passes.size { @size_settled(other) <= count_settled(result.verdicts) }
 
   // A readable tree that held still for the last two passes settles, whatever came before.
@@ -294,6 +312,22 @@ spec fn History.are_the_verdicts(self, later: Size, verdicts: [Verdict]) -> Bool
 
 spec fn History.size_settled(self, later: Size) -> Int {
   range_list(0, @paths.count()).count(id => 0 <= id < @paths.count() and @settles(later, id))
+}
+
+spec fn History.ends_agreed(self) -> Bool { @agreed_at(@passes.size - 1) }
+
+// The pass saw entries only in folders that it found, as a walk does.
+spec fn History.is_walked(self, pass: Pass) -> Bool {
+  every id, parent in @paths.parents {
+    id == root or pass.at(id) is :absent or pass.at(parent) is :found(_)
+  }
+}
+
+// The pass saw this path, and nothing at it or below it was unreadable.
+spec fn History.is_read_in_full(self, pass: Pass, top: PathId) -> Bool {
+  pass.at(top) is not :absent and every id in 0..@paths.count() {
+    if is_in_branch(@paths.parents, id, top) { pass.at(id) is not :unreadable(_) }
+  }
 }
 
 // The last two passes saw the top, and matched at all that they saw and at the folder that it's in.

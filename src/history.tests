@@ -20,6 +20,7 @@ type Write =
   | move(Pick, Spot)  // a file or a folder
   | move_back         // undoes the last move
   | link(Pick, Spot)
+  | flip_access(Pick)  // makes it unreadable, or readable again
 
 // The write comes just before the pass reads this many folders.
 data Step { position: Position, write: Write }
@@ -30,12 +31,16 @@ type Rounds = List<Steps> where 2 <= it.size <= 5
 data Node { inode: Int, changed: Int, links: Int = 1 }
 type Listing = Map<Text, Node>
 
+// What a listing has at a path that it couldn't read.
+const unreadable = Node { inode: -1, changed: 0 }
+
 fn is_folder(inode: Int) -> Bool { inode < Folder.all.size }
 
 // Inode numbers are never reused here, and every change gets a new time.
 type World {
   entries: Map<Spot, Int>,
   changed: Map<Int, Int> = Map(),
+  denied: Set<Int> = Set(),
   clock: Int = 10,
   last_move: (Spot, Spot)? = none,
   has_moved_a_folder: Bool = false,
@@ -97,6 +102,11 @@ fn World.move(edit self, from: Spot, to: Spot) {
   if is_folder(inode) { @has_moved_a_folder = true }
 }
 
+fn World.flip_access(edit self, inode: Int) {
+  if @denied.has(inode) { _ = @denied.swap_remove(inode) } else { @denied.add(inode) }
+  @touch(inode)
+}
+
 fn World.apply(edit self, write: Write) {
   match write {
     :make(spot) => if not @has_folder_at(spot) { @link(@clock, spot) }
@@ -107,6 +117,7 @@ fn World.apply(edit self, write: Write) {
     :link(pick, to) => if not @has_folder_at(@pick(pick)) and not @has_folder_at(to) {
       @link(@entries[@pick(pick)], to)
     }
+    :flip_access(pick) => @flip_access(@entries[@pick(pick)])
   }
 }
 
@@ -123,7 +134,9 @@ fn World.list(edit self, steps: Steps) -> Listing {
     listing[path] = @node(folder)
     for name in Name.all.reversed() {
       inode = @entries.get(Spot { folder: Folder.all[folder], name }) else continue
-      if is_folder(inode) {
+      if @denied.has(inode) {
+        listing[join(path, name)] = unreadable
+      } else if is_folder(inode) {
         to_read.push((join(path, name), inode))
       } else {
         listing[join(path, name)] = @node(inode)
@@ -159,7 +172,8 @@ fn history_of(listings: [Listing]) -> History {
         }
 
         kind: system.FileKind = if is_folder(node.inode) { :folder } else { :file }
-        pass.record(id, Sighting.found(stamp(node.inode, node.changed, kind, node.links)), previous)
+        found = Sighting.found(stamp(node.inode, node.changed, kind, node.links))
+        pass.record(id, if node == unreadable { :unreadable(:denied) } else { found }, previous)
       }
 
       pass
@@ -191,6 +205,8 @@ fn model_moves(listings: [Listing], later: Int) -> List<ModelMove> {
   (first, second) = (listings[later - 1], listings[later])
   var moves = List<ModelMove>()
   for inode in Set.of((first.values() + second.values()).map(node => node.inode)) {
+    if inode == unreadable.inode { continue }
+
     paths = paths_of(first, inode) + paths_of(second, inode)
     if paths.all(path => first.get(path) == second.get(path)) { continue }
 
@@ -219,10 +235,23 @@ fn model_settled(listings: [Listing], later: Int) -> List<Text> {
   }
 
   trouble = displaced + seen.filter(path => {
-    first.get(path) != second.get(path) or displaced.any(above => is_within(path, above))
+    first.get(path) != second.get(path)
+      or first.get(path) == unreadable
+      or displaced.any(above => is_within(path, above))
   })
 
   second.keys().filter(top => not trouble.any(path => is_within(path, top))).sorted()
+}
+
+// The index of the second of the two passes that the manifest comes from.
+fn model_pair(listings: [Listing]) -> Int {
+  last = listings.size - 1
+  if listings[last - 1] == listings[last] { return last }
+
+  List.filled_by(last, earlier => earlier + 1).max_by(later => {
+    settled = model_settled(listings, later)
+    (settled.has("."), settled.size, later)
+  }) else panic("there are two passes or more")
 }
 
 test "a file isn't listed twice when both passes see its folder in two places" {
@@ -258,15 +287,8 @@ fn check_against_model(rounds: Rounds) {
     if verdict is :settled { settled.push(texts[id]) }
   }
 
-  var expected = List<Text>()
-  for later in 1..listings.size {
-    candidate = model_settled(listings, later)
-    if (candidate.has("."), candidate.size) >= (expected.has("."), expected.size) {
-      expected = candidate
-    }
-  }
-
-  expect settled.sorted() == expected
+  expect conclusion.later == model_pair(listings)
+  expect settled.sorted() == model_settled(listings, conclusion.later)
 
   for later in 1..listings.size {
     moves = conclusion.moves.filter(move => move.later == later).map(move => ModelMove {
@@ -301,6 +323,7 @@ fn check_against_truth(settled: [Text], listing: Listing, take pause: World) {
   // Their paths are too, unless a folder above them may have been away at that moment.
   if pause.has_moved_a_folder { return }
 
+  pause.denied = Set()  // What couldn't be read at that moment was there all the same.
   truth = pause.list([])
   for path in settled { expect truth.get(path) == listing.get(path) }
   for path, _ in truth {

@@ -297,18 +297,20 @@ test "an unreadable folder doesn't make the manifest out of date" with scenarios
   })
 }
 
-test "nor does an entry that can't be examined" with scenarios {
+test "nor does a folder that can't be searched, or an entry that can't be examined" with scenarios {
   passes = each(5, 4)
+  (mode, unreadable) = each((0o444, "lost+found"), (0o755, "lost+found/orphan"))
   with_volume(0o755, () => {
     write_file("tree/lost+found/orphan", "")
-    as_writer(() => file_details.chmod("tree/lost+found", 0o444))
+    as_writer(() => file_details.chmod("tree/lost+found", mode))
+    main_host().edit_disk(disk => { disk.denied = ["tree/lost+found/orphan"] })
     result = run_beside(passes, log_then_pack)
     expect result.exit_code == 1
+    expect result.stdout.contains(
+      "\"{unreadable}\"," + `"why":"unreadable","seen_in":[1,2,3,4],"error":"access is denied"`
+    )
     expect settled(result) == ["done", "done/batch", "log", "spool"]
     expect result.stdout.starts_with(`{"all_settled":false,"passes":4,"agreed_passes":[3,4],`)
-    expect flagged(result)[..3]
-      == [". unsettled_inside", "lost+found unsettled_inside", "lost+found/orphan unreadable"]
-    expect result.stdout.contains(`"unreadable","seen_in":[1,2,3,4],"error":"access is denied"`)
   })
 }
 

@@ -74,3 +74,78 @@ test "an entry that the disk keeps refusing as busy is unreadable, and isn't ret
   expect history.passes.size == 2
   expect history.conclude().verdicts == [:unsettled_inside, :unreadable]
 }
+
+table Folder | path: Str {
+  outer      | "a"
+  inner      | "a/b"
+  other      | "c"
+}
+
+table Access | mode: Int {
+  full       | 0o755
+  names_only | 0o444
+  denied     | 0
+}
+
+type Name = x | y
+type Change = save(Folder, Name) | remove(Folder, Name) | allow(Folder, Access)
+type Changes = List<Change> where it.size <= 5
+
+fn in_tree(path: Str) -> Path {
+  top: Path = "tree"
+  top.inside(path) else panic("the path is below the top")
+}
+
+fn apply(change: Change) {
+  Fs.ignores_modes = true  // The writer may do what the listing may not.
+  match change {
+    :save(folder, name) => io.save(in_tree("{folder.path}/{name.name}"), "")
+    :remove(folder, name) => io.remove(in_tree("{folder.path}/{name.name}"))
+    :allow(folder, access) => file_details.chmod(in_tree(folder.path), access.mode)
+  }
+
+  Fs.ignores_modes = false
+}
+
+fn is_within(path: Str, top: Str) -> Bool { top == "." or "{path}/".starts_with("{top}/") }
+
+// The branches that can be read in full after these changes. A folder has to allow searching too.
+fn readable_branches(changes: [Change]) -> List<Text> {
+  var paths: List<Text> = [".", "a", "a/b", "c", "log", "quiet"], allowed = Map<Text, Access>()
+  for change in changes {
+    match change {
+      :save(folder, name) => paths.push_unique("{folder.path}/{name.name}")
+      :remove(folder, name) => paths.retain(path => path != "{folder.path}/{name.name}")
+      :allow(folder, access) => allowed[folder.path] = access
+    }
+  }
+
+  unreadable = paths.filter(path => {
+    allowed.any((folder, access) => access is not :full and is_within(path, folder))
+  })
+
+  paths.filter(top => not unreadable.any(path => is_within(path, top))).sorted()
+}
+
+test "once the writers stop, the manifest is all that's readable as they left it" (
+  changes: Changes,
+) {
+  for folder in Folder.all { io.make_folders(in_tree(folder.path)) }
+  io.save("tree/log", "")
+  start = Folder.all.map(folder => Change.save(folder, :x))
+  for change in start { apply(change) }
+
+  history = survey_beside(changes.size + 2, changes.size, turn => {
+    io.save("tree/log", "{turn}")
+    apply(changes[turn])
+  })
+
+  texts = history.paths.texts()
+  var settled = List<Text>()
+  for id, verdict in history.conclude().verdicts {
+    if verdict is :settled { settled.push(texts[id]) }
+  }
+
+  expect history.passes.size == changes.size + 2
+  expect settled.sorted() == readable_branches(start + changes)
+}

@@ -45,6 +45,12 @@ test "a pass goes on past a folder that it can't list" {
   expect list_tree() == [".: folder", "a: denied", "link: link"]
 }
 
+test "a folder that can't be searched is unreadable, even if it's empty" {
+  make_tree()
+  file_details.chmod("tree/a/empty", 0o444)
+  expect list_tree() == [".: folder", "a: folder", "a/empty: denied", "a/x: file", "link: link"]
+}
+
 test "a pass fails if the top isn't a folder" {
   make_tree()
   var paths = Paths.new()
