@@ -4,7 +4,7 @@ part lemmas/history
 import ./births { Births, Life }
 import ./moves { Move, find_moves, has_move, is_move_of, is_of_one_file, went }
 import ./moving { is_at, is_end, is_seen_at_rest, is_seen_moving }
-import ./passes { Pass, agree, has_churn, is_match }
+import ./passes { Pass, agree, has_churn, is_match, is_still }
 import ./paths { PathId, Paths, is_in_branch, root }
 import ./verdicts { Verdict, count_settled, is_anchored, is_calm_branch, is_seen, is_whole, judge }
 
@@ -57,7 +57,8 @@ pub data Conclusion {
   moves: List<Move>,        // from all of the passes
 }
 
-// Chooses the best pair of consecutive passes, and the latest if several are as good.
+// Chooses the last two passes if they agree. Otherwise it chooses the best pair of consecutive
+// passes, and the latest if several are as good.
 pub fn History.conclude(self) -> Conclusion {
   require @passes.size >= 2
   claim 1 <= result.later < @passes.size, result.verdicts.size == @paths.count()
@@ -116,16 +117,17 @@ pub fn History.conclude(self) -> Conclusion {
     }
   }
 
-  var best = 1, verdicts = @judge_pair(best, moves)
-  for later in 2..@passes.size {
-    invariant 1 <= best < later, verdicts == @judge_pair(best, moves)
+  first = if @is_quiet() { @passes.size - 1 } else { 1 }
+  var best = first, verdicts = @judge_pair(best, moves)
+  for later in first + 1..@passes.size {
+    invariant first <= best < later, verdicts == @judge_pair(best, moves)
     invariant @are_the_verdicts(best, verdicts)
-    invariant every other in 1..later {
+    invariant every other in first..later {
       if @settles(other, root) { is_whole(verdicts) }
     }
 
     invariant is_whole(verdicts)
-      or every other in 1..later { @size_settled(other) <= count_settled(verdicts) }
+      or every other in first..later { @size_settled(other) <= count_settled(verdicts) }
 
     candidate = @judge_pair(later, moves)
     if not is_better(verdicts, candidate) { (best, verdicts) = (later, candidate) }
@@ -133,6 +135,7 @@ pub fn History.conclude(self) -> Conclusion {
 
   conclusion = Conclusion { later: best, verdicts, moves }
   proof a_still_tree_settles(self)
+  proof what_was_read_settles(self, @passes.size - 1)
   proof ends_are_unsettled(self, conclusion)
   conclusion
 }

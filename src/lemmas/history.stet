@@ -67,33 +67,42 @@ proof fn a_still_tree_settles(history: History) {
   require history.passes.size >= 2
   claim if history.ends_still() { history.settles(history.passes.size - 1, root) }
 
-  if history.ends_still() {
-    later = history.passes.size - 1
+  if history.ends_still() { what_was_read_settles(history, history.passes.size - 1) }
+}
+
+// The pass at `later` is a walk, and saw the same at each numbered path as the one before.
+spec fn History.repeats_a_walk(self, later: Size) -> Bool {
+  1 <= later < @passes.size
+    and @is_walked(@passes[later])
+    and every id in 0..@paths.count() { is_still(@passes[later - 1].at(id), @passes[later].at(id)) }
+}
+
+proof fn what_was_read_settles(history: History, last: Size) {
+  require last == history.passes.size - 1
+  claim if history.repeats_a_walk(last) {
+    every top in 0..history.paths.count() {
+      history.settles(last, top) == history.is_read_in_full(history.passes[last], top)
+    }
+  }
+
+  if history.repeats_a_walk(last) {
+    prove every id in 0..history.paths.count() { not history.is_touched(last, id) }
     prove every id in 0..history.paths.count() {
-      if is_seen(history.passes[later - 1], history.passes[later], id) {
-        history.is_in_place(later, id)
-      }
+      if history.passes[last].at(id) is :found(_) { history.is_in_place(last, id) }
     } by {
-      stays_in_place(history, id)
+      stays_in_place(history, last, id)
     }
   }
 }
 
-proof fn stays_in_place(history: History, id: PathId) {
-  require history.ends_still(), id < history.paths.count()
-  require every each in 0..history.paths.count() {
-    not history.is_touched(history.passes.size - 1, each)
-  }
-
-  require is_seen(
-    history.passes[history.passes.size - 2],
-    history.passes[history.passes.size - 1],
-    id,
-  )
-  claim history.is_in_place(history.passes.size - 1, id)
+proof fn stays_in_place(history: History, later: Size, id: PathId) {
+  require history.repeats_a_walk(later), id < history.paths.count()
+  require every each in 0..history.paths.count() { not history.is_touched(later, each) }
+  require history.passes[later].at(id) is :found(_)
+  claim history.is_in_place(later, id)
   decreases id
 
-  if id != root { stays_in_place(history, history.paths.parents[id]) }
+  if id != root { stays_in_place(history, later, history.paths.parents[id]) }
 }
 
 proof fn ends_are_unsettled(history: History, conclusion: Conclusion) {
