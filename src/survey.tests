@@ -67,6 +67,22 @@ test "a top folder that can no longer be read is flagged as unreadable" {
   expect history.conclude().verdicts == [:unreadable, :in_other_passes]
 }
 
+test "two last passes agree on a top that's unreadable, but not on one that's gone" {
+  is_gone = each(false, true)
+  history = survey_beside(4, 2, turn => {
+    if turn == 0 {
+      io.save("tree/log", "")
+    } else if is_gone {
+      io.rename("tree", "away")
+    } else {
+      file_details.chmod("tree", 0)
+    }
+  })
+
+  expect history.passes.size == 4
+  expect history.conclude().later == if is_gone { 1 } else { 3 }
+}
+
 test "an entry that the disk keeps refusing as busy is unreadable, and isn't retried" {
   io.make_folders("tree/quiet")
   for _ in 0..2 { FileInfo.stat.answer_next(:failed(:busy)) }
