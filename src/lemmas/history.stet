@@ -86,6 +86,7 @@ proof fn what_was_read_settles(history: History, last: Size) {
   }
 
   if history.repeats_a_walk(last) {
+    // A move is seen only where two passes differ, and no pass comes after these.
     prove every id in 0..history.paths.count() { not history.is_touched(last, id) }
     prove every id in 0..history.paths.count() {
       if history.passes[last].at(id) is :found(_) { history.is_in_place(last, id) }
