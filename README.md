@@ -1,9 +1,11 @@
 # held-still
 
 Makes a manifest of a Linux tree while its writers keep working. One listing can show a moving file
-twice or miss it, so this lists the tree again until two passes in a row agree. If they never do, or
-some of it is unreadable, it gives the largest part on which two consecutive passes agreed, and flags
-the rest. Those need not be the last two.
+twice or miss it, so this lists the tree again until two passes in a row agree on all that can be
+read. The manifest comes from those two, even if an earlier pair settled more paths. What's unreadable
+is flagged, and so are the folders above it. If the passes never agree, it gives the largest part on
+which two consecutive passes did, and flags the rest. Those need not be the last two, but of pairs
+that tie, the latest wins.
 
 Build it with `stet build -o held-still`. Then:
 
@@ -43,7 +45,7 @@ been moved away and back between the passes.
 | `moved` | A file was seen leaving it or arriving at it, then or later |
 | `in_moved_folder` | It matched, but a folder above it was moved or replaced |
 | `unsettled_inside` | Something below it is unsettled |
-| `unreadable` | It couldn't be listed or examined |
+| `unreadable` | It couldn't be listed or examined, or it's a folder that can't be searched |
 | `in_other_passes` | Neither saw it. This alone doesn't unsettle its folder |
 
 In a name or a link's target that isn't UTF-8, each bad byte `b` is written as the character
@@ -80,8 +82,12 @@ Proved, for any passes that were recorded:
   paths to another, or at more paths than it has names.
 - Every other branch that matched throughout is settled. A readable tree that held still for the last
   two passes is settled in full.
-- It's the whole tree if any pair of consecutive passes settles that, and otherwise no pair settles
-  more paths.
+- What either of the two passes couldn't read isn't settled, and nor is any folder above it.
+- If the last two passes agree, the manifest comes from those two. It has every path that they saw,
+  except what's unreadable and the folders above it, provided that a pass records entries only in
+  folders that it found. That it does is only tested.
+- If they don't agree, it's the whole tree if any pair of consecutive passes settles that, and
+  otherwise no pair settles more paths.
 - No move joins two sightings if a file is recorded as born with their inode number between their
   change times, or if they're links with different targets. Nothing else makes one number, on one disk
   and of one kind, count as two files.
@@ -120,9 +126,10 @@ Also only tested: that a sleep lasts as long as it asked, that it doesn't wait f
 birth time is read from the right entry, the escapes in names, `intact`, most values of `why`, which
 pair wins a tie, the restless folders, which errors count as churn, `seen_in`, the memory that a
 pass needs, the JSON, and the exit code of a run that can't start. The whole conclusion is compared
-with a slow model, beside generated writers that move files and folders and make hard links. That
-reused inode numbers change neither the moves nor the manifest is tested with generated writers on a
-simulated disk, and with set cases on a real one.
+with a slow model, beside generated writers that move files and folders, make hard links and make
+entries unreadable. Unreadable trees are tested only on a simulated disk. That reused inode numbers
+change neither the moves nor the manifest is tested with generated writers on a simulated disk, and
+with set cases on a real one.
 
 All of it relies on the file system to keep inode numbers and to update the change time at each
 write and rename, as ext4, XFS, Btrfs and tmpfs do. A write through a memory mapping, or one that a
