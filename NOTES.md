@@ -1,17 +1,18 @@
 # Notes
 
 ## Open questions
-- **Should a folder that can be listed but not searched, as with mode 444, show its names?** Taken
-  as no. The folder itself is `unreadable`, even if it's empty, and its entries aren't seen. Listing
-  it would let changes in it add passes and restless folders, though no entry of it could settle.
+- **Should `cache/` or `--one-file-system` exclude an entry that can't even be examined,** such as a
+  dead mount? Taken as no, since nothing shows that it's a folder or on another disk (rule 11). It's
+  `unreadable`. A pattern with no `/` at its end does exclude it.
 
 ## Rules that must always hold
 1. A branch is called settled only if every entry in it matched in the same two consecutive passes.
 2. A file that's seen moving unsettles both the folder that it left and the one that it entered.
 3. Every path that any pass saw is either settled or flagged, and never both.
 4. Nothing is flagged without a cause. If the last two passes agreed on all that could be read, my
-   manifest comes from those two, and has every path that they saw, except what's unreadable and the
-   folders above it. Otherwise I get the most that any two consecutive passes settled.
+   manifest comes from those two, and has every path that they saw, except what's excluded, what's
+   unreadable and the folders above what's unreadable. Otherwise I get the most that any two
+   consecutive passes settled.
 5. It never makes more passes than I allowed.
 6. A file that moves during the listing is never in the manifest twice, and never missing from a
    branch that's called settled.
@@ -22,6 +23,11 @@
 9. It reads no file's contents.
 10. What either of the manifest's two passes couldn't read is never called settled, and nor is any
     folder above it.
+11. Nothing that I excluded, or that's below it, is ever in my manifest, and nothing is excluded
+    unless I asked.
+12. Every entry that a settled folder had is either in my manifest or flagged `excluded`.
+13. A change that alters no kept file or folder never adds a pass, unsettles a path or makes a folder
+    restless.
 
 ## Other rules
 - The manifest comes from one pair of passes. Pairs are never mixed, since a file that moved between
@@ -37,6 +43,8 @@
 - A pause is at least 20 ms, so that it outlasts a tick of the clock that stamps files. It's at least
   2.01 s if any change time in the last pass is a whole second, which suggests a coarse disk.
 - An entry that two passes fail to read in the same way is flagged, but causes no more retries.
+- A folder that can't be searched, as with mode 444, is `unreadable`, even if it's empty, and shows
+  no names.
 - If the last two passes fail to read the top folder in the same way, they agree, and the manifest is
   empty. Two passes that find it gone don't agree.
 - If the top folder goes away or is swapped after the first pass, that's churn and not an error.
@@ -48,6 +56,14 @@
 - A move into or out of the tree shows only as `appeared` or `vanished`.
 - A new file that takes both the name and the inode number of a deleted one is `changed`.
 - Each entry of a moved folder is listed as a move of its own.
-- Other disks that are mounted in the tree are listed too.
+- Other disks that are mounted in the tree are listed too, unless `--one-file-system` is given. Even
+  then, a single file that's mounted from another disk is kept.
+- A path that any pass excluded is `excluded`, and not `in_other_passes`, even if neither of the
+  manifest's passes saw it. If one of those two kept it, or it's `moved`, it's judged as if the passes
+  that excluded it had found nothing there.
+- The argument after `--exclude` is its pattern, even if it begins with a dash.
+- In a pattern, `]`, `{`, `!` and spaces are plain, and a part of three or more stars is `*`. The
+  parts `\.` and `\.\.` aren't refused, and match nothing.
+- The line on standard error that counts the paths includes the excluded ones in its total.
 - `settled` and `flagged` are sorted by path.
 - Listing a folder or reading a link may update its access time, as `ls` does.
