@@ -6,7 +6,7 @@ import ./moves { Move, find_moves, has_move, is_move_of, is_of_one_file, went }
 import ./moving { is_at, is_end, is_seen_at_rest, is_seen_moving }
 import ./passes { Pass, agree, has_churn, is_match, is_still }
 import ./paths { PathId, Paths, is_in_branch, root }
-import ./verdicts { Verdict, count_settled, is_anchored, is_calm_branch, is_seen, is_whole, judge }
+import ./verdicts { Verdict, count_settled, is_anchored, is_calm_branch, is_kept, is_whole, judge }
 
 pub type History {
   pub readonly paths: Paths,
@@ -75,7 +75,8 @@ pub fn History.conclude(self) -> Conclusion {
   // Nothing is flagged without a cause in the passes themselves.
   claim @are_the_verdicts(result.later, result.verdicts)
 
-  // If the last two passes agree, the manifest is theirs, and lacks only what they couldn't read.
+  // If the last two passes agree, the manifest is theirs, and has all that they kept and could
+  // read.
   claim if @ends_agreed() { result.later == @passes.size - 1 }
   claim if @ends_agreed() and @is_walked(@passes[@passes.size - 1]) {
     every top, verdict in result.verdicts {
@@ -89,6 +90,26 @@ pub fn History.conclude(self) -> Conclusion {
       @is_read_in_full(@passes[result.later - 1], top)
         and @is_read_in_full(@passes[result.later], top)
     }
+  }
+
+  // Nothing that either of the two passes excluded is settled, and nor is anything below it.
+  claim every top in 0..@paths.count(), id in 0..@paths.count() {
+    if result.verdicts[id] is :settled and is_in_branch(@paths.parents, id, top) {
+      @passes[result.later - 1].at(top) is not :excluded
+        and @passes[result.later].at(top) is not :excluded
+    }
+  }
+
+  // All that they saw in a settled branch is settled, or else flagged as excluded.
+  claim every top in 0..@paths.count(), id in 0..@paths.count() {
+    if result.verdicts[top] is :settled and is_in_branch(@paths.parents, id, top) {
+      result.verdicts[id] is :settled | :excluded
+        or (@passes[result.later - 1].at(id) is :absent and @passes[result.later].at(id) is :absent)
+    }
+  }
+
+  claim every id, verdict in result.verdicts {
+    (verdict is :excluded) == @leaves_out(result.later, id)
   }
 
   // Unless the last two agree, it's the whole tree if any pair of passes settles that, and
@@ -133,6 +154,7 @@ pub fn History.conclude(self) -> Conclusion {
     if not is_better(verdicts, candidate) { (best, verdicts) = (later, candidate) }
   }
 
+  verdicts = @mark_excluded(best, verdicts)
   conclusion = Conclusion { later: best, verdicts, moves }
   proof a_still_tree_settles(self)
   proof what_was_read_settles(self, @passes.size - 1)
@@ -182,6 +204,24 @@ fn History.judge_pair(self, later: Size, moves: [Move]) -> List<Verdict> {
   verdicts
 }
 
+fn History.mark_excluded(self, later: Size, verdicts: [Verdict]) -> List<Verdict> {
+  require 1 <= later < @passes.size
+  proved require @are_the_verdicts(later, verdicts)
+  claim @are_the_verdicts(later, result), count_settled(result) == count_settled(verdicts)
+  claim every id, verdict in result { (verdict is :excluded) == @leaves_out(later, id) }
+
+  var excluded = Set<PathId>()
+  for pass in @passes { excluded.extend(pass.excluded()) }
+
+  List.filled_by(verdicts.size, id => {
+    is_left_out = excluded.has(id)
+      and verdicts[id] is not :moved
+      and not @passes[later - 1].at(id).is_kept()
+      and not @passes[later].at(id).is_kept()
+    if is_left_out { :excluded } else { verdicts[id] }
+  })
+}
+
 fn moved_since(later: Size, moves: [Move]) -> Set<PathId> {
   claim every id: PathId {
     result.has(id) == any move in moves { move.later >= later and move.ends.has(id) }
@@ -195,7 +235,7 @@ fn moved_since(later: Size, moves: [Move]) -> Set<PathId> {
   moved
 }
 
-// A settled path matched in the two passes, and all that either of them saw below it is settled.
+// A settled path matched in the two passes, and all that either of them kept below it is settled.
 spec fn History.settles_only_what_matched(self, conclusion: Conclusion) -> Bool {
   count = @paths.parents.size
   if not (1 <= conclusion.later < @passes.size and conclusion.verdicts.size == count) {
@@ -207,7 +247,7 @@ spec fn History.settles_only_what_matched(self, conclusion: Conclusion) -> Bool 
   every top in 0..count {
     if conclusion.verdicts[top] is :settled {
       is_match(earlier.at(top), later.at(top)) and every id in 0..count {
-        if is_in_branch(@paths.parents, id, top) and is_seen(earlier, later, id) {
+        if is_in_branch(@paths.parents, id, top) and is_kept(earlier, later, id) {
           conclusion.verdicts[id] is :settled
         }
       }
@@ -296,15 +336,23 @@ pub spec fn History.settles(self, later: Size, top: PathId) -> Bool {
 
   first = @passes[later - 1]
   second = @passes[later]
-  is_seen(first, second, top) and every id in 0..@paths.count() {
+  is_kept(first, second, top) and every id in 0..@paths.count() {
     if is_in_branch(@paths.parents, id, top) {
-      if is_seen(first, second, id) {
+      if is_kept(first, second, id) {
         is_match(first.at(id), second.at(id)) and @is_in_place(later, id)
       } else {
         not @is_touched(later, id)
       }
     }
   }
+}
+
+// What it means for those two passes to flag a path as excluded.
+pub spec fn History.leaves_out(self, later: Size, id: PathId) -> Bool {
+  1 <= later < @passes.size
+    and not is_kept(@passes[later - 1], @passes[later], id)
+    and not @is_touched(later, id)
+    and any pass in @passes { pass.at(id) is :excluded }
 }
 
 spec fn History.are_the_verdicts(self, later: Size, verdicts: [Verdict]) -> Bool {
@@ -326,19 +374,19 @@ spec fn History.is_walked(self, pass: Pass) -> Bool {
   }
 }
 
-// The pass saw this path, and nothing at it or below it was unreadable.
+// The pass kept this path, and nothing at it or below it was unreadable.
 spec fn History.is_read_in_full(self, pass: Pass, top: PathId) -> Bool {
-  pass.at(top) is not :absent and every id in 0..@paths.count() {
+  pass.at(top) is not (:absent | :excluded) and every id in 0..@paths.count() {
     if is_in_branch(@paths.parents, id, top) { pass.at(id) is not :unreadable(_) }
   }
 }
 
-// The last two passes saw the top, and matched at all that they saw and at the folder that it's in.
+// The last two passes saw the top, and matched at all that they kept and at the folder it's in.
 spec fn History.ends_still(self) -> Bool {
   [.., first, second] = @passes else return false
-  is_seen(first, second, root) and every id, parent in @paths.parents {
-    if is_seen(first, second, id) {
-      is_match(first.at(id), second.at(id)) and is_seen(first, second, parent)
+  is_kept(first, second, root) and every id, parent in @paths.parents {
+    if is_kept(first, second, id) {
+      is_match(first.at(id), second.at(id)) and is_kept(first, second, parent)
     }
   }
 }

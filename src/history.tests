@@ -34,6 +34,21 @@ type Listing = Map<Text, Node>
 // What a listing has at a path that it couldn't read.
 const unreadable = Node { inode: -1, changed: 0 }
 
+// And at one that it excluded.
+const excluded = Node { inode: -2, changed: 0 }
+
+// Leaves out what has this name, or as with another disk, one folder wherever it is.
+type Rule = nothing | named(Name) | folders_named(Name) | mounted(Folder)
+
+fn Rule.excludes(self, name: Name, inode: Int) -> Bool {
+  match self {
+    :nothing => false
+    :named(unwanted) => name == unwanted
+    :folders_named(unwanted) => name == unwanted and is_folder(inode)
+    :mounted(folder) => inode == Int(folder)
+  }
+}
+
 fn is_folder(inode: Int) -> Bool { inode < Folder.all.size }
 
 // Inode numbers are never reused here, and every change gets a new time.
@@ -123,7 +138,7 @@ fn World.apply(edit self, write: Write) {
 
 // Reads one folder at a time, with the writes in between. As with an open handle, a folder that has
 // been found is read even if it has moved since.
-fn World.list(edit self, steps: Steps) -> Listing {
+fn World.list(edit self, steps: Steps, rule: Rule = :nothing) -> Listing {
   var listing = Listing(), to_read: List<(Text, Int)> = [(".", Int(Folder.top))], position = 0
   while to_read.pop() is some((path, folder)) {
     for step in steps {
@@ -134,7 +149,9 @@ fn World.list(edit self, steps: Steps) -> Listing {
     listing[path] = @node(folder)
     for name in Name.all.reversed() {
       inode = @entries.get(Spot { folder: Folder.all[folder], name }) else continue
-      if @denied.has(inode) {
+      if rule.excludes(name, inode) {
+        listing[join(path, name)] = excluded
+      } else if @denied.has(inode) {
         listing[join(path, name)] = unreadable
       } else if is_folder(inode) {
         to_read.push((join(path, name), inode))
@@ -172,8 +189,10 @@ fn history_of(listings: [Listing]) -> History {
         }
 
         kind: system.FileKind = if is_folder(node.inode) { :folder } else { :file }
-        found = Sighting.found(stamp(node.inode, node.changed, kind, node.links))
-        pass.record(id, if node == unreadable { :unreadable(:denied) } else { found }, previous)
+        var sighting = Sighting.found(stamp(node.inode, node.changed, kind, node.links))
+        if node == unreadable { sighting = :unreadable(:denied) }
+        if node == excluded { sighting = :excluded }
+        pass.record(id, sighting, previous)
       }
 
       pass
@@ -243,6 +262,15 @@ fn model_settled(listings: [Listing], later: Int) -> List<Text> {
   second.keys().filter(top => not trouble.any(path => is_within(path, top))).sorted()
 }
 
+// One of the two passes kept an entry at this path, or it's moved.
+fn is_judged(listings: [Listing], later: Int, path: Str) -> Bool {
+  for each in later..listings.size {
+    if model_moves(listings, each).any(move => move.ends.has(path)) { return true }
+  }
+
+  listings[later - 1].has(path) or listings[later].has(path)
+}
+
 // The index of the second of the two passes that the manifest comes from.
 fn model_pair(listings: [Listing]) -> Int {
   last = listings.size - 1
@@ -270,11 +298,12 @@ test "a file isn't listed twice when both passes see its folder in two places" {
     == [:unsettled_inside, :moved, :in_moved_folder, :moved, :in_moved_folder]
 }
 
-fn check_against_model(rounds: Rounds) {
+// The passes take the rules in turn.
+fn check_against_model(rounds: Rounds, rules: [Rule] = [:nothing]) {
   var world = World.new(), listings = List<Listing>(), pauses = List<World>()
-  for steps in rounds {
+  for round, steps in rounds {
     pauses.push(world)
-    listings.push(world.list(steps))
+    listings.push(world.list(steps, rules[round % rules.size]))
   }
 
   history = history_of(listings)
@@ -282,13 +311,19 @@ fn check_against_model(rounds: Rounds) {
   texts = history.paths.texts()
   expect texts.sorted() == Set.of(listings.flat_map(listing => listing.keys())).keys().sorted()
 
-  var settled = List<Text>()
+  // To the model, what a pass excluded is outside the tree.
+  ever_excluded = texts.filter(path => listings.any(listing => listing.get(path) == excluded))
+  for edit listing in listings { listing.retain((_, node) => node != excluded) }
+
+  var settled = List<Text>(), left_out = List<Text>()
   for id, verdict in conclusion.verdicts {
     if verdict is :settled { settled.push(texts[id]) }
+    if verdict is :excluded { left_out.push(texts[id]) }
   }
 
   expect conclusion.later == model_pair(listings)
   expect settled.sorted() == model_settled(listings, conclusion.later)
+  expect left_out == ever_excluded.filter(path => not is_judged(listings, conclusion.later, path))
 
   for later in 1..listings.size {
     moves = conclusion.moves.filter(move => move.later == later).map(move => ModelMove {
@@ -301,11 +336,11 @@ fn check_against_model(rounds: Rounds) {
     expect moves.size == model.size and Set.of(moves) == Set.of(model)
   }
 
-  check_against_truth(settled, listings[conclusion.later], pauses[conclusion.later])
+  check_against_truth(settled, left_out, listings[conclusion.later], pauses[conclusion.later])
 }
 
 // The settled branches are just as they really were in the pause between the two passes.
-fn check_against_truth(settled: [Text], listing: Listing, take pause: World) {
+fn check_against_truth(settled: [Text], left_out: [Text], listing: Listing, take pause: World) {
   for path in settled {
     node = listing[path]
     expect node == pause.node(node.inode)
@@ -314,7 +349,7 @@ fn check_against_truth(settled: [Text], listing: Listing, take pause: World) {
 
     for spot, inode in pause.entries {
       entry = join(path, spot.name)
-      if Int(spot.folder) == node.inode {
+      if Int(spot.folder) == node.inode and not left_out.has(entry) {
         expect settled.has(entry) and listing[entry].inode == inode
       }
     }
@@ -327,12 +362,30 @@ fn check_against_truth(settled: [Text], listing: Listing, take pause: World) {
   truth = pause.list([])
   for path in settled { expect truth.get(path) == listing.get(path) }
   for path, _ in truth {
-    expect settled.has(path) == settled.any(top => is_within(path, top))
+    is_wanted = not left_out.any(top => is_within(path, top))
+    expect settled.has(path) == (is_wanted and settled.any(top => is_within(path, top)))
   }
 }
 
 test "the conclusion is the model's, and no file is listed twice or lost" (rounds: Rounds) {
   check_against_model(rounds)
+}
+
+type Rules = List<Rule> where 1 <= it.size <= 5
+
+test "so it is with exclusions, even if they differ from pass to pass" (
+  rounds: Rounds,
+  rules: Rules,
+) {
+  check_against_model(rounds, rules)
+  check_against_model(rounds, rules[..1])
+}
+
+test "and when a path that the chosen passes excluded, or one below it, is moved later" {
+  busy: Steps = [Step { position: 0, write: :touch(3) }]
+  move = Step { position: 0, write: :move(each(0..5), Spot { folder: each(Folder.all), name: :y }) }
+  mounted = Rule.mounted(each(Folder.all))
+  check_against_model([[], [], busy, busy + [move]], [mounted, mounted, :nothing, :nothing])
 }
 
 // This is how two passes come to make the same mistake, and drawn rounds seldom do it.

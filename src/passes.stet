@@ -23,6 +23,10 @@ pub type Sighting =
   | found(Stamp)
   | in_flux  // it was removed or replaced while the pass was reading it
   | unreadable(FsError)
+  | excluded
+
+// What a pass excludes is outside the tree, so to the comparisons it's the same as what's absent.
+pub fn Sighting.is_kept(self) -> Bool { self is not (:absent | :excluded) }
 
 pub fn Sighting.stamp(self) -> read Stamp? {
   claim if self is :found(seen) { result == seen } else { result is none }
@@ -68,6 +72,19 @@ pub fn Pass.record(edit self, id: PathId, take sighting: Sighting, previous: Pas
   }
 }
 
+pub fn Pass.excluded(self) -> List<PathId> {
+  claim every id: PathId { result.has(id) == (@at(id) is :excluded) }
+
+  var ids = List<PathId>()
+  for number, page in @pages {
+    for id in number * page_size..number * page_size + page.size {
+      if @at(id) is :excluded { ids.push(id) }
+    }
+  }
+
+  ids
+}
+
 // The pass saw no path beyond the first `count`.
 pub spec fn Pass.is_within(self, count: Size) -> Bool {
   every id: PathId { id < count or @at(id) is :absent }
@@ -75,7 +92,7 @@ pub spec fn Pass.is_within(self, count: Size) -> Bool {
 
 pub type Comparison =
   | matched
-  | unseen      // neither pass saw it
+  | unseen      // neither pass kept it
   | unreadable  // one of the passes couldn't read it, or both couldn't
   | appeared
   | vanished
@@ -89,13 +106,13 @@ pub spec fn is_match(earlier: Sighting, later: Sighting) -> Bool {
 
 pub fn compare(earlier: Sighting, later: Sighting) -> Comparison {
   claim (result is :matched) == is_match(earlier, later)
-  claim (result is :unseen) == (earlier is :absent and later is :absent)
+  claim (result is :unseen) == (not earlier.is_kept() and not later.is_kept())
 
   match (earlier, later) {
-    (:absent, :absent) => :unseen
+    (:absent | :excluded, :absent | :excluded) => :unseen
     (:unreadable(_), _) | (_, :unreadable(_)) => :unreadable
-    (:absent, _) => :appeared
-    (_, :absent) => :vanished
+    (:absent | :excluded, _) => :appeared
+    (_, :absent | :excluded) => :vanished
     (:found(before), :found(after)) if before == after => :matched
     else => if is_replaced(earlier, later) { :replaced } else { :changed }
   }
@@ -111,13 +128,13 @@ fn is_replaced(earlier: Sighting, later: Sighting) -> Bool {
 pub fn is_churn(earlier: Sighting, later: Sighting) -> Bool {
   claim result == not is_still(earlier, later)
 
-  earlier != later or later is :in_flux
+  (earlier.is_kept() or later.is_kept()) and (earlier != later or later is :in_flux)
 }
 
-// It matched, or neither pass saw it, or both failed to read it in the same way.
+// It matched, or neither pass kept it, or both failed to read it in the same way.
 pub spec fn is_still(earlier: Sighting, later: Sighting) -> Bool {
   is_match(earlier, later)
-    or (earlier is :absent and later is :absent)
+    or (earlier is :absent | :excluded and later is :absent | :excluded)
     or (earlier is :unreadable(first) and later is :unreadable(second) and first == second)
 }
 

@@ -10,6 +10,10 @@ test compare {
   :absent, :found(stamp(1))                         => :appeared
   :found(stamp(1)), :absent                         => :vanished
   :absent, :absent                                  => :unseen
+  :excluded, :excluded                              => :unseen
+  :absent, :excluded                                => :unseen
+  :excluded, :found(stamp(1))                       => :appeared
+  :found(stamp(1)), :excluded                       => :vanished
   :in_flux, :in_flux                                => :changed
   :in_flux, :found(stamp(1))                        => :changed
   :unreadable(:denied), :unreadable(:denied)        => :unreadable
@@ -19,6 +23,9 @@ test compare {
 test is_churn {
   :found(stamp(1)), :found(stamp(1))             => false
   :absent, :absent                               => false
+  :excluded, :excluded                           => false
+  :excluded, :absent                             => false
+  :found(stamp(1)), :excluded                    => true
   :unreadable(:denied), :unreadable(:denied)     => false
   :unreadable(:other), :found(stamp(1))          => true
   :found(stamp(1)), :found(stamp(1, changed: 1)) => true

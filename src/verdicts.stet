@@ -5,6 +5,7 @@ import ./paths { PathId, is_in_branch, is_in_parents_branch, is_tree, root }
 pub type Verdict =
   | settled
   | in_other_passes  // neither of the two saw it
+  | excluded         // some pass excluded it, and neither of the two kept it
   | unreadable
   | appeared
   | vanished
@@ -14,29 +15,32 @@ pub type Verdict =
   | in_moved_folder   // it matched, but a folder above it was moved or replaced
   | unsettled_inside  // the folder has something unsettled below it
 
-// A path that neither pass saw is flagged, but says nothing against the branch that it's in.
-pub fn Verdict.unsettles_folder(self) -> Bool { self is not (:settled | :in_other_passes) }
+// A path that neither pass kept is flagged, but says nothing against the branch that it's in.
+pub fn Verdict.unsettles_folder(self) -> Bool {
+  self is not (:settled | :in_other_passes | :excluded)
+}
 
 pub fn is_whole(verdicts: [Verdict]) -> Bool { verdicts.get(root) is some(:settled) }
 
 pub fn count_settled(verdicts: [Verdict]) -> Int { verdicts.count(verdict => verdict is :settled) }
 
-pub spec fn is_seen(earlier: Pass, later: Pass, id: PathId) -> Bool {
-  earlier.at(id) is not :absent or later.at(id) is not :absent
+pub spec fn is_kept(earlier: Pass, later: Pass, id: PathId) -> Bool {
+  earlier.at(id) is not (:absent | :excluded) or later.at(id) is not (:absent | :excluded)
 }
 
 // Returns each path's verdict, by its number. `moved` has the paths at both ends of the moves.
+// It takes what's excluded for absent, and leaves `:excluded` to History, which has every pass.
 pub fn judge(parents: [PathId], earlier: Pass, later: Pass, moved: Set<PathId>) -> List<Verdict> {
   proved require is_tree(parents)
   claim result.size == parents.size
 
-  // A path is settled only if it matched, and so did all that either pass saw below it.
+  // A path is settled only if it matched, and so did all that either pass kept below it.
   claim every id in 0..parents.size {
     if result[id] is :settled { is_match(earlier.at(id), later.at(id)) }
   }
 
   claim every top in 0..parents.size, id in 0..parents.size {
-    if result[top] is :settled and is_in_branch(parents, id, top) and is_seen(earlier, later, id) {
+    if result[top] is :settled and is_in_branch(parents, id, top) and is_kept(earlier, later, id) {
       result[id] is :settled
     }
   }
@@ -86,7 +90,7 @@ pub spec fn is_calm_branch(
   moved: Set<PathId>,
   top: PathId,
 ) -> Bool {
-  is_seen(earlier, later, top) and every id in 0..parents.size {
+  is_kept(earlier, later, top) and every id in 0..parents.size {
     if is_in_branch(parents, id, top) { is_calm(parents, earlier, later, moved, id) }
   }
 }
@@ -100,7 +104,7 @@ spec fn is_calm(
   id: PathId,
 ) -> Bool {
   not moved.has(id)
-    and (not is_seen(earlier, later, id)
+    and (not is_kept(earlier, later, id)
       or (is_match(earlier.at(id), later.at(id))
         and is_anchored(parents, earlier, later, moved, id)))
 }

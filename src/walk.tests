@@ -24,6 +24,7 @@ fn describe(sighting: Sighting) -> Text {
     :unreadable(reason) => reason.name
     :in_flux => "in flux"
     :absent => "absent"
+    :excluded => "excluded"
   }
 }
 
