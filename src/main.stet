@@ -1,10 +1,12 @@
-// held-still DIR [--passes N] [--pause TIME]
+// held-still DIR [--passes N] [--pause TIME] [--exclude PATTERN]...
 import cli
 import io
 import system { Disk, Fs }
 import unix { FileControl }
+import ./exclusions { Exclusions }
 import ./history { History }
 import ./paths { root }
+import ./patterns { Pattern }
 import ./report
 import ./survey { PassLimit, survey }
 import ./verdicts { count_settled, is_whole }
@@ -14,12 +16,13 @@ import ./walk
 // an account of the churn everywhere else.
 data Options {
   top: cli.File,
-  passes: PassLimit = 5,    // make at most this many passes
-  pause: Duration = 100ms,  // wait at least this long between passes
+  passes: PassLimit = 5,       // make at most this many passes
+  pause: Duration = 100ms,     // wait at least this long between passes
+  exclude: List<cli.AnyText>,  // leave out what matches, such as '*.log', cache/ or /data/tmp
 }
 
 Options is cli.Cli {
-  top as "DIR", passes as "-n --passes N", pause as "--pause TIME"
+  top as "DIR", passes as "-n --passes N", pause as "--pause TIME", exclude as "--exclude PATTERN"
 }
 
 table Outcome    | code: u8 {
@@ -55,12 +58,22 @@ fn main() -> u8 {
   claim after History.conclude(_) returned _ { io.with_stdout called }
 
   options = cli.read<Options>("held-still") catch e { return cli.report(e) }
-  history = survey(options.top.path(), options.passes, options.pause) catch e {
+  patterns = options.exclude.map(given => Pattern.parse(given.text())) catch e {
+    // Quoting it as data would double its backslashes.
+    pattern = system.unquoted_line(e.text)
+    return io.report(
+      Outcome.cannot_start.code,
+      "held-still: --exclude '{pattern}': {e.flaw.message}",
+    )
+  }
+
+  exclusions = Exclusions { patterns }
+  history = survey(options.top.path(), options.passes, options.pause, exclusions) catch e {
     return io.report(Outcome.cannot_start.code, "held-still: {e}")
   }
 
   conclusion = history.conclude()
-  io.with_stdout(add => report.write(history, conclusion, add)) catch e {
+  io.with_stdout(add => report.write(history, conclusion, exclusions, add)) catch e {
     return io.report(Outcome.output_lost.code, "held-still: the output is incomplete: {e}")
   }
 

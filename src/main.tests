@@ -11,8 +11,10 @@ fn with_tree(scene: fn()) {
 }
 
 // Runs the command with passes a second apart, and calls `write` with 1, 2 and so on in its pauses.
-fn run_beside(passes: Int, write: fn(Int)) -> CommandResult {
-  process = start_command("tree --passes {passes} --pause 1s")
+fn run_beside(passes: Int, write: fn(Int)) -> CommandResult { run_with("", passes, write) }
+
+fn run_with(options: Str, passes: Int, write: fn(Int)) -> CommandResult {
+  process = start_command("tree --passes {passes} --pause 1s {options}")
   wait(500ms)
   for pause in 1..passes {
     write(pause)
@@ -413,5 +415,177 @@ test "a reader that goes away ends the tool with 141" with scenarios {
     process = start_command("tree")
     process.close_output()
     expect process.wait_for_exit(1m) == 141
+  })
+}
+
+const usual = "--exclude '*.log' --exclude cache/"
+const usually_settled: List<Text> = [".", "data", "data/a", "data/cache", "data/old"]
+
+const usually_flagged: List<Text> = [
+  "app.log excluded",
+  "cache excluded",
+  "data/old/b.log excluded",
+]
+
+fn with_logs_and_cache(scene: fn()) {
+  scenarios.run(main, autostart: false, () => {
+    for path in ["app.log", "cache/x", "data/a", "data/cache", "data/old/b.log"] {
+      write_file("tree/{path}", "")
+    }
+
+    scene()
+  })
+}
+
+// The lines of one of the report's lists.
+fn churn(result: CommandResult, list: Str) -> List<Text> {
+  rest = result.stdout.cut_text("\"{list}\":[").1 else panic("the report has every list")
+  rest.cut_text("\n]").0.trim().lines().map(line => copy line.trim_suffix(","))
+}
+
+test "a bad pattern is refused, and named as it was given" with scenarios {
+  pattern = each("../a", "log[0-9]", "a//x", `spool\`, "")
+  others = each("", "--exclude '*.log'")
+  with_tree(() => {
+    result = run_command("tree {others} --exclude '{pattern}'")
+    expect result.exit_code == 2 and result.stdout == ""
+    expect result.stderr.starts_with("held-still: --exclude '{pattern}': ")
+  })
+}
+
+test "a tree that's busy only where it's excluded settles in two passes" with scenarios {
+  mode = each(0o755, 0o300)
+  with_logs_and_cache(() => {
+    as_writer(() => file_details.chmod("tree/cache", mode))
+    result = run_with(usual, 5, pause => {
+      write_file("tree/app.log", "line\n".repeat(pause))
+      write_file("tree/cache/{pause}", "")
+    })
+
+    expect result.exit_code == 0
+    expect result.stdout.lines()[..2] == [
+      `{"all_settled":true,"passes":2,"agreed_passes":[1,2],`,
+      `"exclude":["*.log","cache/"],"one_file_system":false,`,
+    ]
+    expect settled(result) == usually_settled and flagged(result) == usually_flagged
+    expect result.stdout.count(`"why":"excluded","seen_in":[1,2]}`) == 3
+    expect churn(result, "moves") == [] and churn(result, "restless") == []
+  })
+}
+
+test "a pattern excludes what it matches, and all the rest settles" with scenarios {
+  (pattern, words) = each(
+    ("cache", "cache data/cache"),
+    ("/cache", "cache"),
+    ("./*.log", "app.log"),
+    ("data/**/*.log", "data/old/b.log"),
+    ("data/**/a", "data/a"),
+    ("data/?", "data/a"),
+    ("data/**", "data/a data/cache data/old"),
+    ("data/**/", "data/old"),
+    ("*", "app.log cache data"),
+    ("*/", "cache data"),
+    (`\*`, ""),
+    ("APP.LOG", ""),
+    ("tree", ""),
+    ("-n", ""),
+  )
+
+  excluded = words.words().list()
+  paths = ". app.log cache cache/x data data/a data/cache data/old data/old/b.log".words()
+    .map(path => copy path)
+  with_logs_and_cache(() => {
+    result = run_command("tree --exclude '{pattern}'")
+    expect result.exit_code == 0
+    expect flagged(result) == excluded.map(path => "{path} excluded")
+    expect settled(result)
+      == paths.filter(path => not excluded.any(top => "{path}/".starts_with("{top}/")))
+  })
+}
+
+test "a move over the border has vanished or appeared, and unsettles what's kept" with scenarios {
+  with_logs_and_cache(() => {
+    result = run_with(usual, 2, _ => as_writer(() => {
+      io.rename("tree/data/a", "tree/cache/a")
+      io.rename("tree/cache/x", "tree/data/old/x")
+    }))
+
+    expect result.exit_code == 1
+    expect settled(result) == ["data/cache"]
+    expect flagged(result) == [
+      ". unsettled_inside",
+      "app.log excluded",
+      "cache excluded",
+      "data changed",
+      "data/a vanished",
+      "data/old changed",
+      "data/old/b.log excluded",
+      "data/old/x appeared",
+    ]
+    expect churn(result, "moves") == []
+    expect churn(result, "restless") == [
+      `{"folder":"data","changed_in":[2],"never_still":true}`,
+      `{"folder":"data/old","changed_in":[2],"never_still":true}`,
+    ]
+  })
+}
+
+fn turn_into_folder(pause: Int) {
+  if pause != 1 { return }
+  scenarios.remove_file("tree/data/cache")
+  as_writer(() => io.make_folders("tree/data/cache"))
+}
+
+test "a file that becomes an excluded folder is excluded once two passes agree" with scenarios {
+  with_logs_and_cache(() => {
+    result = run_with(usual, 5, turn_into_folder)
+    expect result.exit_code == 0
+    expect result.stdout.contains(`"passes":3,"agreed_passes":[2,3]`)
+    expect result.stdout.contains(`{"path":"data/cache","why":"excluded","seen_in":[1,2,3]}`)
+    expect churn(result, "restless") == [`{"folder":"data","changed_in":[2],"never_still":false}`]
+  })
+}
+
+test "until then it has vanished" with scenarios {
+  with_logs_and_cache(() => {
+    result = run_with(usual, 2, turn_into_folder)
+    expect result.exit_code == 1
+    expect settled(result) == ["data/a", "data/old"]
+    expect result.stdout.contains(`{"path":"data/cache","why":"vanished","seen_in":[1,2]}`)
+    expect flagged(result).has("data changed")
+  })
+}
+
+test "renaming an excluded entry changes its folder, and both names stay excluded" with scenarios {
+  passes = each(2, 3)
+  with_logs_and_cache(() => {
+    result = run_with(usual, passes, pause => {
+      if pause == 1 { as_writer(() => io.rename("tree/app.log", "tree/old.log")) }
+    })
+
+    expect flagged(result).has(". changed") == (passes == 2)
+    expect flagged(result).filter(line => line != ". changed")
+      == usually_flagged + ["old.log excluded"]
+    expect result.stdout.contains(`{"path":"app.log","why":"excluded","seen_in":[1]}`)
+    expect churn(result, "moves") == []
+  })
+}
+
+test "a kept file that's written through an excluded hard link has changed" with scenarios {
+  with_logs_and_cache(() => {
+    as_writer(() => file_details.make_hard_link("tree/data/a", "tree/cache/twin"))
+    result = run_with(usual, 2, _ => as_writer(() => io.append_lines("tree/cache/twin", "line\n")))
+    expect flagged(result).has("data/a changed") and churn(result, "moves") == []
+  })
+}
+
+test "what's excluded doesn't count toward the largest pair" with scenarios {
+  with_logs_and_cache(() => {
+    result = run_with(usual, 4, pause => {
+      write_file("tree/data/a", "line\n".repeat(pause))
+      if pause == 2 { scenarios.remove_file("tree/data/old/b.log") }
+    })
+
+    expect result.stdout.contains(`"passes":4,"agreed_passes":[3,4]`)
   })
 }

@@ -2,6 +2,7 @@
 import io
 import json { Json }
 import system { FileTime }
+import ./exclusions { Exclusions }
 import ./history { Conclusion, History }
 import ./moves { Move }
 import ./passes { Stamp }
@@ -106,13 +107,23 @@ fn write_list<T>(name: Str, items: [T], add: fn([u8]) fails io.Error, encode: fn
   add("\n]")
 }
 
-pub fn write(history: History, conclusion: Conclusion, add: fn([u8]) fails io.Error) {
+pub fn write(
+  history: History,
+  conclusion: Conclusion,
+  exclusions: Exclusions,
+  add: fn([u8]) fails io.Error,
+) {
   Conclusion { later, verdicts, moves } = conclusion
   texts = history.paths.texts()
   sections = split(verdicts, texts)
 
   add("\{\"all_settled\":{is_whole(verdicts)},\"passes\":{history.passes.size},")
   add("\"agreed_passes\":[{later},{later + 1}],\n")
+  if not exclusions.is_empty() {
+    add("\"exclude\":{json.encode(exclusions.patterns.map(pattern => pattern.text))},")
+    add("\"one_file_system\":false,\n")
+  }
+
   write_list("settled", sections.settled, add, id => {
     :found(stamp) = history.passes[later].at(id) else panic("a settled path matched")
     json.encode(settled_line(texts[id], stamp))

@@ -2,6 +2,7 @@
 import system { FileTime }
 import tasks
 import ./births { Births }
+import ./exclusions { Exclusions }
 import ./history { History }
 import ./passes { Pass }
 import ./paths { root }
@@ -40,11 +41,18 @@ fn shortest_pause(history: History) -> Duration {
 fn sleep(time: Duration) { _ = tasks.sleep(time) }
 
 // Fails only if the first pass can't list the top folder.
-pub fn survey(top: Path, limit: PassLimit, pause: Duration) -> History {
+pub fn survey(
+  top: Path,
+  limit: PassLimit,
+  pause: Duration,
+  exclusions: Exclusions = Exclusions {},
+) -> History {
   claim walk.read_pass.calls.size <= limit
   claim if fails { walk.read_pass.calls.size == 1 and walk.read_pass failed }
   claim if succeeds { 2 <= result.passes.size <= limit }
   claim if succeeds { walk.read_pass.calls.size == result.passes.size }
+
+  claim before walk.read_pass(exclusions: used) { used == exclusions }
 
   // Whatever a pass saw has a number, and so gets a verdict.
   claim if succeeds {
@@ -87,7 +95,7 @@ pub fn survey(top: Path, limit: PassLimit, pause: Duration) -> History {
   // A file's times can be up to a tick behind the clock.
   var history = History.new(), suspects = Suspects.new(FileTime.of(Clock.now() - fine_tick * 2))
   history.add_pass((edit paths, edit births, previous) => {
-    walk.read_pass(top, edit paths, edit births, edit suspects, previous)
+    walk.read_pass(top, edit paths, edit births, edit suspects, previous, exclusions)
   })
 
   while history.passes.size < limit and not history.is_quiet() {
@@ -97,7 +105,7 @@ pub fn survey(top: Path, limit: PassLimit, pause: Duration) -> History {
 
     sleep(max(pause, shortest_pause(history)))
     history.add_pass((edit paths, edit births, previous) => {
-      walk.read_pass(top, edit paths, edit births, edit suspects, previous) catch e {
+      walk.read_pass(top, edit paths, edit births, edit suspects, previous, exclusions) catch e {
         // A writer may be swapping the top folder, which is churn like any other.
         var pass = Pass.empty()
         if e.reason is not (:missing | :not_folder) {

@@ -1,7 +1,9 @@
 import file_details
 import io
+import sim
 import system { FakeDisk }
 import unix { FileInfo }
+import ./patterns { Pattern }
 
 with Fs, Disk, FileInfo, FileControl = FakeDisk.new()
 
@@ -59,6 +61,17 @@ test "the pause outlasts a tick of the disk's clock, however short a one is aske
   start = Clock.monotonic()
   expect survey("tree", 2, 0s).passes.size == 2
   expect expected <= Clock.monotonic() - start <= expected + 5ms
+}
+
+test "the times of what's excluded don't lengthen the pause" {
+  sim.set_max_delay(0ms)
+  (pattern, expected) = each(("coarse", 20ms), ("coarse/", 20ms), ("other", 2010ms))
+  io.make_folders("tree/coarse")
+  _ = tasks.sleep(100ms)
+  io.save("tree/fine", "")
+  start = Clock.monotonic()
+  expect survey("tree", 2, 0s, Exclusions { patterns: [Pattern.parse(pattern)] }).passes.size == 2
+  expect Clock.monotonic() - start == expected
 }
 
 test "a top folder that can no longer be read is flagged as unreadable" {

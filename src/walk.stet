@@ -9,6 +9,7 @@ import system { FileTime, FsError, OpenFile }
 import tasks
 import unix { FileInfo, Metadata }
 import ./births { Births }
+import ./exclusions { Ban, Exclusions }
 import ./passes { Identity, Pass, Sighting, Stamp }
 import ./paths { PathId, Paths, root }
 import ./suspects { Suspects }
@@ -33,6 +34,7 @@ pub fn read_pass(
   edit births: Births,
   edit suspects: Suspects,
   previous: Pass,
+  exclusions: Exclusions = Exclusions {},
 ) -> Pass uses files.read, tasks {
   claim paths.count() >= (old paths).count()
   claim if succeeds {
@@ -73,7 +75,8 @@ pub fn read_pass(
     }
 
     id = paths.add(trail[innermost].id, name)
-    sighting = visit(edit trail, id, name) catch e { after_failure(e.reason) }
+    ban = exclusions.ban_at(paths, id)
+    sighting = visit(edit trail, id, name, ban) catch e { after_failure(e.reason) }
     if sighting is :found(stamp) and sighting != previous.at(id) {
       note_birth(trail[trail.size - 1], id, name, stamp, edit births, edit suspects)
     }
@@ -112,16 +115,21 @@ fn enter(take folder: io.Folder, id: PathId, name: Str) -> Level {
   Level { id, name, stamp, folder, names_left }
 }
 
-// Looks at an entry of the innermost folder, and enters it if it's a folder too.
-fn visit(edit trail: List<Level>, id: PathId, name: Str) -> Sighting {
+// Looks at an entry of the innermost folder, and enters it if it's a folder that's kept.
+fn visit(edit trail: List<Level>, id: PathId, name: Str, ban: Ban) -> Sighting {
   // A folder's stamp is the one that was read after its names.
   claim if succeeds and result is :found(stamp) and stamp.identity.kind is :folder {
     any enter returned level { level.stamp == stamp }
   }
 
+  // It isn't even examined, so it doesn't matter if it's gone, denied or on a disk that hangs.
+  if ban is :anything { return :excluded }
+
   reopen_innermost(edit trail)
   folder = trail[trail.size - 1].folder else panic("the innermost folder was just opened")
   metadata = file_details.metadata_in(folder, name) else return :in_flux
+  if ban.covers(stamp_of(metadata).identity) { return :excluded }
+
   match metadata.kind {
     :folder => {
       level = enter(folder.subfolder(name), id, name) catch e {

@@ -2,6 +2,7 @@ import system { FakeDisk }
 import tasks
 import unix { FileInfo }
 import ./passes { compare }
+import ./patterns { Pattern }
 
 with Fs, Disk, FileInfo, FileControl = FakeDisk.new()
 
@@ -13,9 +14,14 @@ fn make_tree() {
   file_details.make_symlink("../outside", "tree/link")
 }
 
-fn read_tree(top: Path, edit paths: Paths, previous: Pass) -> Pass {
+fn read_tree(
+  top: Path,
+  edit paths: Paths,
+  previous: Pass,
+  exclusions: Exclusions = Exclusions {},
+) -> Pass {
   var births = Births.new(), suspects = Suspects.new(FileTime.from_nanos(0))
-  read_pass(top, edit paths, edit births, edit suspects, previous)
+  read_pass(top, edit paths, edit births, edit suspects, previous, exclusions)
 }
 
 fn describe(sighting: Sighting) -> Text {
@@ -28,9 +34,11 @@ fn describe(sighting: Sighting) -> Text {
   }
 }
 
-fn list_tree() -> List<Text> {
+fn excluding(pattern: Str) -> Exclusions { Exclusions { patterns: [Pattern.parse(pattern)] } }
+
+fn list_tree(exclusions: Exclusions = Exclusions {}) -> List<Text> {
   var paths = Paths.new()
-  pass = read_tree("tree", edit paths, Pass.empty())
+  pass = read_tree("tree", edit paths, Pass.empty(), exclusions)
   texts = paths.texts()
   List.filled_by(texts.size, id => "{texts[id]}: {describe(pass.at(id))}")
 }
@@ -134,12 +142,25 @@ test "a folder that was closed in a deep walk isn't taken for another that has i
   top = io.Folder.open_to_read("tree")
   closed = Level { ..enter(top.subfolder("a"), 1, "a"), folder: none }
   var trail: List<Level> = [enter(top, root, "."), closed]
-  expect visit(edit trail, 2, "x") is :found(_)
+  expect visit(edit trail, 2, "x", :nothing) is :found(_)
 
   trail[1].folder = none
   io.rename("tree/a", "away")
   io.make_folders("tree/a")
   io.save("tree/a/x", "")
   file_details.chmod("tree/a", each(0o755, 0))
-  expect visit(edit trail, 2, "x") fails io.Error { reason: :changed, .. }
+  expect visit(edit trail, 2, "x", :nothing) fails io.Error { reason: :changed, .. }
+}
+
+test "a pattern for folders keeps a link to one, and no excluded folder is listed" {
+  make_tree()
+  expect list_tree(excluding("*/")) == [".: folder", "a: excluded", "link: link"]
+  expect Fs.list.calls.size == 1
+}
+
+test "an entry that can't be examined is excluded only if its kind doesn't matter" {
+  make_tree()
+  Fs.denied = ["tree/a"]
+  expect list_tree(excluding("a")) == [".: folder", "a: excluded", "link: link"]
+  expect list_tree(excluding("a/")) == [".: folder", "a: denied", "link: link"]
 }

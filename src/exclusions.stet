@@ -1,0 +1,46 @@
+// What the user asked to leave out, and what that means at each path.
+import ./passes { Identity }
+import ./paths { PathId, Paths, root }
+import ./patterns { Name, Pattern, characters_of }
+
+pub data Exclusions { patterns: List<Pattern> = [] }
+
+pub fn Exclusions.is_empty(self) -> Bool { @patterns.is_empty() }
+
+// What's excluded at one path. This is known before the entry there is examined.
+pub type Ban = nothing | folders | anything
+
+pub fn Ban.covers(self, entry: Identity) -> Bool {
+  match self {
+    :nothing => false
+    :folders => entry.kind is :folder
+    :anything => true
+  }
+}
+
+pub fn Exclusions.ban_at(self, paths: Paths, id: PathId) -> Ban {
+  require root < id < paths.count()
+
+  var ban = Ban.nothing
+  if @patterns.is_empty() { return ban }
+
+  path = names_down_to(paths, id)
+  for pattern in @patterns {
+    if not pattern.matches(path) { continue }
+    if not pattern.is_for_folders { return :anything }
+    ban = :folders
+  }
+
+  ban
+}
+
+fn names_down_to(paths: Paths, id: PathId) -> List<Name> {
+  var names = List<Name>(), above = id
+  while above != root {
+    names.push(characters_of(paths.names[above]))
+    above = paths.parents[above]
+  }
+
+  names.reverse()
+  names
+}
