@@ -3,25 +3,26 @@ import ./passes { Identity }
 import ./paths { PathId, Paths, root }
 import ./patterns { Name, Pattern, characters_of }
 
-pub data Exclusions { patterns: List<Pattern> = [] }
+pub data Exclusions { patterns: List<Pattern> = [], one_file_system: Bool = false }
 
-pub fn Exclusions.is_empty(self) -> Bool { @patterns.is_empty() }
+pub fn Exclusions.is_empty(self) -> Bool { @patterns.is_empty() and not @one_file_system }
 
 // What's excluded at one path. This is known before the entry there is examined.
-pub type Ban = nothing | folders | anything
+pub type Ban = nothing | folders_off(device: Int) | folders | anything
 
 pub fn Ban.covers(self, entry: Identity) -> Bool {
   match self {
     :nothing => false
+    :folders_off(device) => entry.kind is :folder and entry.device != device
     :folders => entry.kind is :folder
     :anything => true
   }
 }
 
-pub fn Exclusions.ban_at(self, paths: Paths, id: PathId) -> Ban {
+pub fn Exclusions.ban_at(self, paths: Paths, id: PathId, top_device: Int) -> Ban {
   require root < id < paths.count()
 
-  var ban = Ban.nothing
+  var ban: Ban = if @one_file_system { :folders_off(top_device) } else { :nothing }
   if @patterns.is_empty() { return ban }
 
   path = names_down_to(paths, id)

@@ -1,4 +1,4 @@
-// held-still DIR [--passes N] [--pause TIME] [--exclude PATTERN]...
+// held-still DIR [--passes N] [--pause TIME] [--exclude PATTERN]... [--one-file-system]
 import cli
 import io
 import system { Disk, Fs }
@@ -19,6 +19,7 @@ data Options {
   passes: PassLimit = 5,       // make at most this many passes
   pause: Duration = 100ms,     // wait at least this long between passes
   exclude: List<cli.AnyText>,  // leave out what matches, such as '*.log', cache/ or /data/tmp
+  one_file_system: Bool,       // leave out the folders that are on another disk
 }
 
 Options is cli.Cli {
@@ -67,7 +68,7 @@ fn main() -> u8 {
     )
   }
 
-  exclusions = Exclusions { patterns }
+  exclusions = Exclusions { patterns, one_file_system: options.one_file_system }
   history = survey(options.top.path(), options.passes, options.pause, exclusions) catch e {
     return io.report(Outcome.cannot_start.code, "held-still: {e}")
   }

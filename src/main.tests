@@ -437,6 +437,8 @@ fn with_logs_and_cache(scene: fn()) {
   })
 }
 
+fn mount(path: Str) { main_host().edit_disk(disk => disk.mount(path)) }
+
 // The lines of one of the report's lists.
 fn churn(result: CommandResult, list: Str) -> List<Text> {
   rest = result.stdout.cut_text("\"{list}\":[").1 else panic("the report has every list")
@@ -445,7 +447,7 @@ fn churn(result: CommandResult, list: Str) -> List<Text> {
 
 test "a bad pattern is refused, and named as it was given" with scenarios {
   pattern = each("../a", "log[0-9]", "a//x", `spool\`, "")
-  others = each("", "--exclude '*.log'")
+  others = each("", "--exclude '*.log'", "--one-file-system")
   with_tree(() => {
     result = run_command("tree {others} --exclude '{pattern}'")
     expect result.exit_code == 2 and result.stdout == ""
@@ -455,18 +457,22 @@ test "a bad pattern is refused, and named as it was given" with scenarios {
 
 test "a tree that's busy only where it's excluded settles in two passes" with scenarios {
   mode = each(0o755, 0o300)
+  (is_mounted, options, echo) = each(
+    (false, usual, `"exclude":["*.log","cache/"],"one_file_system":false,`),
+    (true, "--exclude '*.log' --one-file-system", `"exclude":["*.log"],"one_file_system":true,`),
+  )
+
   with_logs_and_cache(() => {
+    if is_mounted { mount("tree/cache") }
     as_writer(() => file_details.chmod("tree/cache", mode))
-    result = run_with(usual, 5, pause => {
+    result = run_with(options, 5, pause => {
       write_file("tree/app.log", "line\n".repeat(pause))
       write_file("tree/cache/{pause}", "")
     })
 
     expect result.exit_code == 0
-    expect result.stdout.lines()[..2] == [
-      `{"all_settled":true,"passes":2,"agreed_passes":[1,2],`,
-      `"exclude":["*.log","cache/"],"one_file_system":false,`,
-    ]
+    expect result.stdout.lines()[..2]
+      == [`{"all_settled":true,"passes":2,"agreed_passes":[1,2],`, echo]
     expect settled(result) == usually_settled and flagged(result) == usually_flagged
     expect result.stdout.count(`"why":"excluded","seen_in":[1,2]}`) == 3
     expect churn(result, "moves") == [] and churn(result, "restless") == []
@@ -587,5 +593,17 @@ test "what's excluded doesn't count toward the largest pair" with scenarios {
     })
 
     expect result.stdout.contains(`"passes":4,"agreed_passes":[3,4]`)
+  })
+}
+
+test "another disk is excluded only if that's asked, and never if it's the top" with scenarios {
+  with_tree(() => {
+    as_writer(() => io.make_folders("tree/b/inner"))
+    mount("tree/b")
+    result = run_command("tree --one-file-system")
+    expect flagged(result) == ["b excluded"]
+    expect result.stdout.contains(`"exclude":[],"one_file_system":true,`)
+    expect flagged(run_command("tree")) == [] and flagged(run_command("tree --exclude z")) == []
+    expect settled(run_command("tree/b --one-file-system")) == [".", "inner", "y"]
   })
 }

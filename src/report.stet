@@ -121,7 +121,7 @@ pub fn write(
   add("\"agreed_passes\":[{later},{later + 1}],\n")
   if not exclusions.is_empty() {
     add("\"exclude\":{json.encode(exclusions.patterns.map(pattern => pattern.text))},")
-    add("\"one_file_system\":false,\n")
+    add("\"one_file_system\":{exclusions.one_file_system},\n")
   }
 
   write_list("settled", sections.settled, add, id => {

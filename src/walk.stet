@@ -63,6 +63,7 @@ pub fn read_pass(
   trail.push(enter(io.Folder.open_to_read(top), root, "."))
   note_birth(trail[0], root, ".", trail[0].stamp, edit births, edit suspects)
   pass.record(root, :found(trail[0].stamp), previous)
+  top_device = trail[0].stamp.identity.device
 
   while not trail.is_empty() {
     invariant suspects.extends(old suspects)
@@ -75,7 +76,7 @@ pub fn read_pass(
     }
 
     id = paths.add(trail[innermost].id, name)
-    ban = exclusions.ban_at(paths, id)
+    ban = exclusions.ban_at(paths, id, top_device)
     sighting = visit(edit trail, id, name, ban) catch e { after_failure(e.reason) }
     if sighting is :found(stamp) and sighting != previous.at(id) {
       note_birth(trail[trail.size - 1], id, name, stamp, edit births, edit suspects)
@@ -136,7 +137,10 @@ fn visit(edit trail: List<Level>, id: PathId, name: Str, ban: Ban) -> Sighting {
         fail true_cause(e, folder, name, stamp_of(metadata))
       }
 
+      // Another disk may have been mounted here since it was examined, even by opening it.
       stamp = level.stamp
+      if ban.covers(stamp.identity) { return :excluded }
+
       trail.push(level)
       distant = trail.size - 1 - open_levels
       if distant > 0 and distant % open_levels != 0 { trail[distant].folder = none }

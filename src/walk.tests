@@ -164,3 +164,21 @@ test "an entry that can't be examined is excluded only if its kind doesn't matte
   expect list_tree(excluding("a")) == [".: folder", "a: excluded", "link: link"]
   expect list_tree(excluding("a/")) == [".: folder", "a: denied", "link: link"]
 }
+
+test "a disk that's mounted just as its folder is opened is excluded too" {
+  make_tree()
+  stale = file_details.metadata("tree/a", follow: false) else panic("a was just made")
+  Fs.mount("tree/a")
+  FileInfo.stat.answer_next(:ok(stale))
+  expect list_tree(Exclusions { one_file_system: true })
+    == [".: folder", "a: excluded", "link: link"]
+}
+
+test "each pass goes by the disk that the top is on by then" {
+  make_tree()
+  var paths = Paths.new()
+  first = read_tree("tree", edit paths, Pass.empty(), Exclusions { one_file_system: true })
+  Fs.mount("tree")
+  second = read_tree("tree", edit paths, first, Exclusions { one_file_system: true })
+  for id in 0..paths.count() { expect compare(first.at(id), second.at(id)) == :replaced }
+}
