@@ -2,8 +2,10 @@
 // between any two of its operations, and the manifest has to be true of that disk in the pause.
 import file_details
 import io
-import system { At, FakeDisk, OpenFile }
+import system { At, FakeDisk, FileKind, OpenFile }
 import unix { FileControl, FileInfo }
+import ./exclusions { Exclusions }
+import ./patterns { Pattern }
 import ./suspects { Suspects }
 import ./walk
 
@@ -93,7 +95,12 @@ fn BusyDisk.apply(self, write: Write) {
   }
 }
 
-data Entry { folder: Int, name: Text, inode: Int, changed: FileTime }
+data Entry { folder: Int, name: Text, inode: Int, kind: FileKind, changed: FileTime }
+
+// The patterns here are plain names, with or without a slash at the end.
+fn Entry.is_unwanted(self, patterns: [Str]) -> Bool {
+  patterns.has(@name) or (@kind is :folder and patterns.has("{@name}/"))
+}
 
 fn BusyDisk.entries(self) -> List<Entry> {
   var entries = List<Entry>()
@@ -103,7 +110,13 @@ fn BusyDisk.entries(self) -> List<Entry> {
     folder = file_details.metadata_of(open).inode
     for name in names {
       found = file_details.metadata_in(open, name) else panic("nothing is writing")
-      entries.push(Entry { folder, name, inode: found.inode, changed: found.changed })
+      entries.push(Entry {
+        folder,
+        name,
+        inode: found.inode,
+        kind: found.kind,
+        changed: found.changed,
+      })
     }
   }
 
@@ -111,7 +124,8 @@ fn BusyDisk.entries(self) -> List<Entry> {
 }
 
 // Makes two passes, and returns how many operations the second one made.
-fn check_beside(first: Steps, second: Steps) -> Int {
+fn check_beside(first: Steps, second: Steps, patterns: [Str] = []) -> Int {
+  exclusions = Exclusions { patterns: patterns.map(text => Pattern.parse(text)) }
   var disk = BusyDisk(), history = History.new(), suspects = Suspects.new(FileTime.from_nanos(0))
   var truth = List<Entry>()
   for steps in [first, second] {
@@ -119,13 +133,19 @@ fn check_beside(first: Steps, second: Steps) -> Int {
     (disk.steps, disk.operations) = (steps, 0)
     with FileInfo = edit disk {
       history.add_pass((edit paths, edit births, previous) => {
-        walk.read_pass("tree", edit paths, edit births, edit suspects, previous)
+        walk.read_pass("tree", edit paths, edit births, edit suspects, previous, exclusions)
       })
     }
   }
 
-  var listed = List<Entry>(), whole_folders = List<Int>()
-  for id, verdict in history.conclude().verdicts {
+  var listed = List<Entry>(), whole_folders = List<Int>(), left_out = List<(Int, Text)>()
+  verdicts = history.conclude().verdicts
+  for id, verdict in verdicts {
+    parent = history.paths.parents[id]
+    if verdict is :excluded and verdicts[parent] is :settled {
+      left_out.push((stamp_at(history, parent).identity.inode, history.paths.names[id]))
+    }
+
     if verdict is not :settled { continue }
 
     whole_folders.push(stamp_at(history, id).identity.inode)
@@ -133,9 +153,10 @@ fn check_beside(first: Steps, second: Steps) -> Int {
   }
 
   expect Set.of(listed).size == listed.size
-  for entry in listed { expect truth.has(entry) }
+  for entry in listed { expect truth.has(entry) and not entry.is_unwanted(patterns) }
   for entry in truth {
-    expect listed.has(entry) or not whole_folders.has(entry.folder)
+    is_left_out = entry.is_unwanted(patterns) and left_out.has((entry.folder, entry.name))
+    expect listed.has(entry) or is_left_out or not whole_folders.has(entry.folder)
   }
 
   disk.operations
@@ -152,6 +173,7 @@ fn entry_at(history: History, id: PathId) -> Entry {
     folder: stamp_at(history, history.paths.parents[id]).identity.inode,
     name: history.paths.names[id],
     inode: stamp.identity.inode,
+    kind: stamp.identity.kind,
     changed: stamp.changed,
   }
 }
@@ -185,4 +207,14 @@ test "nor is one when both passes meet the same move" {
   ]
 
   _ = check_beside(steps, steps)
+}
+
+test "nor is one that's wanted, when others are excluded" (first: Steps, second: Steps) {
+  _ = check_beside(first, second, [each("x", "x/", "in", "in/")])
+}
+
+test "nor is one that the first pass misses, and that then trades places with an excluded folder" {
+  make = Step { operation: each(0..=last_operation), write: :make(:b_in) }
+  trade = Step { operation: each(0..=last_operation), write: :swap(:a_in, :b_in) }
+  _ = check_beside([make], [trade], ["in/"])
 }

@@ -4,6 +4,7 @@ import sim
 import system { FakeDisk }
 import unix { FileInfo }
 import ./patterns { Pattern }
+import ./restless { find_restless }
 
 with Fs, Disk, FileInfo, FileControl = FakeDisk.new()
 
@@ -11,13 +12,14 @@ with Fs, Disk, FileInfo, FileControl = FakeDisk.new()
 fn survey_beside(
   limit: PassLimit,
   busy_pauses: Int,
+  exclusions: Exclusions = Exclusions {},
   write: concurrent fn(Int) fails io.Error,
 ) -> History {
   // The clock starts on a whole second, which would look like a coarse disk.
   _ = tasks.sleep(100ms)
   io.make_folders("tree/quiet")
   (history, _) = tasks.all(
-    () => survey("tree", limit, 1s),
+    () => survey("tree", limit, 1s, exclusions),
     () => {
       _ = tasks.sleep(500ms)
       for turn in 0..busy_pauses {
@@ -177,4 +179,14 @@ test "once the writers stop, the manifest is all that's readable as they left it
 
   expect history.passes.size == changes.size + 2
   expect settled.sorted() == readable_branches(start + changes)
+}
+
+test "changes to what's excluded add no pass, and unsettle nothing" (changes: Changes) {
+  for folder in Folder.all { io.make_folders(in_tree(folder.path)) }
+  Fs.mount("tree/c")
+  exclusions = Exclusions { patterns: [Pattern.parse(each("a", "a/"))], one_file_system: true }
+  history = survey_beside(5, 1, exclusions, _ => for change in changes { apply(change) })
+  expect history.passes.size == 2
+  expect history.conclude().verdicts == [:settled, :excluded, :excluded, :settled]
+  expect find_restless(history) == []
 }

@@ -77,7 +77,7 @@ pub fn read_pass(
 
     id = paths.add(trail[innermost].id, name)
     ban = exclusions.ban_at(paths, id, top_device)
-    sighting = visit(edit trail, id, name, ban) catch e { after_failure(e.reason) }
+    sighting = visit(edit trail, id, name, ban, previous) catch e { after_failure(e.reason) }
     if sighting is :found(stamp) and sighting != previous.at(id) {
       note_birth(trail[trail.size - 1], id, name, stamp, edit births, edit suspects)
     }
@@ -117,7 +117,7 @@ fn enter(take folder: io.Folder, id: PathId, name: Str) -> Level {
 }
 
 // Looks at an entry of the innermost folder, and enters it if it's a folder that's kept.
-fn visit(edit trail: List<Level>, id: PathId, name: Str, ban: Ban) -> Sighting {
+fn visit(edit trail: List<Level>, id: PathId, name: Str, ban: Ban, previous: Pass) -> Sighting {
   // A folder's stamp is the one that was read after its names.
   claim if succeeds and result is :found(stamp) and stamp.identity.kind is :folder {
     any enter returned level { level.stamp == stamp }
@@ -129,7 +129,9 @@ fn visit(edit trail: List<Level>, id: PathId, name: Str, ban: Ban) -> Sighting {
   reopen_innermost(edit trail)
   folder = trail[trail.size - 1].folder else panic("the innermost folder was just opened")
   metadata = file_details.metadata_in(folder, name) else return :in_flux
-  if ban.covers(stamp_of(metadata).identity) { return :excluded }
+  if ban.covers(stamp_of(metadata).identity) {
+    return exclude_folder(trail[trail.size - 1], id, previous)
+  }
 
   match metadata.kind {
     :folder => {
@@ -139,7 +141,7 @@ fn visit(edit trail: List<Level>, id: PathId, name: Str, ban: Ban) -> Sighting {
 
       // Another disk may have been mounted here since it was examined, even by opening it.
       stamp = level.stamp
-      if ban.covers(stamp.identity) { return :excluded }
+      if ban.covers(stamp.identity) { return exclude_folder(trail[trail.size - 1], id, previous) }
 
       trail.push(level)
       distant = trail.size - 1 - open_levels
@@ -155,6 +157,18 @@ fn visit(edit trail: List<Level>, id: PathId, name: Str, ban: Ban) -> Sighting {
     }
     else => :found(stamp_of(metadata))
   }
+}
+
+// An entry is examined after its parent's stamp is read, so a file may have had this name until
+// just now. If the pass before missed that file, and the parent matches, then nothing else would
+// stop the parent from settling without it.
+fn exclude_folder(parent: Level, id: PathId, previous: Pass) -> Sighting {
+  if previous.at(id) is not :absent or previous.at(parent.id) != :found(parent.stamp) {
+    return :excluded
+  }
+
+  folder = parent.folder else panic("its entry was just examined")
+  if stamp_of(file_details.metadata_of(folder)) == parent.stamp { :excluded } else { :in_flux }
 }
 
 // Reading an entry that was just swapped can fail as denied or invalid, as a real fault does. The

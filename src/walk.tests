@@ -142,14 +142,14 @@ test "a folder that was closed in a deep walk isn't taken for another that has i
   top = io.Folder.open_to_read("tree")
   closed = Level { ..enter(top.subfolder("a"), 1, "a"), folder: none }
   var trail: List<Level> = [enter(top, root, "."), closed]
-  expect visit(edit trail, 2, "x", :nothing) is :found(_)
+  expect visit(edit trail, 2, "x", :nothing, Pass.empty()) is :found(_)
 
   trail[1].folder = none
   io.rename("tree/a", "away")
   io.make_folders("tree/a")
   io.save("tree/a/x", "")
   file_details.chmod("tree/a", each(0o755, 0))
-  expect visit(edit trail, 2, "x", :nothing) fails io.Error { reason: :changed, .. }
+  expect visit(edit trail, 2, "x", :nothing, Pass.empty()) fails io.Error { reason: :changed, .. }
 }
 
 test "a pattern for folders keeps a link to one, and no excluded folder is listed" {
@@ -181,4 +181,13 @@ test "each pass goes by the disk that the top is on by then" {
   Fs.mount("tree")
   second = read_tree("tree", edit paths, first, Exclusions { one_file_system: true })
   for id in 0..paths.count() { expect compare(first.at(id), second.at(id)) == :replaced }
+}
+
+test "a folder that the pass before missed is excluded if its parent holds still" {
+  make_tree()
+  var paths = Paths.new()
+  var first = read_tree("tree", edit paths, Pass.empty(), excluding("a/"))
+  a = paths.add(root, "a")
+  first.record(a, :absent, Pass.empty())
+  expect read_tree("tree", edit paths, first, excluding("a/")).at(a) == :excluded
 }
