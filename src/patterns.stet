@@ -32,7 +32,8 @@ type Part = List<Piece<Symbol>>
 pub type Pattern {
   pub readonly text: Text,  // as it was given
   pub readonly is_for_folders: Bool,
-  parts: List<Piece<Part>>,
+  above: List<Piece<Part>>,  // for the folders from the top down
+  last: Part,                // for the entry's own name
 }
 
 pub table Flaw   | message: LogLine {
@@ -46,8 +47,9 @@ pub data BadPattern { text: Text, flaw: Flaw }
 
 pub fn Pattern.parse(text: Str) -> Pattern {
   body = text.strip_suffix("/") else text
-  parts = parse_parts(body) catch flaw { fail BadPattern { text, flaw } }
-  Pattern { text, is_for_folders: text.ends_with("/"), parts }
+  var above = parse_parts(body) catch flaw { fail BadPattern { text, flaw } }
+  some(:one(last)) = above.pop() else panic("the parts never end in a run")
+  Pattern { text, is_for_folders: text.ends_with("/"), above, last }
 }
 
 fn parse_parts(body: Str) -> List<Piece<Part>> {
@@ -92,7 +94,10 @@ fn parse_part(text: Str) -> Part {
 }
 
 // Whether it matches the path with these names, from the top down, supposing that it's a folder's.
-pub fn Pattern.matches(self, path: [Name]) -> Bool { wildcards.matches(@parts, path, matches_name) }
+pub fn Pattern.matches(self, path: [Name]) -> Bool {
+  name = path.last() else return false
+  matches_name(@last, name) and wildcards.matches(@above, path[..path.size - 1], matches_name)
+}
 
 fn matches_name(part: Part, name: Name) -> Bool { wildcards.matches(part, name, matches_character) }
 
