@@ -357,7 +357,9 @@ pub spec fn History.leaves_out(self, later: Size, id: PathId) -> Bool {
 
 spec fn History.are_the_verdicts(self, later: Size, verdicts: [Verdict]) -> Bool {
   verdicts.size == @paths.count() and every id, verdict in verdicts {
-    (verdict is :settled) == @settles(later, id) and (verdict is :moved) == @is_touched(later, id)
+    (verdict is :settled) == @settles(later, id)
+      and (verdict is :moved) == @is_touched(later, id)
+      and (verdict is not :excluded or @leaves_out(later, id))
   }
 }
 

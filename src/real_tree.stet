@@ -119,17 +119,21 @@ spec fn Run.is_settled(self, id: PathId) -> Bool {
   id < @looks.size and @history.settles(@later, id)
 }
 
+// The second pass excluded this path, and it's flagged as that.
+spec fn Run.is_excluded(self, id: PathId) -> Bool {
+  @history.passes[@later].at(id) is :excluded and @history.leaves_out(@later, id)
+}
+
 // Each entry that a settled folder had at the end of the pause is in the manifest, as the same
-// file. So that holds at every depth of a settled branch.
+// file, or is excluded. So that holds at every depth of a settled branch.
 pub proof fn nothing_is_lost(run: Run, folder: PathId, name: Text, file: File) {
   require run.stamps_changes(), run.is_read_faithfully()
   require run.is_settled(folder), run.is_folder(folder)
   require run.leads_to(0, Link { folder: run.looks[folder].file, name }, file)
   claim any id in 1..run.looks.size {
-    run.is_settled(id)
-      and run.history.paths.parents[id] == folder
+    run.history.paths.parents[id] == folder
       and run.history.paths.names[id] == name
-      and run.looks[id].file == file
+      and (run.is_excluded(id) or (run.is_settled(id) and run.looks[id].file == file))
   }
 
   // The folder matched, so it had this entry until it was listed.
@@ -140,7 +144,7 @@ pub proof fn nothing_is_lost(run: Run, folder: PathId, name: Text, file: File) {
     if paths.parents[id] == folder
         and paths.names[id] == name
         and run.history.passes[run.later].at(id) is not :absent {
-      run.is_settled(id) and run.looks[id].file == file
+      run.is_excluded(id) or (run.is_settled(id) and run.looks[id].file == file)
     }
   } by {
     prove every below in 0..run.looks.size {
@@ -149,7 +153,7 @@ pub proof fn nothing_is_lost(run: Run, folder: PathId, name: Text, file: File) {
       is_in_parents_branch(paths.parents, below, id)
     }
 
-    a_match_was_there(run, id)
+    if run.history.passes[run.later].at(id).is_kept() { a_match_was_there(run, id) }
   }
 }
 

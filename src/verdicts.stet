@@ -67,6 +67,7 @@ pub fn judge(parents: [PathId], earlier: Pass, later: Pass, moved: Set<PathId>) 
   }
 
   claim every id in 0..parents.size { (result[id] is :moved) == moved.has(id) }
+  claim every verdict in result { verdict is not :excluded }
 
   anchored = find_anchored(parents, earlier, later, moved)
   own = List.filled_by(parents.size, id => {
