@@ -7,6 +7,13 @@ pub data Exclusions { patterns: List<Pattern> = [], one_file_system: Bool = fals
 
 pub fn Exclusions.is_empty(self) -> Bool { @patterns.is_empty() and not @one_file_system }
 
+spec fn Exclusions.excludes(self, path: [Name], entry: Identity, top_device: Int) -> Bool {
+  (@one_file_system and entry.kind is :folder and entry.device != top_device)
+    or any pattern in @patterns {
+      pattern.describes(path) and (entry.kind is :folder or not pattern.is_for_folders)
+    }
+}
+
 // What's excluded at one path. This is known before the entry there is examined.
 pub type Ban = nothing | folders_off(device: Int) | folders | anything
 
@@ -21,6 +28,9 @@ pub fn Ban.covers(self, entry: Identity) -> Bool {
 
 pub fn Exclusions.ban_at(self, paths: Paths, id: PathId, top_device: Int) -> Ban {
   require root < id < paths.count()
+  claim every entry: Identity {
+    result.covers(entry) == @excludes(names_down_to(paths, id), entry, top_device)
+  }
 
   var ban: Ban = if @one_file_system { :folders_off(top_device) } else { :nothing }
   if @patterns.is_empty() { return ban }

@@ -26,6 +26,20 @@ Options is cli.Cli {
   top as "DIR", passes as "-n --passes N", pause as "--pause TIME", exclude as "--exclude PATTERN"
 }
 
+spec fn Options.asks_for(self, exclusions: Exclusions) -> Bool {
+  exclusions.one_file_system == @one_file_system
+    and exclusions.patterns.size == @exclude.size
+    and every at, given in @exclude { exclusions.patterns[at].text == given.text() }
+}
+
+fn Options.exclusions(self) -> Exclusions {
+  claim if succeeds { @asks_for(result) }
+
+  var patterns = List<Pattern>()
+  for given in @exclude { patterns.push(Pattern.parse(given.text())) }
+  Exclusions { patterns, one_file_system: @one_file_system }
+}
+
 table Outcome    | code: u8 {
   all_settled    | 0
   partly_settled | 1
@@ -49,6 +63,11 @@ fn main() -> u8 {
     any cli.read<Options> returned given { limit == given.passes and pause == given.pause }
   }
 
+  // And it excludes by just the options that they gave.
+  claim before survey(exclusions: used) {
+    any cli.read<Options> returned given { given.asks_for(used) }
+  }
+
   // The exit code says whether the whole tree settled, unless the output was lost.
   claim every History.conclude returned concluded {
     code = if concluded.verdicts[root] is :settled { 0 } else { 1 }
@@ -59,7 +78,7 @@ fn main() -> u8 {
   claim after History.conclude(_) returned _ { io.with_stdout called }
 
   options = cli.read<Options>("held-still") catch e { return cli.report(e) }
-  patterns = options.exclude.map(given => Pattern.parse(given.text())) catch e {
+  exclusions = options.exclusions() catch e {
     // Quoting it as data would double its backslashes.
     pattern = system.unquoted_line(e.text)
     return io.report(
@@ -68,7 +87,6 @@ fn main() -> u8 {
     )
   }
 
-  exclusions = Exclusions { patterns, one_file_system: options.one_file_system }
   history = survey(options.top.path(), options.passes, options.pause, exclusions) catch e {
     return io.report(Outcome.cannot_start.code, "held-still: {e}")
   }

@@ -1,7 +1,7 @@
 // The patterns that `--exclude` takes. lib/glob's differ: they have sets and braces, a limit on
 // their length, and no rule for bytes that aren't UTF-8.
 import system
-import ./wildcards { Piece, add_run }
+import ./wildcards { Piece, add_run, matches_from }
 
 pub type Character = valid(Char) | bad_byte(u8)
 pub type Name = List<Character>
@@ -95,8 +95,16 @@ fn parse_part(text: Str) -> Part {
 
 // Whether it matches the path with these names, from the top down, supposing that it's a folder's.
 pub fn Pattern.matches(self, path: [Name]) -> Bool {
+  claim result == @describes(path)
+  claim terminates
+
   name = path.last() else return false
   matches_name(@last, name) and wildcards.matches(@above, path[..path.size - 1], matches_name)
+}
+
+pub spec fn Pattern.describes(self, path: [Name]) -> Bool {
+  name = path.last() else return false
+  matches_name(@last, name) and matches_from(@above, path[..path.size - 1], 0, 0, matches_name)
 }
 
 fn matches_name(part: Part, name: Name) -> Bool { wildcards.matches(part, name, matches_character) }

@@ -59,6 +59,26 @@ pub fn read_pass(
 
   claim has_births_read(births, old births, suspects.since)
 
+  // Each entry is visited under the ban for its own path, and for the disk that the top is on.
+  claim before visit(id: visited, ban: ban) {
+    any Exclusions.ban_at(rules, _, path, _) returned answer {
+      rules == exclusions and path == visited and answer == ban
+    }
+  }
+
+  claim before Exclusions.ban_at(top_device: device) {
+    any enter(id: entered) returned level {
+      entered == root and level.stamp.identity.device == device
+    }
+  }
+
+  // Below the top, only that visit decides that an entry is found, or excluded.
+  claim before Pass.record(_, id, sighting) {
+    if sighting is :excluded or (sighting is :found(_) and id != root) {
+      any visit(id: visited) returned seen { visited == id and seen == sighting }
+    }
+  }
+
   var pass = Pass.empty(), trail = List<Level>()
   trail.push(enter(io.Folder.open_to_read(top), root, "."))
   note_birth(trail[0], root, ".", trail[0].stamp, edit births, edit suspects)
@@ -121,6 +141,21 @@ fn visit(edit trail: List<Level>, id: PathId, name: Str, ban: Ban, previous: Pas
   // A folder's stamp is the one that was read after its names.
   claim if succeeds and result is :found(stamp) and stamp.identity.kind is :folder {
     any enter returned level { level.stamp == stamp }
+  }
+
+  // What's banned is never kept, nothing else is excluded, and the pass goes only into what's kept.
+  claim if succeeds and result is :found(stamp) { not ban.covers(stamp.identity) }
+  claim if succeeds and result is :excluded {
+    ban is :anything or any stamp_of returned seen { ban.covers(seen.identity) }
+  }
+
+  claim trail.size == old trail.size or (succeeds and result is :found(_))
+
+  // A folder is listed only if it wasn't banned when it was examined.
+  claim before enter {
+    any file_details.metadata_in returned answer {
+      answer is some(seen) and not ban.covers(stamp_of(seen).identity)
+    }
   }
 
   // It isn't even examined, so it doesn't matter if it's gone, denied or on a disk that hangs.
