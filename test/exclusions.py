@@ -1,0 +1,86 @@
+#!/usr/bin/env python3
+# Tries the built program's exclusions on a real disk: odd names, hard patterns and a busy writer.
+import ctypes
+import json
+import os
+import select
+import subprocess
+import threading
+
+
+def run(top, *patterns):
+    command = [os.environ["PROGRAM"], top, "--one-file-system"]
+    for pattern in patterns:
+        command += ["--exclude", pattern]
+    done = subprocess.run(command, capture_output=True, timeout=60)
+    assert done.returncode == 0, done.stderr
+    return json.loads(done.stdout)
+
+
+def excluded(report):
+    assert all(line["why"] == "excluded" for line in report["churn"]["flagged"])
+    return {line["path"] for line in report["churn"]["flagged"]}
+
+
+# Each name, and how the report spells it.
+ONE_CHARACTER = {
+    b"\xff": "\U0010feff",
+    b"\xf4": "\U0010fef4",
+    b"\n": "\n",
+    "é".encode(): "é",
+    "\U0010feff".encode(): "\U0010fef4\U0010fe8f\U0010febb\U0010febf",
+}
+os.mkdir("odd")
+for name in [*ONE_CHARACTER, b"\xf4\x8f"]:
+    open(b"odd/" + name, "w").close()
+assert excluded(run("odd", "?")) == set(ONE_CHARACTER.values())
+assert excluded(run("odd", "*??")) == {"\U0010fef4\U0010fe8f"}
+for name, spelled in ONE_CHARACTER.items():
+    report = run("odd", name)
+    assert excluded(report) == {spelled} and report["exclude"] == [spelled]
+
+# The longest of these are nearly as long as Linux lets an argument be.
+bottom = "hard/" + "a/" * 500
+os.makedirs(bottom)
+for size in range(1, 256):
+    open(bottom + "a" * size, "w").close()
+hard = ["*a" * 100 + "b", "*a" * 65_000, "*" * 130_000 + "b", "*" + "?" * 128 + "b"]
+hard += ["**/a/" * 100 + "b/*", "**/" * 43_000 + "b/*", "**/" + "a/" * 250 + "b/*"]
+report = run("hard", *hard)
+assert not excluded(report) and len(report["settled"]) == 1 + 500 + 255
+
+os.makedirs("busy/cache")
+open("busy/app.log", "w").close()
+open("busy/data", "w").close()
+
+IN_OPEN = 0x20
+libc = ctypes.CDLL(None)
+watcher = libc.inotify_init()
+for path in [b"busy/cache", b"busy/app.log"]:
+    assert libc.inotify_add_watch(watcher, path, IN_OPEN) >= 0
+run("busy", "*.log", "cache/")
+assert not select.select([watcher], [], [], 0)[0], "something excluded was opened"
+run("busy")
+assert select.select([watcher], [], [], 0)[0], "the watcher doesn't see an open"
+
+stop = threading.Event()
+
+
+def write():
+    while not stop.is_set():
+        with open("busy/app.log", "w") as log:
+            log.write("line\n")
+        open("busy/cache/draft", "w").close()
+        os.rename("busy/cache/draft", "busy/cache/x")
+
+
+writer = threading.Thread(target=write)
+writer.start()
+try:
+    for _ in range(10):
+        report = run("busy", "*.log", "cache/")
+        assert report["passes"] == 2 and report["churn"]["restless"] == []
+        assert excluded(report) == {"app.log", "cache"}
+    assert writer.is_alive()
+finally:
+    stop.set()
