@@ -53,7 +53,8 @@
 - Gaining or losing a hard link within the tree counts as a move. So does a change to a folder that's
   mounted at two places in the tree, or to a file in it, since it's then seen twice.
 - A move lists all of a file's hard links, even those that stayed and are settled.
-- A move into or out of the tree shows only as `appeared` or `vanished`.
+- A move into or out of the tree, or an excluded place, shows only as `appeared` or `vanished`. So it
+  doesn't count against an earlier pair.
 - A new file that takes both the name and the inode number of a deleted one is `changed`.
 - Each entry of a moved folder is listed as a move of its own.
 - Other disks that are mounted in the tree are listed too, unless `--one-file-system` is given. Even
@@ -61,6 +62,9 @@
 - A path that any pass excluded is `excluded`, and not `in_other_passes`, even if neither of the
   manifest's passes saw it. If one of those two kept it, or it's `moved`, it's judged as if the passes
   that excluded it had found nothing there.
+- Rule 6 outranks `excluded` in one race. If a pass missed a name as it was being made, and the next
+  finds a folder there that `cache/` or `--one-file-system` excludes, just as its parent changes again,
+  the path has `appeared`. A file that I wanted may have had that name a moment before.
 - The argument after `--exclude` is its pattern, even if it begins with a dash.
 - In a pattern, `]`, `{`, `!` and spaces are plain, and a part of three or more stars is `*`. The
   parts `\.` and `\.\.` aren't refused, and match nothing.

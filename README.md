@@ -22,6 +22,40 @@ It reads only names and metadata, takes no locks and follows no link below the t
 A million files take 4 to 6 seconds and 350 MB for two passes. Each pass also costs time for every
 path that any pass saw: 800 passes that each find 1,000 new names take about 40 seconds and 320 MB.
 
+## Leaving things out
+    ./held-still /srv --exclude '*.log' --exclude cache/ --exclude /lost+found --one-file-system
+
+That leaves out every log, each folder named `cache`, the top's `lost+found`, and each folder whose
+device differs from the top's in that pass. They're flagged `excluded`, and the rest of the tree can
+settle without them, with exit code 0. The top is never excluded.
+
+| In a pattern | Matches |
+|-|-|
+| `/` at the end | Only folders, and not links to them |
+| No other `/` | A whole name, at any depth |
+| Any other `/` | The whole path from the top. It may begin with `/` or `./` |
+| `*` | Any characters but `/`, even none or a leading dot |
+| `?` | One character but `/`. A byte that isn't UTF-8 is one character |
+| `**` as a whole part | Any number of folders, even none, or as the last part, everything below. Elsewhere it's `*` |
+| `\` | The next character, as a plain one |
+
+Case matters. A pattern is refused, with exit code 2, if it has a `[` without a `\`, or a part that's
+empty, is `.` or `..`, or ends in a lone `\`.
+
+A pass treats what it excludes as outside the tree. It doesn't open or list it, and reports nothing
+below it. There are some limits:
+- Making, deleting or renaming an excluded entry still changes the folder that it's in, which is
+  flagged, since that could hide a missed file. So if logs are often rotated, exclude their folder.
+- A kept file that's written through an excluded hard link is `changed`.
+- A move to or from an excluded place shows only as `vanished` or `appeared`, and unsettles the folder
+  that's kept.
+- If one of the manifest's two passes kept an entry at an excluded path, or the path is `moved`, it's
+  judged by the passes that kept it. Its `seen_in` still has those that excluded it.
+- `cache/` and `--one-file-system` have to examine an entry to know what it is. So if even that fails,
+  as on a dead mount, it's `unreadable`. A pattern with no `/` at its end doesn't examine it.
+- A folder that's mounted or swapped in just after a kept entry was examined at its path may be opened
+  and listed in that pass, though nothing in it is reported.
+
 ## The report
 It's one JSON object, with a line for each item. Passes are numbered from 1, and the top is `.`.
 
@@ -29,23 +63,25 @@ It's one JSON object, with a line for each item. Passes are numbered from 1, and
 |-|-|
 | `all_settled`, `passes` | Whether the whole tree settled, and how many passes were made |
 | `agreed_passes` | The two passes that the manifest comes from |
+| `exclude`, `one_file_system` | The patterns as given, and true or false. Both are there only if either option was given |
 | `settled` | The manifest: `path`, `kind`, `id` (device:inode), `size`, `mode`, `user`, `group`, `links`, `modified_ns`, `changed_ns` and a link's `target` |
 | `churn.flagged` | Every other path that any pass saw: `path`, `why`, the passes that it was `seen_in`, and any `error` |
 | `churn.moves` | Each move: the `pass` that saw it, and the paths that it `was_at` and is `now_at`. `intact` is false if its size or modification time differs, as when it was also written to |
 | `churn.restless` | Each `folder` whose own entries changed, the passes that it `changed_in`, and whether it was `never_still`, with the most restless first |
 
-A settled folder is a complete branch, as it stood just before the second of the two passes. A
-flagged folder may still have settled entries, but they may not be all that it holds, and it may have
-been moved away and back between the passes.
+A settled folder is a complete branch, but for what's excluded, as it stood just before the second of
+the two passes. A flagged folder may still have settled entries, but they may not be all that it
+holds, and it may have been moved away and back between the passes.
 
 | `why` | In the two passes |
 |-|-|
 | `changed`, `replaced` | Its change time or other metadata differed, even as it was being read, or another file had its name |
-| `appeared`, `vanished` | Only one of them saw it |
+| `appeared`, `vanished` | Only one of them saw it and kept it |
 | `moved` | A file was seen leaving it or arriving at it, then or later |
 | `in_moved_folder` | It matched, but a folder above it was moved or replaced |
 | `unsettled_inside` | Something below it is unsettled |
 | `unreadable` | It couldn't be listed or examined, or it's a folder that can't be searched |
+| `excluded` | Neither kept it, and some pass excluded it. This alone doesn't unsettle its folder |
 | `in_other_passes` | Neither saw it. This alone doesn't unsettle its folder |
 
 In a name or a link's target that isn't UTF-8, each bad byte `b` is written as the character
@@ -70,7 +106,7 @@ Sometimes it can't tell, and then **it reports a move that may not have happened
   the run began or after its own change time, as when a file server's clock is behind.
 
 ## What's proved, and what's tested
-Proved, for any passes that were recorded:
+Proved, for any passes that were recorded. Here a pass hasn't "seen" what it excluded:
 - A path is settled only if it matched in the two passes, and all that they saw below it is settled.
 - A move is reported for each file that's seen moving, and for nothing else. That means that two
   consecutive passes differ at one of its paths, and either it's at other paths than when it was last
@@ -83,6 +119,9 @@ Proved, for any passes that were recorded:
 - Every other branch that matched throughout is settled. A readable tree that held still for the last
   two passes is settled in full.
 - What either of the two passes couldn't read isn't settled, and nor is any folder above it.
+- What either of them excluded isn't settled, and nor is anything below it. In a settled branch, it's
+  flagged `excluded`. A path has that flag just if some pass excluded it, neither of the two kept it,
+  and it isn't `moved`.
 - If the last two passes agree, the manifest comes from those two. It has every path that they saw,
   except what's unreadable and the folders above it, provided that a pass records entries only in
   folders that it found. That it does is only tested.
@@ -96,21 +135,27 @@ Proved, for any passes that were recorded:
 
 Proved of a run, whatever the disk answers:
 - It stops as soon as two passes in a row agree, and otherwise makes exactly `--passes` of them,
-  unless the first can't list the top. They agree if the top was there, and each path matched or was
-  unreadable in the same way.
+  unless the first can't list the top. They agree if the top was there, and each path that either
+  kept matched or was unreadable in the same way.
 - Before each pass but the first, it asks to sleep for at least `--pause` and at least 20 ms, or
-  2.01 s if the last pass saw a change time that's a whole second.
+  2.01 s if the last pass kept an entry whose change time is a whole second.
 - It tries to read the birth time of each file or folder that differs from the pass before, changed
   during the run, and has an `id` and kind that were already seen at another path. It goes by just the
   birth times that the disk gave it, from the start of the run to that entry's change time.
 - It reads a folder's change time after its names.
+- Each pass excludes only what the given options match, as the disk described it, and never the top.
+  It records nothing that they match as found, and goes into no such folder. Matching a parsed pattern
+  always ends, and succeeds just if some choice for each `*` and `**` fits. Parsing the patterns,
+  comparing two characters, and splitting a path into its names and characters are only tested.
 - It changes no file, takes no lock and reads no file's contents.
 - Once the passes are made, it exits with 3 if writing the report failed. Otherwise it exits with 0
   if the whole tree settled, and 1 if it didn't. A closed pipe ends it before that, with 141, which
   is only tested.
 
 Proved of the real tree, however files and folders move or are linked (src/real_tree.stet):
-- Each entry that a settled folder had just before the second pass is in the manifest.
+- Each entry that a settled folder had just before the second pass is in the manifest, or that pass
+  excluded its path and it's flagged so. That it was this entry that the options matched, and not one
+  that took its name during the pass, is only tested.
 - A file is in the manifest twice only as two hard links that it had at that moment.
 
 Those two rest on assumptions. One is that each change to a folder's entries stamps the folder and the
@@ -125,11 +170,12 @@ or has a slash, which is what keeps two paths from having the same text.
 Also only tested: that a sleep lasts as long as it asked, that it doesn't wait for a lease, that a
 birth time is read from the right entry, the escapes in names, `intact`, most values of `why`, which
 pair wins a tie, the restless folders, which errors count as churn, `seen_in`, the memory that a
-pass needs, the JSON, and the exit code of a run that can't start. The whole conclusion is compared
-with a slow model, beside generated writers that move files and folders, make hard links and make
-entries unreadable. Unreadable trees are tested only on a simulated disk. That reused inode numbers
-change neither the moves nor the manifest is tested with generated writers on a simulated disk, and
-with set cases on a real one.
+pass needs, the time that a pattern takes, that nothing excluded is opened, the JSON, and the exit
+code of a run that can't start. The whole conclusion is compared with a slow model, with and without
+exclusions, beside generated writers that move files and folders, make hard links and make entries
+unreadable. Unreadable trees and other disks are tested only on a simulated disk. That reused inode
+numbers change neither the moves nor the manifest is tested with generated writers on a simulated
+disk, and with set cases on a real one.
 
 All of it relies on the file system to keep inode numbers and to update the change time at each
 write and rename, as ext4, XFS, Btrfs and tmpfs do. A write through a memory mapping, or one that a
