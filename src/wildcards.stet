@@ -36,7 +36,11 @@ pub fn matches<T, Item>(pieces: [Piece<T>], items: [Item], fits: pure fn(T, Item
     invariant after_run <= piece <= pieces.size, run_end <= item <= items.size
     invariant piece - after_run == item - run_end
     invariant after_run == 0 or pieces[after_run - 1] is :any_run
+
+    // Each piece since the latest run has taken one item.
     invariant every at in after_run..piece { pieces[at] is :one(_) }
+
+    // If there's a match, there's one that goes on from here, or that makes the latest run longer.
     invariant matches_from(pieces, items, 0, 0, fits)
       == (matches_from(pieces, items, piece, item, fits)
         or (after_run > 0 and matches_from(pieces, items, after_run - 1, run_end + 1, fits)))
