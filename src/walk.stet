@@ -146,7 +146,11 @@ fn visit(edit trail: List<Level>, id: PathId, name: Str, ban: Ban, previous: Pas
   // What's banned is never kept, nothing else is excluded, and the pass goes only into what's kept.
   claim if succeeds and result is :found(stamp) { not ban.covers(stamp.identity) }
   claim if succeeds and result is :excluded {
-    ban is :anything or any stamp_of returned seen { ban.covers(seen.identity) }
+    ban is :anything
+      or (any enter returned level { ban.covers(level.stamp.identity) })
+      or any file_details.metadata_in(path: examined) returned answer {
+        examined == name and answer is some(seen) and ban.covers(stamp_of(seen).identity)
+      }
   }
 
   claim trail.size == old trail.size or (succeeds and result is :found(_))
