@@ -1,9 +1,11 @@
 # Notes
 
 ## Open questions
-- **Should `cache/` or `--one-file-system` exclude an entry that can't even be examined,** such as a
-  dead mount? Taken as no, since nothing shows that it's a folder or on another disk (rule 11). It's
-  `unreadable`. A pattern with no `/` at its end does exclude it.
+- **May `--output` name a file inside the tree, if it's in a place that's excluded?** Taken as no. Saving
+  there would change the tree (rule 7), so any FILE that's inside DIR, or leads there, is refused. That
+  includes a file on another disk below DIR, so a run on `/` can't use `--output`.
+- **Does replacing a FILE that has another hard link in the tree break rule 7?** Taken as no, so it's
+  saved. The file in the tree keeps its name and contents, but has one link fewer and a new change time.
 
 ## Rules that must always hold
 1. A branch is called settled only if every entry in it matched in the same two consecutive passes.
@@ -28,6 +30,9 @@
 12. Every entry that a settled folder had is either in my manifest or flagged `excluded`.
 13. A change that alters no kept file or folder never adds a pass, unsettles a path or makes a folder
     restless.
+14. However a run ends, and whenever I look, `--output`'s FILE is either as it was before or one whole
+    report.
+15. With `--output`, exit code 0 or 1 means that this run's whole report was saved.
 
 ## Other rules
 - The manifest comes from one pair of passes. Pairs are never mixed, since a file that moved between
@@ -65,9 +70,15 @@
 - Rule 6 outranks `excluded` in one race. If a pass missed a name as it was being made, and the next
   finds a folder there that `cache/` or `--one-file-system` excludes, just as its parent changes again,
   the path has `appeared`. A file that I wanted may have had that name a moment before.
+- An entry that can't even be examined, such as a dead mount, is `unreadable` under `cache/` or
+  `--one-file-system`. A pattern with no `/` at its end does exclude it.
 - The argument after `--exclude` is its pattern, even if it begins with a dash.
 - In a pattern, `]`, `{`, `!` and spaces are plain, and a part of three or more stars is `*`. The
   parts `\.` and `\.\.` aren't refused, and match nothing.
 - The line on standard error that counts the paths includes the excluded ones in its total.
 - `settled` and `flagged` are sorted by path.
 - Listing a folder or reading a link may update its access time, as `ls` does.
+- FILE is checked again just before it's saved, and a link is followed to where it leads then. If it
+  won't do any more, the run exits with 3.
+- A link in the tree that leads out of it will do as FILE, since the link isn't changed.
+- `-o -` is refused. If `--output` is given twice, the last one counts.
