@@ -38,7 +38,7 @@ data Step { operation: Operation, write: Write }
 type Operation = Int where 0 <= it <= last_operation
 type Steps = List<Step> where it.size <= 4
 
-const last_operation = 24
+const last_operation = 28
 
 type BusyDisk { folders: List<io.Folder>, steps: Steps = [], operations: Int = 0 }
 
@@ -55,14 +55,19 @@ BusyDisk is FileInfo {
     FileInfo.stat_of(file)
   }
 
-  fn read_names(edit self, folder: OpenFile, start: Bool) -> FileInfo.read_names {
-    if start { @let_writer_act() }
-    FileInfo.read_names(folder, start)
-  }
-
   forward id_of, open_parent, read_folder, read_link_in, disk_space, get_attribute
   forward read_attributes, check_access, has_writer_in, real_path_of, take_cause, forget_causes
-  forward are_new_files_private
+  forward are_new_files_private, read_names
+}
+
+BusyDisk is Fs {
+  fn list(edit self, at: At) -> Fs.list {
+    @let_writer_act()  // The folder has just been opened.
+    Fs.list(at)
+  }
+
+  forward begin, read, write, list_with_stat, stat_path, prefetch, mkdir, mkdir_above, rename
+  forward remove
 }
 
 fn BusyDisk.new() -> BusyDisk {
@@ -131,7 +136,7 @@ fn check_beside(first: Steps, second: Steps, patterns: [Str] = []) -> Int {
   for steps in [first, second] {
     truth = disk.entries()
     (disk.steps, disk.operations) = (steps, 0)
-    with FileInfo = edit disk {
+    with Fs, FileInfo = edit disk {
       history.add_pass((edit paths, edit births, previous) => {
         walk.read_pass("tree", edit paths, edit births, edit suspects, previous, exclusions)
       })
@@ -179,6 +184,16 @@ fn entry_at(history: History, id: PathId) -> Entry {
 }
 
 test "the steps reach every operation of a pass" { expect check_beside([], []) <= last_operation }
+
+test "the writer acts between a folder's opening and its listing" {
+  var disk = BusyDisk()
+  disk.steps = [Step { operation: 0, write: :make(:a_y) }]
+  with Fs, FileInfo = edit disk {
+    folder = io.Folder.open_to_read("tree").subfolder("a")
+    expect FileControl.make_pipe_in never called
+    expect folder.list_names() == ["in", "x", "y"]
+  }
+}
 
 test "no file is listed twice or lost, whatever a writer does" (first: Steps, second: Steps) {
   _ = check_beside(first, second)
