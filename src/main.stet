@@ -1,10 +1,11 @@
-// held-still DIR [--passes N] [--pause TIME] [--exclude PATTERN]... [--one-file-system]
+// held-still DIR [--passes N] [--pause TIME] [--exclude PATTERN]... [--one-file-system] [-o FILE]
 import cli
 import io
 import system { Disk, Fs }
 import unix { FileControl }
 import ./exclusions { Exclusions }
 import ./history { History }
+import ./output
 import ./paths { root }
 import ./patterns { Pattern }
 import ./report
@@ -20,10 +21,12 @@ data Options {
   pause: Duration = 100ms,     // wait at least this long between passes
   exclude: List<cli.AnyText>,  // leave out what matches, such as '*.log', cache/ or /data/tmp
   one_file_system: Bool,       // leave out the folders that are on another disk
+  output: cli.File?,           // save the report to this file, whole or not at all
 }
 
 Options is cli.Cli {
   top as "DIR", passes as "-n --passes N", pause as "--pause TIME", exclude as "--exclude PATTERN"
+  output as "-o --output FILE"
 }
 
 spec fn Options.asks_for(self, exclusions: Exclusions) -> Bool {
@@ -53,8 +56,8 @@ fn main() -> u8 {
   claim never uses io.open
   claim never uses io.Folder.open except [walk.note_birth]
 
-  // It changes nothing, and takes no lock that a writer could have to wait for.
-  claim never uses files except [files.read]
+  // It changes nothing but --output's file, and takes no lock that a writer could have to wait for.
+  claim never uses files except [files.read, io.save_with]
   claim Disk.lock never called, FileControl.flock never called
   claim FileInfo.has_writer_in never called  // This counts as a read, but it takes a lease.
 
@@ -71,11 +74,11 @@ fn main() -> u8 {
   // The exit code says whether the whole tree settled, unless the output was lost.
   claim every History.conclude returned concluded {
     code = if concluded.verdicts[root] is :settled { 0 } else { 1 }
-    result == if io.with_stdout failed { 3 } else { code }
+    result == if io.with_stdout failed or output.save failed { 3 } else { code }
   }
 
-  // A run that has a conclusion always tries to print it.
-  claim after History.conclude(_) returned _ { io.with_stdout called }
+  // A run that has a conclusion always tries to print or save it.
+  claim after History.conclude(_) returned _ { io.with_stdout called or output.save called }
 
   options = cli.read<Options>("held-still") catch e { return cli.report(e) }
   exclusions = options.exclusions() catch e {
@@ -87,13 +90,35 @@ fn main() -> u8 {
     )
   }
 
-  history = survey(options.top.path(), options.passes, options.pause, exclusions) catch e {
+  top = options.top.path()
+  if options.output is some(file) {
+    output.check(file.path(), top) catch e {
+      problem: LogLine = match e {
+        output.Unfit(unfit) => unfit.message(file.path())
+        io.Error(no_top) => "{no_top}"
+      }
+
+      return io.report(Outcome.cannot_start.code, "held-still: {problem}")
+    }
+  }
+
+  history = survey(top, options.passes, options.pause, exclusions) catch e {
     return io.report(Outcome.cannot_start.code, "held-still: {e}")
   }
 
   conclusion = history.conclude()
-  io.with_stdout(add => report.write(history, conclusion, exclusions, add)) catch e {
-    return io.report(Outcome.output_lost.code, "held-still: the output is incomplete: {e}")
+  if options.output is some(file) {
+    output.save(
+      file.path(),
+      top,
+      add => report.write(history, conclusion, exclusions, add),
+    ) catch e {
+      return io.report(Outcome.output_lost.code, "held-still: {e.message(file.path())}")
+    }
+  } else {
+    io.with_stdout(add => report.write(history, conclusion, exclusions, add)) catch e {
+      return io.report(Outcome.output_lost.code, "held-still: the output is incomplete: {e}")
+    }
   }
 
   if is_whole(conclusion.verdicts) { return Outcome.all_settled.code }

@@ -3,7 +3,10 @@ import file_details
 import io
 import json
 import sim
-import server/scenarios { CommandResult, main_host, run_command, start_command, wait, write_file }
+import unix { Metadata }
+import server/scenarios {
+  CommandResult, main_host, read_file, run_command, start_command, wait, write_file,
+}
 
 fn with_tree(scene: fn()) {
   files = [("tree/a/x", "one".bytes), ("tree/b/y", "two".bytes), ("tree/logs/app", "".bytes)]
@@ -605,5 +608,151 @@ test "another disk is excluded only if that's asked, and never if it's the top" 
     expect result.stdout.contains(`"exclude":[],"one_file_system":true,`)
     expect flagged(run_command("tree")) == [] and flagged(run_command("tree --exclude z")) == []
     expect settled(run_command("tree/b --one-file-system")) == [".", "inner", "y"]
+  })
+}
+
+const last_good = "last good\n"
+
+// Beside the tree, latest.json is a link to out/report.json, which has mode 600.
+fn with_last_report(scene: fn()) {
+  scenarios.run(main, autostart: false, () => {
+    write_file("tree/a/x", "old\n")
+    write_file("out/report.json", last_good)
+    as_writer(() => {
+      file_details.chmod("out/report.json", 0o600)
+      file_details.make_symlink("out/report.json", "latest.json")
+    })
+
+    scene()
+  })
+}
+
+fn saved(path: Str) -> CommandResult {
+  CommandResult { stdout: read_file(path) else panic("nothing was saved") }
+}
+
+fn names_in(folder: Path) -> List<Text> {
+  main_host().run_function(() => io.list_names(folder) catch e { panic("{e}") })
+}
+
+fn metadata(path: Path) -> Metadata? {
+  main_host().run_function(() => file_details.metadata(path, false) catch e { panic("{e}") })
+}
+
+test "--output saves just what would have been printed" with scenarios {
+  with_last_report(() => {
+    names = names_in(".")
+    expect run_command("tree --output tree.json") == CommandResult {}
+    expect saved("tree.json") == run_command("tree")
+    expect names_in(".") == names + ["tree.json"]
+  })
+}
+
+test "-o replaces the last report, and leaves no other file" with scenarios {
+  with_last_report(() => {
+    write_file("tree/app.log", "line\n")
+    expect run_command("tree --exclude '*.log' -o out/report.json") == CommandResult {}
+    result = saved("out/report.json")
+    expect result == run_command("tree --exclude '*.log'")
+    expect settled(result) == [".", "a", "a/x"] and flagged(result) == ["app.log excluded"]
+    expect names_in("out") == ["report.json"]
+  })
+}
+
+test "a partly settled report is saved through a link, and keeps its mode" with scenarios {
+  with_last_report(() => {
+    write_file("tree/log", "")
+    link = metadata("latest.json")
+    result = run_with("-o latest.json", 3, pause => {
+      write_file("tree/log", "line\n".repeat(pause))
+      expect read_file("out/report.json") == last_good and names_in("out") == ["report.json"]
+    })
+
+    expect result
+      == CommandResult { exit_code: 1, stderr: "held-still: 2 of 4 paths settled in 3 passes\n" }
+    expect metadata("latest.json") == link and metadata("out/report.json")?.mode == 0o600
+    expect settled(saved("out/report.json")) == ["a", "a/x"]
+  })
+}
+
+test "a link may lead to a file that's yet to be made, or out of the tree" with scenarios {
+  link: Path = each("latest.json", "tree/latest.json")
+  with_last_report(() => {
+    scenarios.remove_file("out/report.json")
+    as_writer(() => file_details.make_symlink("../latest.json", "tree/latest.json"))
+    expect run_command("tree -o {link}") == CommandResult {}
+    expect saved("out/report.json") == run_command("tree") and metadata(link)?.kind == :link
+  })
+}
+
+// Runs a command that has to end with 2 and change nothing, and returns its message. With this
+// pause, it wouldn't end in time if it made its passes.
+fn refusal(arguments: Str) -> Text {
+  watched: List<Path> = [".", "out", "out/report.json", "tree", "tree/a", "tree/a/x"]
+  before = watched.map(path => metadata(path))
+  wait(1s)
+  process = start_command("{arguments} --pause 1h")
+  expect process.wait_for_exit(1m) == 2 and process.stdout() == ""
+  expect watched.map(path => metadata(path)) == before and read_file("out/report.json") == last_good
+  process.stderr()
+}
+
+test "a run with no tree to list leaves the last report, and says what it always did"
+    with scenarios {
+  top = each("nowhere", "no/where", "tree/a/x", "tree/a/x/y")
+  with_last_report(() => {
+    expect refusal("{top} --output out/report.json") == refusal(top)
+  })
+}
+
+test "a file that won't do is refused before any pass" with scenarios {
+  (file, reason) = each(
+    ("missing/report.json", "no such file or folder"),
+    (`back\slash/report.json`, "no such file or folder"),
+    ("out", "it's a folder"),
+    ("out/", "it's a folder"),
+    (".", "it's a folder"),
+    ("out/report.json/x", "it isn't a folder"),
+    ("pipe", "it's a pipe, a socket or a device that can't be used here"),
+    ("/dev/null", "it's a pipe, a socket or a device that can't be used here"),
+    ("locked/report.json", "access is denied"),
+    ("read_only", "access is denied"),
+    ("loop", "the path or the operation is invalid"),
+  )
+
+  with_last_report(() => {
+    as_writer(() => {
+      file_details.make_pipe("pipe", 0o644)
+      file_details.make_folder("locked", 0o555)
+      file_details.make_symlink("loop", "loop")
+      io.save("read_only", last_good)
+      file_details.chmod("read_only", 0o444)
+    })
+
+    expect refusal("tree -o '{file}'") == "held-still: --output '{file}': {reason}\n"
+  })
+}
+
+test "so is an empty name, or none" with scenarios {
+  file = each("''", "-", "")
+  with_last_report(() => {
+    expect refusal("tree -o {file}").starts_with("held-still: --output")
+  })
+}
+
+test "so is a file in the tree, however it's reached" with scenarios {
+  top = each("tree", "current", "tree --exclude '*'")
+  file =
+    each("tree/new", "tree/a/x", "out/../tree/new", "current/new", "to_old", "to_new", "to_link")
+  with_last_report(() => {
+    as_writer(() => {
+      file_details.make_symlink("tree", "current")
+      file_details.make_symlink("tree/a/x", "to_old")
+      file_details.make_symlink("tree/a/new", "to_new")
+      file_details.make_symlink("to_new", "to_link")
+    })
+
+    expect refusal("{top} -o {file}")
+      == "held-still: --output '{file}': it's inside DIR, which is never changed\n"
   })
 }

@@ -1,0 +1,63 @@
+// Saves the report to the file that --output names, whole or not at all, and never in the tree.
+import file_details
+import io
+import system
+
+// Why the report can't be saved to a file.
+pub type Unfit = in_tree | bad_link | failed(io.Error)
+
+pub fn Unfit.message(self, file: Path) -> LogLine {
+  reason: LogLine = match self {
+    :in_tree => "it's inside DIR, which is never changed"
+    :bad_link => "it's a link that leads into a missing folder, or that may not be followed"
+    :failed(e) if e.path == file.display() => "{e.reason}"
+    :failed(e) => "{e}"  // This says more, such as where a link leads.
+  }
+
+  // Quoting it as data would double its backslashes, and cut a long one short.
+  "--output '{system.unquoted_line(file.display())}': {reason}"
+}
+
+type CalledOff {}
+
+// Fails as `save` would, as far as that can be told without changing the file. If there's no top to
+// compare it with, this fails with the io.Error that the first pass would meet.
+pub fn check(file: Path, top: Path) {
+  _ = io.Folder.open_to_read(top)
+  {
+    target = find_target(file)
+    if io.is_within(target, top) { fail Unfit.in_tree }
+
+    // This trial makes a hidden file beside the target, and removes it.
+    io.save_with(target, _ => fail CalledOff {}) catch CalledOff(_) {}
+  } catch io.Error(e) {
+    fail Unfit.failed(e)
+  }
+}
+
+pub fn save(file: Path, top: Path, fill: fn(fn([u8]) fails io.Error) fails io.Error) {
+  {
+    // A link may have been repointed since the check. A top that has gone since then holds nothing.
+    target = find_target(file)
+    if is_folder(top) and io.is_within(target, top) { fail Unfit.in_tree }
+    io.save_with(target, fill)
+  } catch io.Error(e) {
+    fail Unfit.failed(e)
+  }
+}
+
+// Returns the path that a save would replace or create.
+fn find_target(file: Path) -> Path {
+  // A save would take /dev/null, and keep nothing.
+  if io.stat(file) is some(found) and found.kind is not :file {
+    fail io.error(file, if found.kind is :folder { :is_folder } else { :not_file })
+  }
+
+  // `is_within` doesn't follow a link to a file that's yet to be made.
+  file_details.resolve_link(file) catch io.Error { reason: :denied, .. } { fail Unfit.bad_link }
+}
+
+// A top that can't be examined is for the passes to report, and doesn't stop the save.
+fn is_folder(top: Path) -> Bool {
+  (io.stat(top)?.kind == :folder) catch _ { false }
+}
