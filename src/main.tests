@@ -621,6 +621,7 @@ fn with_last_report(scene: fn()) {
     as_writer(() => {
       file_details.chmod("out/report.json", 0o600)
       file_details.make_symlink("out/report.json", "latest.json")
+      io.sync_parent("latest.json")  // So the link outlasts a power loss.
     })
 
     scene()
@@ -672,6 +673,15 @@ test "a partly settled report is saved through a link, and keeps its mode" with 
       == CommandResult { exit_code: 1, stderr: "held-still: 2 of 4 paths settled in 3 passes\n" }
     expect metadata("latest.json") == link and metadata("out/report.json")?.mode == 0o600
     expect settled(saved("out/report.json")) == ["a", "a/x"]
+  })
+}
+
+test "the permissions are kept, but not a set-ID or sticky bit" with scenarios {
+  (before, after) = each((0o200, 0o200), (0o640, 0o640), (0o666, 0o666), (0o7755, 0o755))
+  with_last_report(() => {
+    as_writer(() => file_details.chmod("out/report.json", before))
+    expect run_command("tree -o latest.json") == CommandResult {}
+    expect metadata("out/report.json")?.mode == after
   })
 }
 
@@ -754,5 +764,144 @@ test "so is a file in the tree, however it's reached" with scenarios {
 
     expect refusal("{top} -o {file}")
       == "held-still: --output '{file}': it's inside DIR, which is never changed\n"
+  })
+}
+
+// The report is then longer than a save's buffer, so it's written in several pieces.
+fn grow_tree() {
+  for number in 0..200 { write_file("tree/{"n".repeat(200)}{number}", "") }
+}
+
+test "a disk that fills partway through leaves the last report, and no other file" with scenarios {
+  with_last_report(() => {
+    grow_tree()
+    size = run_command("tree").stdout.size
+    expect size > 70_000
+
+    room = each(0, 1, 70_000, size - 1)
+    main_host().edit_disk(disk => disk.free_bytes = room)
+    expect run_command("tree --exclude '*.log' -o out/report.json") == CommandResult {
+      exit_code: 3,
+      stderr: "held-still: --output 'out/report.json': the disk is full\n",
+    }
+
+    expect read_file("out/report.json") == last_good and names_in("out") == ["report.json"]
+  })
+}
+
+test "a file that stops being fit during the passes ends the run with 3" with scenarios {
+  (target, reason): (Path, Str) = each(
+    ("tree/a/x", "it's inside DIR, which is never changed"),
+    ("tree/new", "it's inside DIR, which is never changed"),
+    ("out", "it's a folder"),
+    ("/dev/null", "it's a pipe, a socket or a device that can't be used here"),
+  )
+
+  with_last_report(() => {
+    report = run_command("tree")
+    result = run_with("-o latest.json", 2, _ => as_writer(() => {
+      io.remove("latest.json")
+      file_details.make_symlink(target, "latest.json")
+    }))
+
+    expect result
+      == CommandResult { exit_code: 3, stderr: "held-still: --output 'latest.json': {reason}\n" }
+    expect run_command("tree") == report and read_file("out/report.json") == last_good
+  })
+}
+
+test "the report is saved even if the top has gone, or can't be read any more" with scenarios {
+  is_gone = each(true, false)
+  with_last_report(() => {
+    result = run_with("-o latest.json", 2, _ => as_writer(() => {
+      if is_gone { io.remove_tree("tree") } else { file_details.chmod("tree", 0) }
+    }))
+
+    expect result
+      == CommandResult { exit_code: 1, stderr: "held-still: 0 of 3 paths settled in 2 passes\n" }
+    expect settled(saved("out/report.json")).is_empty()
+  })
+}
+
+// A fault in a pass gives another report, as when it takes a third pass, but that has to be whole
+// too.
+fn is_whole_report(text: Str) -> Bool {
+  _ = json.parse(text) catch _ { return false }
+  text.starts_with(`{"all_settled":`) and text.ends_with("]}}\n")
+}
+
+test "whatever fails, the file is as it was or whole, and 0 or 1 means it's saved" with scenarios {
+  is_first_run = each(false, true)
+  with_last_report(() => {
+    if is_first_run { scenarios.remove_file("out/report.json") }
+    before = read_file("out/report.json")
+    report = run_command("tree").stdout
+    var exit_code = 0
+    simulate(() => { exit_code = run_command("tree -o latest.json").exit_code })
+    scenarios.power_loss()
+
+    now = read_file("out/report.json")
+    if now == before {
+      expect exit_code is 2 | 3 | 137 | 143  // The last two are from SIGKILL and SIGTERM.
+    } else {
+      expect now is some(text) and is_whole_report(text)
+    }
+
+    // The next run removes any hidden file that this one left.
+    expect run_command("tree -o latest.json") == CommandResult {}
+    expect read_file("out/report.json") == report and names_in("out") == ["report.json"]
+  })
+}
+
+test "if any one change to the disk fails, the run makes up for it or says so" with scenarios {
+  passing = each(0..=12)
+  with_last_report(() => {
+    as_writer(() => file_details.chmod("out/report.json", 0o640))
+    report = run_command("tree").stdout
+    main_host().edit_disk(disk => disk.failing_changes = [passing])
+    result = run_command("tree -o out/report.json")
+    main_host().edit_disk(disk => {
+      if passing == 12 { expect not disk.failing_changes.is_empty() }  // So none was left out.
+    })
+
+    // A save gets over some failures, such as one to remove the trial's file.
+    now = read_file("out/report.json")
+    mode = metadata("out/report.json")?.mode
+    if mode != 0o640 {
+      expect result.exit_code == 3 and now == report and mode == 0o600
+      expect result.stderr.contains("--output 'out/report.json': the report was saved, but")
+    } else if result.exit_code == 0 {
+      expect result == CommandResult {} and now == report
+    } else {
+      expect result.exit_code is 2 | 3 and result.stdout == ""
+      expect result.stderr.starts_with("held-still: --output 'out/report.json': ")
+      expect now == last_good or (now == report and result.exit_code == 3)
+    }
+
+    expect names_in("out") == ["report.json"]
+  })
+}
+
+test "a reader and a second run, at any moment of a run, meet only whole reports" with scenarios {
+  operation = each(1..=150)
+  with_last_report(() => {
+    (first_report, second_report) = (run_command("tree").stdout, run_command("tree/a").stdout)
+    (first, second) = sim.pause_at_file_operation(
+      operation,
+      1m,
+      () => run_command("tree -o latest.json"),
+      _ => {
+        seen = read_file("out/report.json")
+        expect seen == last_good or seen == first_report
+        expect run_command("tree/a -o out/report.json") == CommandResult {}
+        expect read_file("out/report.json") == second_report
+      },
+    )
+
+    if operation == 150 { expect second is none }  // So no moment was left out.
+
+    now = read_file("out/report.json")
+    expect first == CommandResult {} and (now == first_report or now == second_report)
+    expect names_in("out") == ["report.json"]
   })
 }

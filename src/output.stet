@@ -4,12 +4,13 @@ import io
 import system
 
 // Why the report can't be saved to a file.
-pub type Unfit = in_tree | bad_link | failed(io.Error)
+pub type Unfit = in_tree | bad_link | mode_lost | failed(io.Error)
 
 pub fn Unfit.message(self, file: Path) -> LogLine {
   reason: LogLine = match self {
     :in_tree => "it's inside DIR, which is never changed"
     :bad_link => "it's a link that leads into a missing folder, or that may not be followed"
+    :mode_lost => "the report was saved, but the file's mode couldn't be kept"
     :failed(e) if e.path == file.display() => "{e.reason}"
     :failed(e) => "{e}"  // This says more, such as where a link leads.
   }
@@ -40,7 +41,11 @@ pub fn save(file: Path, top: Path, fill: fn(fn([u8]) fails io.Error) fails io.Er
     // A link may have been repointed since the check. A top that has gone since then holds nothing.
     target = find_target(file)
     if is_folder(top) and io.is_within(target, top) { fail Unfit.in_tree }
+
+    // A save that fails to set the mode goes on, and leaves a file that only its owner can read.
+    wanted = permissions(target)
     io.save_with(target, fill)
+    if wanted is not none and permissions(target) != wanted { fail Unfit.mode_lost }
   } catch io.Error(e) {
     fail Unfit.failed(e)
   }
@@ -55,6 +60,12 @@ fn find_target(file: Path) -> Path {
 
   // `is_within` doesn't follow a link to a file that's yet to be made.
   file_details.resolve_link(file) catch io.Error { reason: :denied, .. } { fail Unfit.bad_link }
+}
+
+// This leaves out the set-ID and sticky bits, which a save always drops.
+fn permissions(file: Path) -> Int? {
+  found = try file_details.metadata(file, false)
+  found.mode & 0o777
 }
 
 // A top that can't be examined is for the passes to report, and doesn't stop the save.
