@@ -43,6 +43,12 @@ fn Options.exclusions(self) -> Exclusions {
   Exclusions { patterns, one_file_system: @one_file_system }
 }
 
+spec fn asks_to_save(file: Path, top: Path) -> Bool {
+  any cli.read<Options> returned given {
+    given.output is some(named) and file == named.path() and top == given.top.path()
+  }
+}
+
 table Outcome    | code: u8 {
   all_settled    | 0
   partly_settled | 1
@@ -58,6 +64,7 @@ fn main() -> u8 {
 
   // It changes nothing but --output's file, and takes no lock that a writer could have to wait for.
   claim never uses files except [files.read, io.save_with]
+  claim never uses io.save_with except [output.check, output.save]
   claim Disk.lock never called, FileControl.flock never called
   claim FileInfo.has_writer_in never called  // This counts as a read, but it takes a lease.
 
@@ -79,6 +86,25 @@ fn main() -> u8 {
 
   // A run that has a conclusion always tries to print or save it.
   claim after History.conclude(_) returned _ { io.with_stdout called or output.save called }
+
+  // Only the file that was asked for is tried or saved, and it's held against the tree that's
+  // listed.
+  claim before output.check(file, top) { asks_to_save(file, top) }
+  claim before output.save(file, top) { asks_to_save(file, top) }
+  claim before survey(top) {
+    any cli.read<Options> returned given {
+      top == given.top.path() and (given.output is none or output.check returned _)
+    }
+  }
+
+  // With --output the report isn't printed, and 0 or 1 means that all of it was saved.
+  claim before io.with_stdout {
+    any cli.read<Options> returned given { given.output is none }
+  }
+
+  claim after cli.read<Options> returned given {
+    given.output is none or result > 1 or (output.save returned _ and report.write returned _)
+  }
 
   options = cli.read<Options>("held-still") catch e { return cli.report(e) }
   exclusions = options.exclusions() catch e {

@@ -19,11 +19,22 @@ pub fn Unfit.message(self, file: Path) -> LogLine {
   "--output '{system.unquoted_line(file.display())}': {reason}"
 }
 
+spec fn leads_to(file: Path, target: Path) -> Bool {
+  any file_details.resolve_link(link) returned found { link == file and found == target }
+}
+
+spec fn is_outside(target: Path, top: Path) -> Bool { io.is_within(target, top) returned false }
+
 type CalledOff {}
 
 // Fails as `save` would, as far as that can be told without changing the file. If there's no top to
 // compare it with, this fails with the io.Error that the first pass would meet.
 pub fn check(file: Path, top: Path) {
+  claim before io.save_with(path) { leads_to(file, path) and is_outside(path, top) }
+
+  // The trial never replaces the file.
+  claim io.save_with never returned _
+
   _ = io.Folder.open_to_read(top)
   {
     target = find_target(file)
@@ -37,6 +48,12 @@ pub fn check(file: Path, top: Path) {
 }
 
 pub fn save(file: Path, top: Path, fill: fn(fn([u8]) fails io.Error) fails io.Error) {
+  claim before io.save_with(path, durable) {
+    durable and leads_to(file, path) and (is_outside(path, top) or is_folder(top) returned false)
+  }
+
+  claim if succeeds { io.save_with returned _ }
+
   {
     // A link may have been repointed since the check. A top that has gone since then holds nothing.
     target = find_target(file)
@@ -70,5 +87,8 @@ fn permissions(file: Path) -> Int? {
 
 // A top that can't be examined is for the passes to report, and doesn't stop the save.
 fn is_folder(top: Path) -> Bool {
+  claim io.stat(top) called
+  claim result == any io.stat returned answer { answer is some(found) and found.kind is :folder }
+
   (io.stat(top)?.kind == :folder) catch _ { false }
 }
