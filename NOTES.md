@@ -6,6 +6,10 @@
   includes a file on another disk below DIR, so a run on `/` can't use `--output`.
 - **Does replacing a FILE that has another hard link in the tree break rule 7?** Taken as no, so it's
   saved. The file in the tree keeps its name and contents, but has one link fewer and a new change time.
+- **Does "keeps its mode" cover the set-ID and sticky bits?** Taken as no. They mean nothing on a report,
+  and the new file may have another owner, so only the nine permission bits are kept.
+- **Is `--help` beside `--output` a run, under rule 15?** Taken as no. It prints the help, saves nothing
+  and exits with 0.
 
 ## Rules that must always hold
 1. A branch is called settled only if every entry in it matched in the same two consecutive passes.
@@ -81,4 +85,7 @@
 - FILE is checked again just before it's saved, and a link is followed to where it leads then. If it
   won't do any more, the run exits with 3.
 - A link in the tree that leads out of it will do as FILE, since the link isn't changed.
-- `-o -` is refused. If `--output` is given twice, the last one counts.
+- If `--output` is given twice, the last one counts. If both DIR and FILE won't do, the message is about
+  DIR, unless FILE is empty or `-`.
+- Checking FILE makes and removes a hidden file beside it, so its folder's change time moves even if
+  nothing is saved in the end.

@@ -17,10 +17,37 @@ Build it with `stet build -o held-still`. Then:
 
 It exits with 0 if the whole tree settled, 1 if only part did, 2 for a bad command line or a tree
 that it can't list, and 3 if the output was lost. If its reader closes the pipe, it exits with 141.
-It reads only names and metadata, takes no locks and follows no link below the top.
+In the tree it reads only names and metadata, takes no locks and follows no link below the top.
 
 A million files take 4 to 6 seconds and 350 MB for two passes. Each pass also costs time for every
 path that any pass saw: 800 passes that each find 1,000 new names take about 40 seconds and 320 MB.
+
+## Saving the report
+    ./held-still /srv/data --output /var/backups/manifest.json
+
+`--output FILE`, or `-o FILE`, saves what would have been printed, even if it's only partly settled.
+The report goes to a hidden file beside FILE, which is synced and then renamed over it. So whenever
+you look, and however the run ends, FILE is as it was or one whole report. Exit code 0 or 1 means that
+this run's was saved. FILE keeps its mode. If it's a symbolic link, the file that it leads to is saved,
+and the link stays.
+
+A FILE that won't do is refused before any pass, with exit code 2: an empty name or `-`, a folder, a
+pipe, a device, a file whose folder is missing, or one that you may not write or replace. Trouble that
+shows only later, such as a full disk, gives 3. There are some limits:
+- **FILE can't be inside DIR,** or lead there, since saving it would change the tree. That goes for an
+  excluded place too, and so for any FILE if DIR is `/`. It's judged by paths, with links resolved, so
+  a folder of the tree that's also mounted outside it isn't noticed.
+- FILE's folder has to be writable, and have room for the old report and the new one.
+- FILE becomes a new file. Its other hard links keep the old report, and it loses any set-ID or sticky
+  bit. A colleague's file becomes yours, unless you're root.
+- A file that's mounted by itself, as with `docker run -v FILE`, can't be replaced, which gives 3.
+  Mount its folder instead.
+- After exit code 3, FILE may have the new report, whole, as when the last sync failed or the disk
+  refused to set the mode.
+- A run that's killed or crashes as it saves may leave its hidden file, `.FILE.*.saving~`. The next
+  run removes it, unless it was written while another run was saving too.
+- If several runs save to one FILE, the last to finish wins.
+- On a disk with no journal, such as FAT, a power cut during the rename can lose both reports.
 
 ## Leaving things out
     ./held-still /srv --exclude '*.log' --exclude cache/ --exclude /lost+found --one-file-system
@@ -147,10 +174,17 @@ Proved of a run, whatever the disk answers:
   It records nothing that they match as found, and goes into no such folder. Matching a parsed pattern
   always ends, and succeeds just if some choice for each `*` and `**` fits. Parsing the patterns,
   comparing two characters, and splitting a path into its names and characters are only tested.
-- It changes no file, takes no lock and reads no file's contents.
-- Once the passes are made, it exits with 3 if writing the report failed. Otherwise it exits with 0
-  if the whole tree settled, and 1 if it didn't. A closed pipe ends it before that, with 141, which
-  is only tested.
+- It reads no file's contents. Apart from saving FILE, it changes no file and takes no lock.
+- Once the passes are made, it exits with 3 if printing or saving the report failed. Otherwise it exits
+  with 0 if the whole tree settled, and 1 if it didn't. A closed pipe ends it before that, with 141,
+  which is only tested.
+- With `--output`, the report isn't printed, and no pass is made until FILE has passed its check. Exit
+  code 0 or 1 means that the report was written to its end, and that a synced save succeeded.
+- It saves only to where FILE leads, and only after finding that to be outside DIR, or failing to find
+  a folder at DIR any more. Following the link, comparing the paths and the save itself are left to
+  Stet's library. So it's only tested that FILE is always as it was or whole, has just what would have
+  been printed and keeps its mode, that no other file is left, and which files are refused. The tests
+  try kills, power cuts and a failing disk, and a reader and a second run at each moment of a save.
 
 Proved of the real tree, however files and folders move or are linked (src/real_tree.stet):
 - Each entry that a settled folder had just before the second pass is in the manifest, or that pass
@@ -164,8 +198,8 @@ the second, is that no folder is mounted twice, and the top isn't met below itse
 the walk records what's there and misses no name that stays put. That's only tested, with a writer
 that acts between any two operations on a simulated disk, and beside real writers.
 
-Checked at run time: it can't write any file, or read outside the tree. No name in a listing is `.`
-or has a slash, which is what keeps two paths from having the same text.
+Checked at run time: it can write only FILE and its hidden file, and read nothing else outside the tree.
+No name in a listing is `.` or has a slash, which is what keeps two paths from having the same text.
 
 Also only tested: that a sleep lasts as long as it asked, that it doesn't wait for a lease, that a
 birth time is read from the right entry, the escapes in names, `intact`, most values of `why`, which
