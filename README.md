@@ -133,16 +133,21 @@ Sometimes it can't tell, and then **it reports a move that may not have happened
   the run began or after its own change time, as when a file server's clock is behind.
 
 ## What's proved, and what's tested
-Proved, for any passes that were recorded. Here a pass hasn't "seen" what it excluded:
+The proofs are about what a run decides. That the report's text says just that, whether it's printed or
+saved, is only tested. Nor do they rule out a crash, as when memory runs out.
+
+Proved of the manifest, for any passes that were recorded. "The two passes" are those that it comes
+from, and a pass hasn't "seen" what it excluded:
 - A path is settled only if it matched in the two passes, and all that they saw below it is settled.
-- A move is reported for each file that's seen moving, and for nothing else. That means that two
-  consecutive passes differ at one of its paths, and either it's at other paths than when it was last
-  seen, up to two passes back, or one of those passes has it at more paths than it has names. What's
-  only ever seen at one path is in no move, however much it's written to.
-- If a move was seen by the second of the agreed passes or a later one, no branch with a path at
-  either end is settled. Nor is anything below such a path, or below a folder that was replaced. A
-  hard link that stayed where it was isn't an end, unless a pass saw the file differ from one of its
-  paths to another, or at more paths than it has names.
+- A move is reported for each file that's seen moving, and for nothing else. A file is seen moving if
+  two consecutive passes differ at one of its paths, and one of these holds:
+  - It's at other paths than when it was last seen, up to two passes back.
+  - It's seen, then or now, at more paths than it has names.
+- What's only ever seen at one path is in no move, however much it's written to.
+- If the second of the two passes or a later one saw a move, neither end of it is settled, nor anything
+  above or below them. A hard link that stayed isn't an end, unless a pass saw the file differ between
+  its paths, or at more paths than it has names.
+- Nothing below a folder that was replaced is settled.
 - Every other branch that matched throughout is settled. A readable tree that held still for the last
   two passes is settled in full.
 - What either of the two passes couldn't read isn't settled, and nor is any folder above it.
@@ -150,15 +155,14 @@ Proved, for any passes that were recorded. Here a pass hasn't "seen" what it exc
   flagged `excluded`. A path has that flag just if some pass excluded it, neither of the two kept it,
   and it isn't `moved`.
 - If the last two passes agree, the manifest comes from those two. It has every path that they saw,
-  except what's unreadable and the folders above it, provided that a pass records entries only in
-  folders that it found. That it does is only tested.
+  except what's unreadable and the folders above it. That needs each pass to have recorded the folder of
+  each entry that it saw, which is only tested.
 - If they don't agree, it's the whole tree if any pair of consecutive passes settles that, and
   otherwise no pair settles more paths.
-- No move joins two sightings if a file is recorded as born with their inode number between their
-  change times, or if they're links with different targets. Nothing else makes one number, on one disk
-  and of one kind, count as two files.
-- Each recorded path is put in exactly one of the two lists, and no two paths have the same text.
-  Printing the lists is only tested.
+- A reused inode number isn't taken for a move if a birth time that the run read and believed shows
+  the file to be new, or if it's a symbolic link with another target. Otherwise one number, on one disk
+  and of one kind, is always taken for one file.
+- Each recorded path is either settled or flagged, and no two paths have the same text.
 
 Proved of a run, whatever the disk answers:
 - It stops as soon as two passes in a row agree, and otherwise makes exactly `--passes` of them,
@@ -167,24 +171,29 @@ Proved of a run, whatever the disk answers:
 - Before each pass but the first, it asks to sleep for at least `--pause` and at least 20 ms, or
   2.01 s if the last pass kept an entry whose change time is a whole second.
 - It tries to read the birth time of each file or folder that differs from the pass before, changed
-  during the run, and has an `id` and kind that were already seen at another path. It goes by just the
-  birth times that the disk gave it, from the start of the run to that entry's change time.
+  during the run, and has an `id` and kind that were already seen at another path. It believes a birth
+  time only if it's between the start of the run and that entry's change time.
 - It reads a folder's change time after its names.
-- Each pass excludes only what the given options match, as the disk described it, and never the top.
-  It records nothing that they match as found, and goes into no such folder. Matching a parsed pattern
-  always ends, and succeeds just if some choice for each `*` and `**` fits. Parsing the patterns,
-  comparing two characters, and splitting a path into its names and characters are only tested.
-- It reads no file's contents. Apart from saving FILE, it changes no file and takes no lock.
+- Each pass excludes only what the given options match, and never the top. It keeps nothing that
+  they match, and records nothing in such a folder.
+- Matching a pattern always ends, and succeeds just if some choice for each `*` and `**` fits. Parsing
+  the patterns, comparing two characters, and splitting a path into its names and characters are only
+  tested.
+- It reads no file's contents. Apart from checking and saving FILE, it changes no file and takes no lock.
 - Once the passes are made, it exits with 3 if printing or saving the report failed. Otherwise it exits
   with 0 if the whole tree settled, and 1 if it didn't. A closed pipe ends it before that, with 141,
   which is only tested.
-- With `--output`, the report isn't printed, and no pass is made until FILE has passed its check. Exit
-  code 0 or 1 means that the report was written to its end, and that a synced save succeeded.
-- It saves only to where FILE leads, and only after finding that to be outside DIR, or failing to find
-  a folder at DIR any more. Following the link, comparing the paths and the save itself are left to
-  Stet's library. So it's only tested that FILE is always as it was or whole, has just what would have
-  been printed and keeps its mode, that no other file is left, and which files are refused. The tests
-  try kills, power cuts and a failing disk, and a reader and a second run at each moment of a save.
+
+With `--output`, FILE is always as it was or one whole report, and exit code 0 or 1 means that this
+run's whole report was saved. Only a part of that is proved:
+- Exit code 0 or 1 means that a save succeeded and was synced, unless you asked for `--help`.
+- The report isn't printed, and no pass is made until FILE has passed its check.
+- It saves only to where FILE leads, and only after finding that path to be outside DIR, or failing to
+  find a folder at DIR any more. Stet's library follows the link and compares the paths.
+
+The rest is only tested: that the save holds the whole report, that FILE is never seen half written and
+keeps its mode, that no other file is left, and which files the check refuses. The tests try kills, power
+cuts and a failing disk, and a reader and a second run at each moment of a save.
 
 Proved of the real tree, however files and folders move or are linked (src/real_tree.stet):
 - Each entry that a settled folder had just before the second pass is in the manifest, or that pass
@@ -192,24 +201,28 @@ Proved of the real tree, however files and folders move or are linked (src/real_
   that took its name during the pass, is only tested.
 - A file is in the manifest twice only as two hard links that it had at that moment.
 
-Those two rest on assumptions. One is that each change to a folder's entries stamps the folder and the
-file with a change time, which after the pause is one that the first pass didn't see. Another, for
-the second, is that no folder is mounted twice, and the top isn't met below itself. The last is that
-the walk records what's there and misses no name that stays put. That's only tested, with a writer
-that acts between any two operations on a simulated disk, and beside real writers.
+Those two rest on assumptions:
+- Making, removing or renaming an entry gives it and its folder a new change time. After the pause,
+  that's never one that the first pass saw.
+- For the second, no file or folder is mounted twice, and the top isn't met below itself.
+- A pass records what's there, and misses no name that stays put. That's only tested, with a writer
+  that acts between any two operations on a simulated disk, and beside real writers.
 
 Checked at run time: it can write only FILE and its hidden file, and read nothing else outside the tree.
 No name in a listing is `.` or has a slash, which is what keeps two paths from having the same text.
 
-Also only tested: that a sleep lasts as long as it asked, that it doesn't wait for a lease, that a
-birth time is read from the right entry, the escapes in names, `intact`, most values of `why`, which
-pair wins a tie, the restless folders, which errors count as churn, `seen_in`, the memory that a
-pass needs, the time that a pattern takes, that nothing excluded is opened, the JSON, and the exit
-code of a run that can't start. The whole conclusion is compared with a slow model, with and without
-exclusions, beside generated writers that move files and folders, make hard links and make entries
-unreadable. Unreadable trees and other disks are tested only on a simulated disk. That reused inode
-numbers change neither the moves nor the manifest is tested with generated writers on a simulated
-disk, and with set cases on a real one.
+Also only tested:
+- In the report: the escapes in names, `intact`, `seen_in`, most values of `why`, the restless folders,
+  and which pair wins a tie.
+- In a run: that a sleep lasts as long as it asked, that it doesn't wait for a lease, that a birth time
+  is read from the right entry, that nothing excluded is opened, which errors count as churn, and the
+  exit code of a run that can't start.
+- The memory that a pass needs, and the time that a pattern takes.
+
+What a run decides is also compared with a slow model, with and without exclusions, beside generated
+writers that move files and folders, make hard links and make entries unreadable. Unreadable trees and
+other disks are tested only on a simulated disk. That reused inode numbers change neither the moves nor
+the manifest is tested with generated writers on a simulated disk, and with set cases on a real one.
 
 All of it relies on the file system to keep inode numbers and to update the change time at each
 write and rename, as ext4, XFS, Btrfs and tmpfs do. A write through a memory mapping, or one that a
