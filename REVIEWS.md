@@ -56,3 +56,51 @@ These could hurt a user, though the rules allow them or name them as gaps. I saw
   the tree, and didn't handle SIGIO. It died of that signal.
 - **A file that's being written through a memory mapping settles,** with exit code 0.
 - **A deleted symbolic link "moves"** to a new one with its inode number and target.
+
+## 2027-01-07, a second look, of 0255f5e
+I looked where the review above didn't, and found two more small bugs. Neither put a wrong entry in the
+manifest, or left one out of a settled branch. The code hasn't changed, so the three above still stand.
+
+Tried with the built program, on ext4 and tmpfs:
+- 9,500 random trees, some over 130 folders deep, with a writer acting between any two system calls of a
+  pass. It moved, swapped, linked, replaced and locked entries. Each settled branch was just what the
+  real one had been before the second pass, but for the first gap below.
+- Real permission errors, by dropping root's right to ignore modes: in the tree, on FILE and on its folder.
+- 600 runs with a failed system call in a pass or at the start, including no `openat2` or `statx`.
+- 5,000 random patterns against an independent matcher, and `--one-file-system` on the mounts in /dev.
+- DIR repointed, or the current folder renamed, mid-run; closed, full and non-blocking outputs; signals.
+- FILE with an ACL, another owner, locks or leases; odd things at its hidden file's name; names in the
+  tree that look like that file; and 100,000 files replaced at once by new ones.
+
+Not tried: other users, new mounts, network disks and real power cuts.
+
+### Bugs
+4. **A hard link that can't be read is reported as a move, though nothing moved.**
+   - Input: `a/x` and `z/x` are hard links to one file. After pass 1, `chmod 000 z`, in a run that can't
+     ignore modes. One failed read of `z`, such as EIO, does it too.
+   - Right: no move. The file kept both names, its link count and its change time. A folder that can't be
+     read doesn't show that anything left it, and README.md doesn't list this among the false moves.
+   - It gave `{"pass":2,"was_at":["a/x","z/x"],"now_at":["a/x"],"intact":true}`.
+   - That can also shrink the manifest. With a busy `log`, `--passes 3` and the `chmod` after pass 2,
+     passes 1 and 2 won, but `z/x` was flagged `moved` and `z` wasn't settled. With two separate files,
+     both were settled.
+5. **A long run with many moves takes minutes to give its report after the last pass.**
+   - Input: a folder of 1,000 files that's renamed from `a` to `b`, or back, after each pass, with
+     `--passes 4000 --pause 0s`. That's only 2,003 paths.
+   - Right: a wait that grows in step with the passes. README.md says that each pass costs time for every
+     path, and a million files give a report of a similar size in about 3 s.
+   - The passes took 130 s, and then it took 247 s more. Doubling the passes about quadruples that wait:
+     5 s for 500, 18 s for 1,000 and 67 s for 2,000.
+
+### For the owner to decide
+The rules allow these or name them as gaps. I saw each one happen.
+- **The manifest can have a file at a path that it didn't have just before the second pass.** Pass 1 saw
+  `c/z`, then `c` was moved away, and it came back during pass 2. `c` was flagged, but `c/z` was settled,
+  and no flag on it tells a reader of `settled` alone. About 1 in 1,000 of the random trees showed it.
+- **A move to an excluded place leaves a stale entry, where another move wouldn't.** With a busy `log`,
+  `--passes 3` and `--exclude trash/`, I moved `in/x` to `trash/x` after pass 2. `in` and `in/x` were
+  settled, though pass 3 saw that the file had gone.
+- **An ordinary spool on ext4 gets false moves.** Two writers made and deleted files, and never renamed
+  or linked one. Two of 60 runs reported moves, three in all.
+- **A write lease on FILE holds the run up for 45 s.** Its holder was signaled and didn't let go. The run
+  waited until Linux broke the lease, and then saved. README.md's limits don't mention it.
