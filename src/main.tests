@@ -810,16 +810,37 @@ test "a file that stops being fit during the passes ends the run with 3" with sc
   })
 }
 
-test "the report is saved even if the top has gone, or can't be read any more" with scenarios {
-  is_gone = each(true, false)
+const top_unlisted = CommandResult {
+  exit_code: 3,
+  stderr: "held-still: --output 'out/report.json': nothing was saved, as 'tree' couldn't be listed"
+    + " in one or both of the manifest's passes\n",
+}
+
+test "a tree that goes away, or can't be read any more, leaves the last report" with scenarios {
+  (is_gone, is_back) = each((true, false), (true, true), (false, false))
   with_last_report(() => {
-    result = run_with("-o latest.json", 2, _ => as_writer(() => {
-      if is_gone { io.remove_tree("tree") } else { file_details.chmod("tree", 0) }
+    result = run_with("-o out/report.json", 5, pause => as_writer(() => {
+      if pause == 1 and is_gone { io.rename("tree", "away") }
+      if pause == 1 and not is_gone { file_details.chmod("tree", 0) }
+      if pause == 4 and is_back { io.rename("away", "tree") }
     }))
 
-    expect result
-      == CommandResult { exit_code: 1, stderr: "held-still: 0 of 3 paths settled in 2 passes\n" }
-    expect settled(saved("out/report.json")).is_empty()
+    expect result == top_unlisted
+    expect read_file("out/report.json") == last_good and names_in("out") == ["report.json"]
+  })
+}
+
+test "but a manifest from before it went away is saved" with scenarios {
+  with_last_report(() => {
+    write_file("tree/log", "")
+    result = run_with("-o out/report.json", 5, pause => {
+      if pause <= 2 { write_file("tree/log", "line\n".repeat(pause)) }
+      if pause == 3 { as_writer(() => io.rename("tree", "away")) }
+    })
+
+    report = saved("out/report.json")
+    expect result.exit_code == 1 and names_in("out") == ["report.json"]
+    expect report.stdout.contains(`"agreed_passes":[2,3]`) and settled(report) == ["a", "a/x"]
   })
 }
 
