@@ -49,6 +49,16 @@ spec fn asks_to_save(file: Path, top: Path) -> Bool {
   }
 }
 
+// Both of the passes that the manifest comes from could list the top.
+spec fn has_manifest() -> Bool {
+  any History.conclude(history) returned concluded {
+    history.passes.get(concluded.later - 1) is some(first)
+      and history.passes.get(concluded.later) is some(second)
+      and first.at(root) is :found(_)
+      and second.at(root) is :found(_)
+  }
+}
+
 table Outcome    | code: u8 {
   all_settled    | 0
   partly_settled | 1
@@ -86,6 +96,9 @@ fn main() -> u8 {
 
   // A run that has a conclusion always tries to print or save it.
   claim after History.conclude(_) returned _ { io.with_stdout called or output.save called }
+
+  // The last report is never given up for one that isn't of the tree.
+  claim before output.save { has_manifest() }
 
   // Only the file that was asked for is tried or saved, and it's held against the tree that's
   // listed.
