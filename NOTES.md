@@ -37,6 +37,7 @@
 14. However a run ends, and whenever I look, `--output`'s FILE is either as it was before or one whole
     report.
 15. With `--output`, exit code 0 or 1 means that this run's whole report was saved.
+16. FILE is replaced only if both of the manifest's passes could list the top of my tree.
 
 ## Other rules
 - The manifest comes from one pair of passes. Pairs are never mixed, since a file that moved between
@@ -56,7 +57,8 @@
   no names.
 - If the last two passes fail to read the top folder in the same way, they agree, and the manifest is
   empty. Two passes that find it gone don't agree.
-- If the top folder goes away or is swapped after the first pass, that's churn and not an error.
+- If the top folder goes away or is swapped after the first pass, that's churn, and only rule 16 can
+  make it an error.
   A top that's a link, and is repointed just as the first pass opens it, can end the run with 2.
 - A file is in the manifest once for each of its hard links, and for each place where it's mounted.
 - Gaining or losing a hard link within the tree counts as a move. So does a change to a folder that's

@@ -31,6 +31,9 @@ you look, and however the run ends, FILE is as it was or one whole report. Exit 
 this run's was saved. FILE keeps its mode. If it's a symbolic link, the file that it leads to is saved,
 and the link stays.
 
+If either of the manifest's two passes couldn't list DIR, as when it was renamed or made unreadable,
+nothing is saved, and the exit code is 3. Any other report is saved, even if nothing in it settled.
+
 A FILE that won't do is refused before any pass, with exit code 2: an empty name or `-`, a folder, a
 pipe, a device, a file whose folder is missing, or one that you may not write or replace. Trouble that
 shows only later, such as a full disk, gives 3. There are some limits:
@@ -180,14 +183,16 @@ Proved of a run, whatever the disk answers:
   the patterns, comparing two characters, and splitting a path into its names and characters are only
   tested.
 - It reads no file's contents. Apart from checking and saving FILE, it changes no file and takes no lock.
-- Once the passes are made, it exits with 3 if printing or saving the report failed. Otherwise it exits
-  with 0 if the whole tree settled, and 1 if it didn't. A closed pipe ends it before that, with 141,
-  which is only tested.
+- Once the passes are made, it exits with 3 if printing or saving the report failed, or if it has
+  `--output` and one of the two passes didn't find the top. Otherwise it exits with 0 if the whole tree
+  settled, and 1 if it didn't. A closed pipe ends it before that, with 141, which is only tested.
 
 With `--output`, FILE is always as it was or one whole report, and exit code 0 or 1 means that this
 run's whole report was saved. Only a part of that is proved:
 - Exit code 0 or 1 means that a save succeeded and was synced, unless you asked for `--help`.
 - The report isn't printed, and no pass is made until FILE has passed its check.
+- Nothing is saved unless both of the manifest's passes recorded the top as found. That a pass does so
+  only if it could list the top is only tested.
 - It saves only to where FILE leads, and only after finding that path to be outside DIR, or failing to
   find a folder at DIR any more. Stet's library follows the link and compares the paths.
 

@@ -162,6 +162,12 @@ pub fn History.conclude(self) -> Conclusion {
   conclusion
 }
 
+// Whether both of the passes that the manifest comes from could list the top.
+pub fn History.listed_top(self, conclusion: Conclusion) -> Bool {
+  @passes[conclusion.later - 1].at(root) is :found(_)
+    and @passes[conclusion.later].at(root) is :found(_)
+}
+
 // The whole tree beats any part of it, even a part from when the tree was larger.
 fn is_better(these: [Verdict], those: [Verdict]) -> Bool {
   if is_whole(these) != is_whole(those) { return is_whole(these) }

@@ -59,6 +59,10 @@ spec fn has_manifest() -> Bool {
   }
 }
 
+spec fn is_withheld() -> Bool {
+  not has_manifest() and any cli.read<Options> returned given { given.output is not none }
+}
+
 table Outcome    | code: u8 {
   all_settled    | 0
   partly_settled | 1
@@ -91,11 +95,12 @@ fn main() -> u8 {
   // The exit code says whether the whole tree settled, unless the output was lost.
   claim every History.conclude returned concluded {
     code = if concluded.verdicts[root] is :settled { 0 } else { 1 }
-    result == if io.with_stdout failed or output.save failed { 3 } else { code }
+    result == if is_withheld() or io.with_stdout failed or output.save failed { 3 } else { code }
   }
 
-  // A run that has a conclusion always tries to print or save it.
-  claim after History.conclude(_) returned _ { io.with_stdout called or output.save called }
+  // A run that has a conclusion tries to print or save it, unless it's withheld from FILE.
+  claim is_withheld()
+    or after History.conclude(_) returned _ { io.with_stdout called or output.save called }
 
   // The last report is never given up for one that isn't of the tree.
   claim before output.save { has_manifest() }
@@ -147,6 +152,11 @@ fn main() -> u8 {
 
   conclusion = history.conclude()
   if options.output is some(file) {
+    if not history.listed_top(conclusion) {
+      unlisted = output.Unfit.top_unlisted(top.display())
+      return io.report(Outcome.output_lost.code, "held-still: {unlisted.message(file.path())}")
+    }
+
     output.save(
       file.path(),
       top,

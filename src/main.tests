@@ -812,8 +812,7 @@ test "a file that stops being fit during the passes ends the run with 3" with sc
 
 const top_unlisted = CommandResult {
   exit_code: 3,
-  stderr: "held-still: --output 'out/report.json': nothing was saved, as 'tree' couldn't be listed"
-    + " in one or both of the manifest's passes\n",
+  stderr: "held-still: --output 'out/report.json': nothing was saved, as a pass couldn't list 'tree'\n",
 }
 
 test "a tree that goes away, or can't be read any more, leaves the last report" with scenarios {
@@ -841,6 +840,19 @@ test "but a manifest from before it went away is saved" with scenarios {
     report = saved("out/report.json")
     expect result.exit_code == 1 and names_in("out") == ["report.json"]
     expect report.stdout.contains(`"agreed_passes":[2,3]`) and settled(report) == ["a", "a/x"]
+  })
+}
+
+test "so is a report with nothing settled, if the top was swapped for another" with scenarios {
+  with_last_report(() => {
+    result = run_with("-o out/report.json", 2, _ => as_writer(() => {
+      io.rename("tree", "away")
+      io.make_folders("tree")
+    }))
+
+    expect result
+      == CommandResult { exit_code: 1, stderr: "held-still: 0 of 3 paths settled in 2 passes\n" }
+    expect settled(saved("out/report.json")).is_empty()
   })
 }
 

@@ -4,10 +4,11 @@ import io
 import system
 
 // Why the report can't be saved to a file.
-pub type Unfit = in_tree | bad_link | mode_lost | failed(io.Error)
+pub type Unfit = top_unlisted(Text) | in_tree | bad_link | mode_lost | failed(io.Error)
 
 pub fn Unfit.message(self, file: Path) -> LogLine {
   reason: LogLine = match self {
+    :top_unlisted(top) => "nothing was saved, as a pass couldn't list '{system.unquoted_line(top)}'"
     :in_tree => "it's inside DIR, which is never changed"
     :bad_link => "it's a link that leads into a missing folder, or that may not be followed"
     :mode_lost => "the report was saved, but the file's mode couldn't be kept"
