@@ -856,6 +856,45 @@ test "so is a report with nothing settled, if the top was swapped for another" w
   })
 }
 
+fn link_last_report(path: Path) {
+  as_writer(() => file_details.make_hard_link("out/report.json", path))
+}
+
+const file_kept = CommandResult {
+  exit_code: 3,
+  stderr: "held-still: --output 'out/report.json': it has another name in DIR, which is never changed\n",
+}
+
+test "a file with a hard link in the tree isn't replaced" with scenarios {
+  (link, made_after): (Path, Int) = each(("tree/a/x", 0), ("tree/a/kept", 1))
+  with_last_report(() => {
+    if made_after == 0 {
+      as_writer(() => io.remove(link))
+      link_last_report(link)
+    }
+
+    var before = metadata(link)
+    result = run_with("-o out/report.json", 5, pause => if pause == made_after {
+      link_last_report(link)
+      before = metadata(link)
+    })
+
+    expect result == file_kept and names_in("out") == ["report.json"]
+    expect read_file("out/report.json") == last_good and read_file("{link}") == last_good
+    expect metadata(link)?.links == 2 and metadata(link)?.changed == before?.changed
+  })
+}
+
+test "but one whose other hard link is outside the tree is" with scenarios {
+  with_last_report(() => {
+    link_last_report("out/monday.json")
+    expect run_command("tree -o out/report.json") == CommandResult {}
+    expect saved("out/report.json") == run_command("tree")
+    expect read_file("out/monday.json") == last_good
+    expect names_in("out") == ["monday.json", "report.json"]
+  })
+}
+
 // A fault in a pass gives another report, as when it takes a third pass, but that has to be whole
 // too.
 fn is_whole_report(text: Str) -> Bool {
