@@ -895,6 +895,48 @@ test "but one whose other hard link is outside the tree is" with scenarios {
   })
 }
 
+table Spot | path: Path {
+  at_top   | "tree/twin"
+  below    | "tree/a/twin"
+  excluded | "tree/cache/twin"
+  outside  | "out/twin"
+}
+
+// Each makes the spot another name for the last report or for a file of its own, or empties it.
+type Relink = link(Spot) | copy_to(Spot) | unlink(Spot)
+type Relinks = List<Relink> where it.size <= 4
+
+fn relink(change: Relink) {
+  (:link(spot) | :copy_to(spot) | :unlink(spot)) = change
+  as_writer(() => {
+    io.remove(spot.path)
+    if change is :link(_) { file_details.make_hard_link("out/report.json", spot.path) }
+    if change is :copy_to(_) { io.save(spot.path, last_good) }
+  })
+}
+
+test "a save changes nothing that's kept, and is refused only if it would" (
+  changes: Relinks,
+  is_by_link: Bool,
+) with scenarios {
+  file = if is_by_link { "latest.json" } else { "out/report.json" }
+  kept: List<Path> = ["tree", "tree/a", "tree/a/x", Spot.at_top.path, Spot.below.path]
+  with_last_report(() => {
+    as_writer(() => io.make_folders("tree/cache"))
+    var before = List<Metadata?>(), last_report: Metadata? = none
+    result = run_with("--exclude cache -o {file}", changes.size + 2, pause => {
+      write_file("tree/log", "line\n".repeat(pause))
+      if changes.get(pause - 1) is some(change) { relink(change) }
+      (before, last_report) = (kept.map(path => metadata(path)), metadata("out/report.json"))
+    })
+
+    expect kept.map(path => metadata(path)?.changed) == before.map(entry => entry?.changed)
+    is_in_tree = before.any(entry => entry?.inode == last_report?.inode)
+    expect result.exit_code == if is_in_tree { 3 } else { 1 }
+    expect (read_file("out/report.json") == last_good) == is_in_tree
+  })
+}
+
 // A fault in a pass gives another report, as when it takes a third pass, but that has to be whole
 // too.
 fn is_whole_report(text: Str) -> Bool {
