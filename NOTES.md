@@ -1,15 +1,7 @@
 # Notes
 
 ## Open questions
-- **May `--output` name a file inside the tree, if it's in a place that's excluded?** Taken as no. Saving
-  there would change the tree (rule 7), so any FILE that's inside DIR, or leads there, is refused. That
-  includes a file on another disk below DIR, so a run on `/` can't use `--output`.
-- **Does replacing a FILE that has another hard link in the tree break rule 7?** Taken as no, so it's
-  saved. The file in the tree keeps its name and contents, but has one link fewer and a new change time.
-- **Does "keeps its mode" cover the set-ID and sticky bits?** Taken as no. They mean nothing on a report,
-  and the new file may have another owner, so only the nine permission bits are kept.
-- **Is `--help` beside `--output` a run, under rule 15?** Taken as no. It prints the help, saves nothing
-  and exits with 0.
+None.
 
 ## Rules that must always hold
 1. A branch is called settled only if every entry in it matched in the same two consecutive passes.
@@ -38,6 +30,7 @@
     report.
 15. With `--output`, exit code 0 or 1 means that this run's whole report was saved.
 16. FILE is replaced only if both of the manifest's passes could list the top of my tree.
+17. Saving the report never changes a file or folder that the last pass kept.
 
 ## Other rules
 - The manifest comes from one pair of passes. Pairs are never mixed, since a file that moved between
@@ -86,6 +79,10 @@
 - Listing a folder or reading a link may update its access time, as `ls` does.
 - FILE is checked again just before it's saved, and a link is followed to where it leads then. If it
   won't do any more, the run exits with 3.
+- A FILE that's inside DIR is refused even on another disk below it.
+- Only FILE's nine permission bits are kept, since the new file may have another owner.
+- `--help` beside `--output` isn't a run under rule 15. It prints the help, saves nothing and exits
+  with 0.
 - A link in the tree that leads out of it will do as FILE, since the link isn't changed.
 - If `--output` is given twice, the last one counts. If both DIR and FILE won't do, the message is about
   DIR, unless FILE is empty or `-`.

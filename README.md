@@ -38,8 +38,16 @@ A FILE that won't do is refused before any pass, with exit code 2: an empty name
 pipe, a device, a file whose folder is missing, or one that you may not write or replace. Trouble that
 shows only later, such as a full disk, gives 3. There are some limits:
 - **FILE can't be inside DIR,** or lead there, since saving it would change the tree. That goes for an
-  excluded place too, and so for any FILE if DIR is `/`. It's judged by paths, with links resolved, so
-  a folder of the tree that's also mounted outside it isn't noticed.
+  excluded place too, and so for any FILE if DIR is `/`. That's judged by paths, with links resolved.
+- **Nor can it be in the tree by another name.** If the last pass kept the file that would be replaced,
+  as through a hard link, or its folder, as through a second mount, nothing is saved, and the exit code
+  is 3. That goes by device and inode number, so:
+  - The check before the passes can't know yet. It makes and removes a hidden file beside FILE, which
+    moves that folder's modification and change times, even if it turns out to be in the tree.
+  - It misses a name that the last pass excluded, couldn't read or didn't see, as when it was made
+    afterward or the top had gone. It also misses a FILE or folder that's swapped during the save.
+  - It misses what has other numbers at its other path, as through an overlay, FUSE or a network share.
+  - It refuses a FILE or folder that has just been given the number of one that the last pass kept.
 - FILE's folder has to be writable, and have room for the old report and the new one.
 - FILE becomes a new file. Its other hard links keep the old report, and it loses any set-ID or sticky
   bit. A colleague's file becomes yours, unless you're root.
@@ -195,6 +203,8 @@ run's whole report was saved. Only a part of that is proved:
   only if it could list the top is only tested.
 - It saves only to where FILE leads, and only after finding that path to be outside DIR, or failing to
   find a folder at DIR any more. Stet's library follows the link and compares the paths.
+- Just before it saves, it has found that the last pass recorded neither the file at that path nor its
+  folder, by device, inode number and kind. That it refuses no other hard link is only tested.
 
 The rest is only tested: that the save holds the whole report, that FILE is never seen half written and
 keeps its mode, that no other file is left, and which files the check refuses. The tests try kills, power
@@ -226,7 +236,7 @@ Also only tested:
 
 What a run decides is also compared with a slow model, with and without exclusions, beside generated
 writers that move files and folders, make hard links and make entries unreadable. Unreadable trees and
-other disks are tested only on a simulated disk. That reused inode numbers change neither the moves nor
+other disks are tested only on a simulated disk, and a rename there stands in for a second mount. That reused inode numbers change neither the moves nor
 the manifest is tested with generated writers on a simulated disk, and with set cases on a real one.
 
 All of it relies on the file system to keep inode numbers and to update the change time at each

@@ -77,7 +77,7 @@ fn main() -> u8 {
   claim never uses io.Folder.open except [walk.note_birth]
 
   // It changes nothing but --output's file, and takes no lock that a writer could have to wait for.
-  claim never uses files except [files.read, io.save_with]
+  claim never uses files except [files.read, io.save_with, Disk.open_to_change]
   claim never uses io.save_with except [output.check, output.save]
   claim Disk.lock never called, FileControl.flock never called
   claim FileInfo.has_writer_in never called  // This counts as a read, but it takes a lease.
@@ -109,6 +109,10 @@ fn main() -> u8 {
   // listed.
   claim before output.check(file, top) { asks_to_save(file, top) }
   claim before output.save(file, top) { asks_to_save(file, top) }
+  claim before output.save(last_pass: pass) {
+    any survey returned history { history.passes.last() == pass }
+  }
+
   claim before survey(top) {
     any cli.read<Options> returned given {
       top == given.top.path() and (given.output is none or output.check returned _)
@@ -160,6 +164,7 @@ fn main() -> u8 {
     output.save(
       file.path(),
       top,
+      history.passes[history.passes.size - 1],
       add => report.write(history, conclusion, exclusions, add),
     ) catch e {
       return io.report(Outcome.output_lost.code, "held-still: {e.message(file.path())}")

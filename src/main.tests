@@ -860,6 +860,11 @@ fn link_last_report(path: Path) {
   as_writer(() => file_details.make_hard_link("out/report.json", path))
 }
 
+// `read_file` finds a file that has several names under only one of them.
+fn text_at(path: Path) -> Text {
+  main_host().run_function(() => io.read_text(path) catch e { panic("{e}") })
+}
+
 const file_kept = CommandResult {
   exit_code: 3,
   stderr: "held-still: --output 'out/report.json': it has another name in DIR, which is never changed\n",
@@ -880,7 +885,7 @@ test "a file with a hard link in the tree isn't replaced" with scenarios {
     })
 
     expect result == file_kept and names_in("out") == ["report.json"]
-    expect read_file("out/report.json") == last_good and read_file("{link}") == last_good
+    expect text_at("out/report.json") == last_good and text_at(link) == last_good
     expect metadata(link)?.links == 2 and metadata(link)?.changed == before?.changed
   })
 }
@@ -933,7 +938,7 @@ test "a save changes nothing that's kept, and is refused only if it would" (
     expect kept.map(path => metadata(path)?.changed) == before.map(entry => entry?.changed)
     is_in_tree = before.any(entry => entry?.inode == last_report?.inode)
     expect result.exit_code == if is_in_tree { 3 } else { 1 }
-    expect (read_file("out/report.json") == last_good) == is_in_tree
+    expect (text_at("out/report.json") == last_good) == is_in_tree
   })
 }
 

@@ -1,15 +1,25 @@
 // Saves the report to the file that --output names, whole or not at all, and never in the tree.
 import file_details
 import io
-import system
+import system { Disk, OpenFile }
+import ./passes { Pass, identity_of }
 
 // Why the report can't be saved to a file.
-pub type Unfit = top_unlisted(Text) | in_tree | bad_link | mode_lost | failed(io.Error)
+pub type Unfit =
+  | top_unlisted(Text)
+  | in_tree
+  | file_kept
+  | folder_kept
+  | bad_link
+  | mode_lost
+  | failed(io.Error)
 
 pub fn Unfit.message(self, file: Path) -> LogLine {
   reason: LogLine = match self {
     :top_unlisted(top) => "nothing was saved, as a pass couldn't list '{system.unquoted_line(top)}'"
     :in_tree => "it's inside DIR, which is never changed"
+    :file_kept => "it has another name in DIR, which is never changed"
+    :folder_kept => "its folder is also in DIR, which is never changed"
     :bad_link => "it's a link that leads into a missing folder, or that may not be followed"
     :mode_lost => "the report was saved, but the file's mode couldn't be kept"
     :failed(e) if e.path == file.display() => "{e.reason}"
@@ -25,6 +35,15 @@ spec fn leads_to(file: Path, target: Path) -> Bool {
 }
 
 spec fn is_outside(target: Path, top: Path) -> Bool { io.is_within(target, top) returned false }
+
+// The pass found neither the file that's at the target nor the folder that holds it, at any path.
+spec fn is_apart_from(target: Path, pass: Pass) -> Bool {
+  (any file_details.metadata(examined) returned answer {
+    examined == target and not (answer is some(replaced) and pass.has(identity_of(replaced)))
+  })
+    and (open_folder(target) returned _)
+    and any file_details.metadata_of returned folder { not pass.has(identity_of(folder)) }
+}
 
 type CalledOff {}
 
@@ -48,17 +67,32 @@ pub fn check(file: Path, top: Path) {
   }
 }
 
-pub fn save(file: Path, top: Path, fill: fn(fn([u8]) fails io.Error) fails io.Error) {
+pub fn save(
+  file: Path,
+  top: Path,
+  last_pass: Pass,
+  fill: fn(fn([u8]) fails io.Error) fails io.Error,
+) {
   claim before io.save_with(path, durable) {
     durable and leads_to(file, path) and (is_outside(path, top) or is_folder(top) returned false)
   }
 
+  claim before io.save_with(path) { is_apart_from(path, last_pass) }
   claim if succeeds { io.save_with returned _ }
 
   {
     // A link may have been repointed since the check. A top that has gone since then holds nothing.
     target = find_target(file)
     if is_folder(top) and io.is_within(target, top) { fail Unfit.in_tree }
+
+    // A hard link or a mount can put either of these in the tree, whatever their paths say.
+    if file_details.metadata(target, false) is some(replaced)
+        and last_pass.has(identity_of(replaced)) {
+      fail Unfit.file_kept
+    }
+
+    folder = open_folder(target)
+    if last_pass.has(identity_of(file_details.metadata_of(folder))) { fail Unfit.folder_kept }
 
     // A save that fails to set the mode goes on, and leaves a file that only its owner can read.
     wanted = permissions(target)
@@ -78,6 +112,16 @@ fn find_target(file: Path) -> Path {
 
   // `is_within` doesn't follow a link to a file that's yet to be made.
   file_details.resolve_link(file) catch io.Error { reason: :denied, .. } { fail Unfit.bad_link }
+}
+
+// Opens the folder that holds the target. It needn't be readable, and is good for that name alone.
+fn open_folder(target: Path) -> OpenFile {
+  claim before Disk.open_to_change(at) { at is :path(path) and path == target }
+
+  match Disk.open_to_change(:path(target)) {
+    :ok(folder) => folder
+    :failed(reason) => fail io.error(target, reason)
+  }
 }
 
 // This leaves out the set-ID and sticky bits, which a save always drops.

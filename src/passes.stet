@@ -1,9 +1,14 @@
 // What one pass saw at each path, and how two passes differ there.
 import system { FileKind, FileTime, FsError }
+import unix { Metadata }
 import ./paths { PathId }
 
 // Which file this is, whatever its name. The kind is included because inode numbers are reused.
 pub data Identity { device: Int, inode: Int, kind: FileKind }
+
+pub fn identity_of(metadata: Metadata) -> Identity {
+  Identity { device: metadata.device, inode: metadata.inode, kind: metadata.kind }
+}
 
 // All that two passes have to agree on. The access time is left out, since reading changes it.
 pub data Stamp {
@@ -83,6 +88,17 @@ pub fn Pass.excluded(self) -> List<PathId> {
   }
 
   ids
+}
+
+// Whether it found this file or folder, at any path.
+pub fn Pass.has(self, identity: Identity) -> Bool {
+  claim result == any id: PathId { @at(id) is :found(stamp) and stamp.identity == identity }
+
+  for id in 0..@pages.size * page_size {
+    if @at(id) is :found(stamp) and stamp.identity == identity { return true }
+  }
+
+  false
 }
 
 // The pass saw no path beyond the first `count`.

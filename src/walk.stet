@@ -10,7 +10,7 @@ import tasks
 import unix { FileInfo, Metadata }
 import ./births { Births }
 import ./exclusions { Ban, Exclusions }
-import ./passes { Identity, Pass, Sighting, Stamp }
+import ./passes { Identity, Pass, Sighting, Stamp, identity_of }
 import ./paths { PathId, Paths, root }
 import ./suspects { Suspects }
 
@@ -307,7 +307,7 @@ pub fn after_failure(reason: FsError) -> Sighting {
 
 fn stamp_of(metadata: Metadata) -> Stamp {
   Stamp {
-    identity: Identity { device: metadata.device, inode: metadata.inode, kind: metadata.kind },
+    identity: identity_of(metadata),
     changed: metadata.changed,
     modified: metadata.modified,
     size: metadata.size,

@@ -66,6 +66,16 @@ for top in ["nowhere", "no/where", "tree/a/x"]:
     assert run(top, "-o", REPORT) == run(top) and run(top)[0] == 2, top
 assert snapshot() == before
 
+# A file that the tree also has is left as it is.
+os.mkdir("linked")
+os.link(REPORT, "linked/twin")
+before = snapshot()
+for file in [REPORT, "latest.json"]:
+    code, out, error = run("linked", "-o", file)
+    assert (code, out) == (3, b"") and f"--output '{file}': it has another name in DIR" in error, error
+assert {path for path, stat in snapshot().items() if stat != before[path]} <= {Path("out")}
+os.remove("linked/twin")
+
 for folder in range(40):
     os.makedirs(f"large/{folder}")
     for file in range(500):
