@@ -262,6 +262,74 @@ test "a folder that can't be read is flagged, and isn't retried" with scenarios 
   })
 }
 
+// a/x and z/x are hard links to one file, and b is empty.
+fn with_twins(scene: fn()) {
+  scenarios.run(main, autostart: false, () => {
+    write_file("tree/a/x", "old\n")
+    as_writer(() => {
+      io.make_folders("tree/b")
+      io.make_folders("tree/z")
+      file_details.make_hard_link("tree/a/x", "tree/z/x")
+    })
+
+    scene()
+  })
+}
+
+fn set_mode(path: Path, mode: Int) { as_writer(() => file_details.chmod(path, mode)) }
+
+test "a hard link that becomes unreadable hasn't moved" with scenarios {
+  with_twins(() => {
+    result = run_beside(5, pause => if pause == 1 { set_mode("tree/z", 0) })
+    expect churn(result, "moves") == []
+    expect result.exit_code == 1 and result.stdout.contains(`"passes":3,"agreed_passes":[2,3]`)
+    expect settled(result) == ["a", "a/x", "b"]
+  })
+}
+
+test "nor has one that becomes readable" with scenarios {
+  with_twins(() => {
+    set_mode("tree/z", 0)
+    result = run_beside(5, pause => if pause == 1 { set_mode("tree/z", 0o755) })
+    expect churn(result, "moves") == []
+    expect result.exit_code == 0 and result.stdout.contains(`"passes":3,`)
+    expect settled(result) == [".", "a", "a/x", "b", "z", "z/x"]
+  })
+}
+
+test "so beside a busy log, its folder is still settled by the passes before" with scenarios {
+  with_twins(() => {
+    write_file("tree/log", "")
+    result = run_beside(3, pause => {
+      write_file("tree/log", "line\n".repeat(pause))
+      if pause == 2 { set_mode("tree/z", 0) }
+    })
+
+    expect churn(result, "moves") == []
+    expect result.exit_code == 1 and result.stdout.contains(`"agreed_passes":[1,2]`)
+    expect settled(result) == ["a", "a/x", "b", "z", "z/x"]
+  })
+}
+
+test "but a link that's renamed or deleted meanwhile is still a move" with scenarios {
+  is_renamed = each(true, false)
+  with_twins(() => {
+    result = run_beside(5, pause => if pause == 1 {
+      as_writer(() => if is_renamed {
+        io.rename("tree/a/x", "tree/b/x")
+      } else {
+        io.remove("tree/z/x")
+      })
+
+      set_mode("tree/z", 0)
+    })
+
+    now_at = if is_renamed { `["b/x"]` } else { `["a/x"]` }
+    expect churn(result, "moves")
+      == [`{"pass":2,"was_at":["a/x","z/x"],"now_at":` + now_at + `,"intact":true}`]
+  })
+}
+
 const spooled: List<Text> = ["spool/1", "spool/2", "spool/3", "spool/4"]
 
 // The tree has a log, the spooled files, and the empty folders done and lost+found.
