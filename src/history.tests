@@ -424,3 +424,28 @@ test "nor is a hard link, whatever becomes of another" {
   (pick, to) = (each(0..6), Spot { folder: :a, name: :b })
   check_only_ends_are_moved([[link], [each(Write.move(pick, to), :link(pick, to), :delete(pick))]])
 }
+
+data Flip { position: Position, folder: Folder }
+type Flips = List<Flip> where it.size <= 3
+type FlipRounds = List<Flips> where 2 <= it.size <= 5
+type Twins = List<(Pick, Spot)> where it.size <= 4
+
+// No file is written to or moved, so this needs no rule for moves either.
+test "folders that become readable or unreadable are never a move" (
+  twins: Twins,
+  rounds: FlipRounds,
+) {
+  var world = World.new()
+  world.apply(:link(3, Spot { folder: :inner, name: :y }))
+  for (pick, to) in twins { world.apply(:link(pick, to)) }
+
+  var listings = List<Listing>()
+  for flips in rounds {
+    listings.push(world.list(flips.filter_map(flip => {
+      pick = try world.entries.values().find(Int(flip.folder))
+      Step { position: flip.position, write: :flip_access(Pick(pick)) }
+    })))
+  }
+
+  expect history_of(listings).conclude().moves == []
+}

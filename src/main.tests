@@ -297,6 +297,24 @@ test "nor has one that becomes readable" with scenarios {
   })
 }
 
+test "not at any moment of a run" with scenarios {
+  (before, after) = each((0o755, 0), (0, 0o755))
+  operation = each(1..=70)
+  with_twins(() => {
+    set_mode("tree/z", before)
+    (result, change) = sim.pause_at_file_operation(
+      operation,
+      1m,
+      () => run_command("tree"),
+      _ => set_mode("tree/z", after),
+    )
+
+    if operation == 70 { expect change is none }  // So no moment was left out.
+
+    expect churn(result, "moves") == []
+  })
+}
+
 test "so beside a busy log, its folder is still settled by the passes before" with scenarios {
   with_twins(() => {
     write_file("tree/log", "")
