@@ -1,7 +1,10 @@
 # Notes
 
 ## Open questions
-None.
+- **Has a file moved if it both loses paths that the later pass couldn't read and gains paths that the
+  earlier one couldn't?** The ticket excuses only one or the other, but two changes of mode are enough
+  to cause both, against rule 18. Taken as no if the file is wholly unchanged and has a hard link for
+  each of those paths, and otherwise as yes, since a rename looks like that too.
 
 ## Rules that must always hold
 1. A branch is called settled only if every entry in it matched in the same two consecutive passes.
@@ -31,6 +34,7 @@ None.
 15. With `--output`, exit code 0 or 1 means that this run's whole report was saved.
 16. FILE is replaced only if both of the manifest's passes could list the top of my tree.
 17. Saving the report never changes a file or folder that the last pass kept.
+18. A path's becoming readable or unreadable is never, by itself, reported as a move.
 
 ## Other rules
 - The manifest comes from one pair of passes. Pairs are never mixed, since a file that moved between
@@ -56,6 +60,10 @@ None.
 - A file is in the manifest once for each of its hard links, and for each place where it's mounted.
 - Gaining or losing a hard link within the tree counts as a move. So does a change to a folder that's
   mounted at two places in the tree, or to a file in it, since it's then seen twice.
+- A file that keeps its link count hasn't moved if it only loses paths that the later pass couldn't
+  read, or only gains paths that the last pass to see it couldn't. That includes paths below an
+  unreadable folder. But rule 2 outranks this if a pass saw the file at more paths than it has names,
+  and it didn't look the same each time.
 - A move lists all of a file's hard links, even those that stayed and are settled.
 - A move into or out of the tree, or an excluded place, shows only as `appeared` or `vanished`. So it
   doesn't count against an earlier pair.

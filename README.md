@@ -122,6 +122,10 @@ holds, and it may have been moved away and back between the passes.
 | `excluded` | Neither kept it, and some pass excluded it. This alone doesn't unsettle its folder |
 | `in_other_passes` | Neither saw it. This alone doesn't unsettle its folder |
 
+A path's becoming readable or unreadable isn't a move. So a hard link that's renamed while its folder
+can't be read may show only as `vanished` or `appeared`. What's mounted twice does seem to move if one
+of its paths becomes unreadable as the other becomes readable.
+
 In a name or a link's target that isn't UTF-8, each bad byte `b` is written as the character
 U+10FE00 + `b`. So is each of the four bytes of a valid character in U+10FE80..U+10FEFF, which keeps
 two different names from ever having the same path. To get the bytes back, replace each character in
@@ -152,8 +156,11 @@ from, and a pass hasn't "seen" what it excluded:
 - A path is settled only if it matched in the two passes, and all that they saw below it is settled.
 - A move is reported for each file that's seen moving, and for nothing else. A file is seen moving if
   two consecutive passes differ at one of its paths, and one of these holds:
-  - It's at other paths than when it was last seen, up to two passes back.
-  - It's seen, then or now, at more paths than it has names.
+  - It's at other paths than when it was last seen, up to two passes back. That doesn't count if it
+    kept its link count, and only lost paths that the later pass couldn't read, or only gained paths
+    that the earlier one couldn't. Nor does doing both, if it's unchanged and has a link for each path.
+  - It's seen, then or now, at more paths than it has names. That doesn't count if it's unchanged, and
+    its paths in the two consecutive passes differ only where one of them couldn't read.
 - What's only ever seen at one path is in no move, however much it's written to.
 - If the second of the two passes or a later one saw a move, neither end of it is settled, nor anything
   above or below them. A hard link that stayed isn't an end, unless a pass saw the file differ between

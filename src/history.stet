@@ -130,7 +130,7 @@ pub fn History.conclude(self) -> Conclusion {
     if @keeps_to_itself(id) { not move.was_at.has(id) and not move.now_at.has(id) }
   } by {
     prove every file: Life {
-      if is_move_of(@births, @passes, @paths.count(), move, file) and @keeps_to_itself(id) {
+      if is_move_of(@births, @passes, @paths.parents, move, file) and @keeps_to_itself(id) {
         not move.was_at.has(id) and not move.now_at.has(id)
       }
     } by {
@@ -176,7 +176,7 @@ fn is_better(these: [Verdict], those: [Verdict]) -> Bool {
 
 fn History.all_moves(self) -> List<Move> {
   claim every later in 1..@passes.size, from in 0..@paths.count(), to in 0..@paths.count() {
-    if went(@births, @passes[later - 1], @passes[later], from, to) {
+    if went(@births, @passes[later - 1], @passes[later], @paths.parents, from, to) {
       has_move(result, later, from, to)
     }
   }
@@ -187,10 +187,24 @@ fn History.all_moves(self) -> List<Move> {
   var moves = List<Move>()
   for later in 1..@passes.size {
     invariant every move in moves {
-      any file: Life { is_move_of(@births, @passes, @paths.count(), move, file) }
+      any file: Life { is_move_of(@births, @passes, @paths.parents, move, file) }
     }
 
-    moves.append(find_moves(@births, @passes, later, @paths.count()))
+    invariant every done in 1..later, from in 0..@paths.count(), to in 0..@paths.count() {
+      if went(@births, @passes[done - 1], @passes[done], @paths.parents, from, to) {
+        has_move(moves, done, from, to)
+      }
+    }
+
+    invariant every done in 1..later, file: Life {
+      if is_seen_moving(@births, @passes, done, @paths.parents, file) {
+        any move in moves {
+          move.later == done and is_move_of(@births, @passes, @paths.parents, move, file)
+        }
+      }
+    }
+
+    moves.append(find_moves(@births, @passes, later, @paths.parents))
   }
 
   moves
@@ -268,7 +282,7 @@ spec fn History.unsettles_both_ends_of_moves(self, conclusion: Conclusion) -> Bo
   if conclusion.later < 1 or conclusion.verdicts.size != parents.size { return false }
 
   every later in conclusion.later..@passes.size, from in 0..parents.size, to in 0..parents.size {
-    if went(@births, @passes[later - 1], @passes[later], from, to) {
+    if went(@births, @passes[later - 1], @passes[later], @paths.parents, from, to) {
       every top in 0..parents.size {
         if (is_in_branch(parents, from, top) and not @is_link_that_stayed(later, from))
             or (is_in_branch(parents, to, top) and not @is_link_that_stayed(later, to)) {
@@ -292,14 +306,13 @@ spec fn History.is_link_that_stayed(self, later: Int, id: PathId) -> Bool {
 
 // There's a move for each file that a pass saw moving, and for nothing else.
 spec fn History.are_the_moves(self, moves: [Move]) -> Bool {
-  count = @paths.count()
   (every move in moves {
-    any file: Life { is_move_of(@births, @passes, count, move, file) }
+    any file: Life { is_move_of(@births, @passes, @paths.parents, move, file) }
   })
     and every later in 1..@passes.size, file: Life {
-      if is_seen_moving(@births, @passes, later, count, file) {
+      if is_seen_moving(@births, @passes, later, @paths.parents, file) {
         any move in moves {
-          move.later == later and is_move_of(@births, @passes, count, move, file)
+          move.later == later and is_move_of(@births, @passes, @paths.parents, move, file)
         }
       }
     }
@@ -318,7 +331,7 @@ spec fn History.keeps_to_itself(self, id: PathId) -> Bool {
 pub spec fn History.is_touched(self, since: Size, id: PathId) -> Bool {
   count = @paths.count()
   any later in max(since, 1)..@passes.size, file: Life {
-    is_seen_moving(@births, @passes, later, count, file)
+    is_seen_moving(@births, @passes, later, @paths.parents, file)
       and is_end(@births, @passes, later, count, file, id)
   }
 }

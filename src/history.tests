@@ -216,10 +216,24 @@ fn is_caught_changing(listing: Listing, inode: Int) -> Bool {
     or Set.of(listing.values().filter(node => node.inode == inode)).size > 1
 }
 
+fn could_not_read(listing: Listing, path: Str) -> Bool {
+  listing.any((top, node) => node == unreadable and is_within(path, top))
+}
+
+// The paths at which one listing has the file, and another doesn't.
+fn only_in(one: Listing, another: Listing, inode: Int) -> List<Text> {
+  paths_of(one, inode).filter(path => another.get(path)?.inode != inode)
+}
+
+fn is_gap_explained(earlier: Listing, later: Listing, inode: Int) -> Bool {
+  only_in(earlier, later, inode).all(path => could_not_read(later, path))
+    and only_in(later, earlier, inode).all(path => could_not_read(earlier, path))
+}
+
 data ModelMove { was_at: List<Text>, now_at: List<Text>, ends: List<Text> }
 
 // The files that the pass at `later` shows at other paths than the last one to see them, or that
-// either shows twice.
+// either shows twice, unless that comes of what they couldn't read.
 fn model_moves(listings: [Listing], later: Int) -> List<ModelMove> {
   (first, second) = (listings[later - 1], listings[later])
   var moves = List<ModelMove>()
@@ -232,8 +246,21 @@ fn model_moves(listings: [Listing], later: Int) -> List<ModelMove> {
     last =
       listings[if later >= 2 and paths_of(first, inode).is_empty() { later - 2 } else { later - 1 }]
     (was_at, now_at) = (paths_of(last, inode), paths_of(second, inode))
-    is_elsewhere = was_at != now_at and was_at.size > 0 and now_at.size > 0
-    if is_elsewhere or has_too_many_paths(last, inode) or has_too_many_paths(second, inode) {
+    nodes = (last.values() + second.values()).filter(node => node.inode == inode)
+    is_quiet = Set.of(nodes).size == 1
+    may_be_still = if only_in(last, second, inode) == [] or only_in(second, last, inode) == [] {
+      Set.of(nodes.map(node => node.links)).size == 1
+    } else {
+      is_quiet and not is_folder(inode) and nodes[0].links >= Set.of(was_at + now_at).size
+    }
+
+    is_elsewhere = was_at != now_at
+      and was_at.size > 0
+      and now_at.size > 0
+      and not (may_be_still and is_gap_explained(last, second, inode))
+    is_twice = (has_too_many_paths(last, inode) or has_too_many_paths(second, inode))
+      and not (is_quiet and is_gap_explained(first, second, inode))
+    if is_elsewhere or is_twice {
       is_unsure = is_caught_changing(last, inode) or is_caught_changing(second, inode)
       ends = Set.of(was_at + now_at)
         .keys()

@@ -1,8 +1,9 @@
 // Finds the files and folders that moved, by following each from one pass to the next.
 import ./births { Births, Life }
 import ./moving {
-  is_at, is_doubled, is_elsewhere, is_end, is_in, is_seen_at_rest, is_seen_moving, is_stirring,
-  last_pass_with, paths_of,
+  differs_only_where_unread, is_at, is_doubled, is_elsewhere, is_end, is_in, is_seen_at_rest,
+  is_seen_moving, is_stirring, is_unchanged, last_pass_with, keeps_its_links, may_have_stayed,
+  paths_of,
 }
 import ./passes { Pass, Sighting, Stamp, is_churn }
 import ./paths { PathId }
@@ -20,12 +21,20 @@ pub data Move {
 }
 
 // One pass saw a file at `from` and the next saw it at `to`. Two hard links that both stayed where
-// they were don't count.
-pub spec fn went(births: Births, earlier: Pass, later: Pass, from: PathId, to: PathId) -> Bool {
+// they were don't count, and nor does a file that may only have been hidden or revealed.
+pub spec fn went(
+  births: Births,
+  earlier: Pass,
+  later: Pass,
+  parents: [PathId],
+  from: PathId,
+  to: PathId,
+) -> Bool {
   earlier.at(from).stamp() is some(stamp)
     and is_at(births, later, to, births.life_of(stamp))
     and not (is_at(births, later, from, births.life_of(stamp))
       and is_at(births, earlier, to, births.life_of(stamp)))
+    and not may_have_stayed(births, earlier, later, parents, births.life_of(stamp))
 }
 
 pub spec fn has_move(moves: [Move], later: Int, from: PathId, to: PathId) -> Bool {
@@ -49,11 +58,12 @@ pub spec fn is_of_one_file(births: Births, passes: [Pass], move: Move) -> Bool {
 pub spec fn is_move_of(
   births: Births,
   passes: [Pass],
-  count: Size,
+  parents: [PathId],
   move: Move,
   file: Life,
 ) -> Bool {
-  is_seen_moving(births, passes, move.later, count, file)
+  count = parents.size
+  is_seen_moving(births, passes, move.later, parents, file)
     and move.was_at
       == paths_of(births, last_pass_with(births, passes, move.later, count, file), count, file)
     and move.now_at == paths_of(births, passes[move.later], count, file)
@@ -62,11 +72,11 @@ pub spec fn is_move_of(
     }
 }
 
-// Returns the moves that the pass at `later` brought to light. There are `count` paths.
-pub fn find_moves(births: Births, passes: [Pass], later: Size, count: Size) -> List<Move> {
+// Returns the moves that the pass at `later` brought to light.
+pub fn find_moves(births: Births, passes: [Pass], later: Size, parents: [PathId]) -> List<Move> {
   require 1 <= later < passes.size
-  claim every from in 0..count, to in 0..count {
-    if went(births, passes[later - 1], passes[later], from, to) {
+  claim every from in 0..parents.size, to in 0..parents.size {
+    if went(births, passes[later - 1], passes[later], parents, from, to) {
       has_move(result, later, from, to)
     }
   }
@@ -75,15 +85,16 @@ pub fn find_moves(births: Births, passes: [Pass], later: Size, count: Size) -> L
 
   // There's a move for each file that was seen moving, and for nothing else.
   claim every move in result {
-    move.later == later and any file: Life { is_move_of(births, passes, count, move, file) }
+    move.later == later and any file: Life { is_move_of(births, passes, parents, move, file) }
   }
 
   claim every file: Life {
-    if is_seen_moving(births, passes, later, count, file) {
-      any move in result { is_move_of(births, passes, count, move, file) }
+    if is_seen_moving(births, passes, later, parents, file) {
+      any move in result { is_move_of(births, passes, parents, move, file) }
     }
   }
 
+  count = parents.size
   files = restless_files(births, passes[later - 1], passes[later], count)
   now = locate(births, files, passes[later], count)
   before = locate(births, files, passes[later - 1], count)
@@ -95,7 +106,7 @@ pub fn find_moves(births: Births, passes: [Pass], later: Size, count: Size) -> L
   var moves = List<Move>()
   for file in files {
     invariant every from in 0..count, to in 0..count {
-      if went(births, passes[later - 1], passes[later], from, to)
+      if went(births, passes[later - 1], passes[later], parents, from, to)
           and passes[later - 1].at(from).stamp() is some(stamp)
           and not _rest.has(births.life_of(stamp)) {
         has_move(moves, later, from, to)
@@ -103,18 +114,18 @@ pub fn find_moves(births: Births, passes: [Pass], later: Size, count: Size) -> L
     }
 
     invariant every move in moves {
-      move.later == later and any each: Life { is_move_of(births, passes, count, move, each) }
+      move.later == later and any each: Life { is_move_of(births, passes, parents, move, each) }
     }
 
     invariant every done: Life {
-      if is_seen_moving(births, passes, later, count, done) and not _rest.has(done) {
-        any move in moves { is_move_of(births, passes, count, move, done) }
+      if is_seen_moving(births, passes, later, parents, done) and not _rest.has(done) {
+        any move in moves { is_move_of(births, passes, parents, move, done) }
       }
     }
 
     was = before.get(file) else long_before.get(file) else Places {}
     is_now = now.get(file) else Places {}
-    spec last = last_pass_with(births, passes, later, count, file)
+    last = passes[if later == 1 or before.has(file) { later - 1 } else { later - 2 }]
     prove files.has(file)
     prove before.has(file) == is_in(births, passes[later - 1], count, file)
     prove if not is_in(births, last, count, file) { paths_of(births, last, count, file).is_empty() }
@@ -124,16 +135,34 @@ pub fn find_moves(births: Births, passes: [Pass], later: Size, count: Size) -> L
 
     prove are_places_of(was, births, last, count, file)
     prove are_places_of(is_now, births, passes[later], count, file)
-    prove is_move(was, is_now) == is_seen_moving(births, passes, later, count, file) by {
-      tells_a_move(births, last, passes[later], count, file, was, is_now)
+
+    // What's in a folder that's mounted twice is also seen twice, so that alone shows no move if
+    // the passes differ only in what they could read.
+    just_before = before.get(file) else Places {}
+    is_caught = (is_seen_twice(was.stamps) or is_seen_twice(is_now.stamps))
+      and not (is_untouched(was, is_now)
+        and is_gap_unread(parents, passes[later - 1], passes[later], just_before, is_now))
+    has_gone = has_other_paths(was, is_now)
+      and not (is_gap_unread(parents, last, passes[later], was, is_now)
+        and could_have_all(was, is_now))
+    is_move = is_caught or has_gone
+    prove are_places_of(just_before, births, passes[later - 1], count, file)
+    prove is_move == is_seen_moving(births, passes, later, parents, file) by {
+      tells_other_paths(births, last, passes[later], count, file, was, is_now)
+      tells_the_links(births, last, passes[later], count, file, was, is_now)
+      tells_a_gap(births, last, passes[later], parents, file, was, is_now)
+      tells_a_gap(births, passes[later - 1], passes[later], parents, file, just_before, is_now)
+      tells_no_change(births, last, passes[later], count, file, was, is_now)
+      tells_rest(births, last, count, file, was)
+      tells_rest(births, passes[later], count, file, is_now)
     }
 
-    if is_move(was, is_now) {
+    if is_move {
       is_intact = are_alike(was.stamps + is_now.stamps)
       ends = ends_of(was, is_now)
       proof finds_the_ends(births, passes, later, count, file, was, is_now)
       move = Move { later, was_at: was.ids, now_at: is_now.ids, ends, is_intact }
-      prove is_move_of(births, passes, count, move, file)
+      prove is_move_of(births, passes, parents, move, file)
       moves.push(move)
     }
   }
@@ -223,9 +252,33 @@ fn locate(births: Births, files: Set<Life>, pass: Pass, count: Size) -> Map<Life
   found
 }
 
-fn is_move(was: Places, now: Places) -> Bool {
-  has_other_paths = not was.ids.is_empty() and not now.ids.is_empty() and was.ids != now.ids
-  has_other_paths or is_seen_twice(was.stamps) or is_seen_twice(now.stamps)
+fn has_other_paths(was: Places, now: Places) -> Bool {
+  not was.ids.is_empty() and not now.ids.is_empty() and was.ids != now.ids
+}
+
+// Whether the stamps allow that the file had all of these paths all along.
+fn could_have_all(was: Places, now: Places) -> Bool {
+  first = was.stamps.first() else return false
+  (lost, gained) = (without(was.ids, now.ids), without(now.ids, was.ids))
+  if lost.is_empty() or gained.is_empty() {
+    return was.stamps.all(stamp => stamp.links == first.links)
+      and now.stamps.all(stamp => stamp.links == first.links)
+  }
+
+  // Losing one path and gaining another is also how a rename looks.
+  is_untouched(was, now)
+    and first.identity.kind is not :folder
+    and first.links >= was.ids.size + gained.size
+}
+
+// Whether each pass was unable to read the paths at which only the other saw the file.
+fn is_gap_unread(parents: [PathId], earlier: Pass, later: Pass, was: Places, now: Places) -> Bool {
+  claim result
+    == ((every id in was.ids { now.ids.has(id) or later.is_unread(parents, id) })
+      and every id in now.ids { was.ids.has(id) or earlier.is_unread(parents, id) })
+
+  without(was.ids, now.ids).all(id => later.could_not_read(parents, id))
+    and without(now.ids, was.ids).all(id => earlier.could_not_read(parents, id))
 }
 
 // A pass can see a file at a path just before it leaves. So being in both lists shows that a link
@@ -236,6 +289,7 @@ fn ends_of(was: Places, now: Places) -> List<PathId> {
 }
 
 fn without(ids: [PathId], others: [PathId]) -> List<PathId> {
+  claim result == ids.filter(id => not others.has(id))
   claim every id: PathId { result.has(id) == (ids.has(id) and not others.has(id)) }
 
   unwanted = Set.of(others)
@@ -244,6 +298,11 @@ fn without(ids: [PathId], others: [PathId]) -> List<PathId> {
 
 fn is_at_rest(stamps: [Stamp]) -> Bool {
   not is_seen_twice(stamps) and stamps.all(stamp => stamp == stamps[0])
+}
+
+fn is_untouched(was: Places, now: Places) -> Bool {
+  first = was.stamps.first() else now.stamps.first() else return true
+  was.stamps.all(stamp => stamp == first) and now.stamps.all(stamp => stamp == first)
 }
 
 // Whether one pass saw a file under more names than it has. A folder only ever has one.
@@ -256,7 +315,7 @@ fn are_alike(stamps: [Stamp]) -> Bool {
   stamps.all(stamp => stamp.size == stamps[0].size and stamp.modified == stamps[0].modified)
 }
 
-proof fn tells_a_move(
+proof fn tells_other_paths(
   births: Births,
   earlier: Pass,
   later: Pass,
@@ -267,20 +326,80 @@ proof fn tells_a_move(
 ) {
   require are_places_of(was, births, earlier, count, file)
   require are_places_of(now, births, later, count, file)
-  claim is_move(was, now)
-    == (is_elsewhere(births, earlier, later, count, file)
-      or is_doubled(births, earlier, count, file)
-      or is_doubled(births, later, count, file))
+  claim has_other_paths(was, now) == is_elsewhere(births, earlier, later, count, file)
 
-  prove is_seen_twice(was.stamps) == is_doubled(births, earlier, count, file)
-  prove is_seen_twice(now.stamps) == is_doubled(births, later, count, file)
   prove was.ids.is_empty() == not is_in(births, earlier, count, file)
   prove now.ids.is_empty() == not is_in(births, later, count, file)
-  prove if every id in 0..count {
+
+  if every id in 0..count {
     is_at(births, earlier, id, file) == is_at(births, later, id, file)
   } {
-    paths_of(births, earlier, count, file) == paths_of(births, later, count, file)
+    has_the_same_paths(births, earlier, later, count, file)
   }
+}
+
+proof fn tells_the_links(
+  births: Births,
+  earlier: Pass,
+  later: Pass,
+  count: Size,
+  file: Life,
+  was: Places,
+  now: Places,
+) {
+  require are_places_of(was, births, earlier, count, file)
+  require are_places_of(now, births, later, count, file)
+  claim if has_other_paths(was, now) and could_have_all(was, now) returns answer {
+    answer == keeps_its_links(births, earlier, later, count, file)
+  }
+
+  if has_other_paths(was, now) {
+    prove is_at(births, earlier, was.ids[0], file) and is_at(births, later, now.ids[0], file)
+    prove earlier.at(was.ids[0]) == :found(was.stamps[0])
+      and later.at(now.ids[0]) == :found(now.stamps[0])
+    prove was.stamps[0].identity == file.identity
+  }
+}
+
+proof fn has_the_same_paths(births: Births, earlier: Pass, later: Pass, count: Size, file: Life) {
+  require every id in 0..count {
+    is_at(births, earlier, id, file) == is_at(births, later, id, file)
+  }
+
+  claim paths_of(births, earlier, count, file) == paths_of(births, later, count, file)
+  decreases count
+
+  if count > 0 { has_the_same_paths(births, earlier, later, count - 1, file) }
+}
+
+proof fn tells_a_gap(
+  births: Births,
+  earlier: Pass,
+  later: Pass,
+  parents: [PathId],
+  file: Life,
+  was: Places,
+  now: Places,
+) {
+  require are_places_of(was, births, earlier, parents.size, file)
+  require are_places_of(now, births, later, parents.size, file)
+  claim if is_gap_unread(parents, earlier, later, was, now) returns answer {
+    answer == differs_only_where_unread(births, earlier, later, parents, file)
+  }
+}
+
+proof fn tells_no_change(
+  births: Births,
+  earlier: Pass,
+  later: Pass,
+  count: Size,
+  file: Life,
+  was: Places,
+  now: Places,
+) {
+  require are_places_of(was, births, earlier, count, file)
+  require are_places_of(now, births, later, count, file)
+  claim is_untouched(was, now) == is_unchanged(births, earlier, later, count, file)
 }
 
 proof fn finds_the_ends(
@@ -315,6 +434,5 @@ proof fn finds_the_ends(
 proof fn tells_rest(births: Births, pass: Pass, count: Size, file: Life, places: Places) {
   require are_places_of(places, births, pass, count, file)
   claim is_at_rest(places.stamps) == is_seen_at_rest(births, pass, count, file)
-
-  prove is_seen_twice(places.stamps) == is_doubled(births, pass, count, file)
+  claim is_seen_twice(places.stamps) == is_doubled(births, pass, count, file)
 }

@@ -8,22 +8,100 @@ pub spec fn is_at(births: Births, pass: Pass, id: PathId, file: Life) -> Bool {
 }
 
 // The pass at `later` shows that this file moved. It's at other paths than it last was, or it or
-// the pass that last saw the file has it at more paths than it has names.
+// the pass that last saw the file has it at more paths than it has names. Neither counts if it's
+// explained by what the passes couldn't read.
 pub spec fn is_seen_moving(
   births: Births,
   passes: [Pass],
   later: Int,
-  count: Size,
+  parents: [PathId],
   file: Life,
 ) -> Bool {
   if not (1 <= later < passes.size) { return false }
 
+  count = parents.size
   before = last_pass_with(births, passes, later, count, file)
   now = passes[later]
   is_stirring(births, passes[later - 1], now, count, file)
-    and (is_elsewhere(births, before, now, count, file)
-      or is_doubled(births, before, count, file)
-      or is_doubled(births, now, count, file))
+    and ((is_elsewhere(births, before, now, count, file)
+        and not may_have_stayed(births, before, now, parents, file))
+      or ((is_doubled(births, before, count, file) or is_doubled(births, now, count, file))
+        and not (is_unchanged(births, before, now, count, file)
+          and differs_only_where_unread(births, passes[later - 1], now, parents, file))))
+}
+
+// The passes may have seen it at other paths only because of what they could read.
+pub spec fn may_have_stayed(
+  births: Births,
+  earlier: Pass,
+  later: Pass,
+  parents: [PathId],
+  file: Life,
+) -> Bool {
+  differs_only_where_unread(births, earlier, later, parents, file)
+    and keeps_its_links(births, earlier, later, parents.size, file)
+}
+
+// It kept its link count, and only lost paths or only gained them. It may do both if it's
+// unchanged, and has a hard link for each.
+pub spec fn keeps_its_links(
+  births: Births,
+  earlier: Pass,
+  later: Pass,
+  count: Size,
+  file: Life,
+) -> Bool {
+  was = paths_of(births, earlier, count, file)
+  now = paths_of(births, later, count, file)
+  lost = was.filter(id => not now.has(id))
+  gained = now.filter(id => not was.has(id))
+  every one in was, other in now {
+    earlier.at(one) is :found(before)
+      and later.at(other) is :found(after)
+      and if lost.is_empty() or gained.is_empty() {
+        before.links == after.links
+      } else {
+        before == after
+          and file.identity.kind is not :folder
+          and after.links >= was.size + gained.size
+      }
+  }
+}
+
+// Wherever just one of the two passes saw the file, the other couldn't read.
+pub spec fn differs_only_where_unread(
+  births: Births,
+  earlier: Pass,
+  later: Pass,
+  parents: [PathId],
+  file: Life,
+) -> Bool {
+  every id in 0..parents.size {
+    is_at(births, earlier, id, file) == is_at(births, later, id, file)
+      or earlier.is_unread(parents, id)
+      or later.is_unread(parents, id)
+  }
+}
+
+// The file looked the same wherever either pass saw it.
+pub spec fn is_unchanged(
+  births: Births,
+  earlier: Pass,
+  later: Pass,
+  count: Size,
+  file: Life,
+) -> Bool {
+  is_alike(births, earlier, earlier, count, file)
+    and is_alike(births, earlier, later, count, file)
+    and is_alike(births, later, later, count, file)
+}
+
+spec fn is_alike(births: Births, first: Pass, second: Pass, count: Size, file: Life) -> Bool {
+  every one in 0..count, other in 0..count {
+    if is_at(births, first, one, file) and is_at(births, second, other, file) {
+      first.at(one) == second.at(other)
+    }
+  }
 }
 
 // The file may have left or entered this path. It didn't if it was there both before and after, and
@@ -49,11 +127,7 @@ pub spec fn is_end(
 
 // The file looked the same wherever the pass saw it, and had a hard link for each of those paths.
 pub spec fn is_seen_at_rest(births: Births, pass: Pass, count: Size, file: Life) -> Bool {
-  not is_doubled(births, pass, count, file) and every one in 0..count, other in 0..count {
-    if is_at(births, pass, one, file) and is_at(births, pass, other, file) {
-      pass.at(one) == pass.at(other)
-    }
-  }
+  not is_doubled(births, pass, count, file) and is_alike(births, pass, pass, count, file)
 }
 
 // The pass before `later`, or the one before that if it missed the file.

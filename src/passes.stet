@@ -101,6 +101,31 @@ pub fn Pass.has(self, identity: Identity) -> Bool {
   false
 }
 
+// The path was unreadable, or is below a folder that was. So the pass can't say what it held.
+pub spec fn Pass.is_unread(self, parents: [PathId], id: PathId) -> Bool {
+  decreases id
+
+  @at(id) is :unreadable(_)
+    or (@at(id) is :absent
+      and id < parents.size
+      and parents[id] < id
+      and @is_unread(parents, parents[id]))
+}
+
+pub fn Pass.could_not_read(self, parents: [PathId], id: PathId) -> Bool {
+  require id < parents.size
+  claim result == @is_unread(parents, id)
+
+  var nearest = id
+  while @at(nearest) is :absent and parents[nearest] < nearest {
+    invariant nearest <= id, @is_unread(parents, nearest) == @is_unread(parents, id)
+
+    nearest = parents[nearest]
+  }
+
+  @at(nearest) is :unreadable(_)
+}
+
 // The pass saw no path beyond the first `count`.
 pub spec fn Pass.is_within(self, count: Size) -> Bool {
   every id: PathId { id < count or @at(id) is :absent }

@@ -207,7 +207,7 @@ proof fn a_folder_has_one_path(run: Run, one: PathId, other: PathId) {
 // A folder that's seen twice counts as moving, unless the passes agree at both of its paths.
 proof fn seen_twice_is_a_match(run: Run, one: PathId, other: PathId) {
   require one < run.looks.size, other < run.looks.size, one != other
-  require not run.history.is_touched(run.later, one)
+  require run.history.is_in_place(run.later, one), run.history.is_in_place(run.later, other)
   require run.history.passes[run.later].at(one) is :found(seen)
     and seen.identity.kind is :folder
     and is_at(
@@ -217,6 +217,9 @@ proof fn seen_twice_is_a_match(run: Run, one: PathId, other: PathId) {
       run.history.births.life_of(seen),
     )
   claim run.has_matched(one), run.has_matched(other)
+
+  parents = run.history.paths.parents
+  prove is_in_branch(parents, one, one) and is_in_branch(parents, other, other)
 }
 
 // The assumptions can all be met, as by a quiet folder that holds two links to one file.

@@ -211,10 +211,13 @@ fn exclude_folder(parent: Level, id: PathId, previous: Pass) -> Sighting {
 }
 
 // Reading an entry that was just swapped can fail as denied or invalid, as a real fault does. The
-// fault is real only if the entry is still as it was.
+// fault is real only if the entry is still as it was, or is the same one and Linux refused access.
+// Taking away that access is itself a change.
 fn true_cause(take failure: io.Error, folder: io.Folder, name: Str, before: Stamp) -> io.Error {
-  is_unchanged = file_details.metadata_in(folder, name) is some(now) and stamp_of(now) == before
-  if is_unchanged { failure } else { folder.error(name, :changed) }
+  is_refused = FileInfo.take_cause(failure.reason)?.name() == "EACCES"
+  is_real = file_details.metadata_in(folder, name) is some(now)
+    and (stamp_of(now) == before or (is_refused and identity_of(now) == before.identity))
+  if is_real { failure } else { folder.error(name, :changed) }
 }
 
 // Goes down by name from the nearest open folder. Fails if one on the way was moved or replaced.

@@ -1,7 +1,7 @@
 part of history
 
 proof fn a_move_takes_two_paths(history: History, move: Move, file: Life, id: PathId) {
-  require is_move_of(history.births, history.passes, history.paths.count(), move, file)
+  require is_move_of(history.births, history.passes, history.paths.parents, move, file)
   require history.keeps_to_itself(id)
   claim not move.was_at.has(id) and not move.now_at.has(id)
 
@@ -114,7 +114,14 @@ proof fn ends_are_unsettled(history: History, conclusion: Conclusion) {
   count = history.paths.count()
   since = conclusion.later
   prove every later in since..history.passes.size, from in 0..count, to in 0..count {
-    if went(history.births, history.passes[later - 1], history.passes[later], from, to) {
+    if went(
+      history.births,
+      history.passes[later - 1],
+      history.passes[later],
+      history.paths.parents,
+      from,
+      to,
+    ) {
       (history.is_touched(since, from) or history.is_link_that_stayed(later, from))
         and (history.is_touched(since, to) or history.is_link_that_stayed(later, to))
     }
@@ -134,13 +141,20 @@ proof fn ends_are_unsettled(history: History, conclusion: Conclusion) {
 proof fn going_touches(history: History, since: Size, later: Size, from: PathId, to: PathId) {
   require 1 <= since <= later < history.passes.size
   require from < history.paths.count(), to < history.paths.count()
-  require went(history.births, history.passes[later - 1], history.passes[later], from, to)
+  require went(
+    history.births,
+    history.passes[later - 1],
+    history.passes[later],
+    history.paths.parents,
+    from,
+    to,
+  )
   claim history.is_touched(since, from) or history.is_link_that_stayed(later, from)
   claim history.is_touched(since, to) or history.is_link_that_stayed(later, to)
 
   if history.passes[later - 1].at(from) is :found(stamp) {
     file = history.births.life_of(stamp)
     prove is_at(history.births, history.passes[later - 1], from, file)
-    prove is_seen_moving(history.births, history.passes, later, history.paths.count(), file)
+    prove is_seen_moving(history.births, history.passes, later, history.paths.parents, file)
   }
 }
