@@ -84,3 +84,27 @@ try:
     assert writer.is_alive()
 finally:
     stop.set()
+
+# The ticket's tree, with a tenth of its folders.
+for folder in range(20):
+    os.makedirs(f"many/d/{folder}")
+    for file in range(1000):
+        open(f"many/d/{folder}/file-number-{file}.dat", "w").close()
+
+
+def timed(patterns):
+    """Returns the processor time of a run, which a busy machine hardly changes, and its report."""
+    start = os.times()
+    report = run("many", *patterns)
+    end = os.times()
+    return end.children_user + end.children_system - start.children_user - start.children_system, report
+
+
+one = timed(["/d/0/file-number-0.dat"])[0]
+for patterns, count in [
+    ([f"/d/{n % 20}/file-number-{n // 20}.dat" for n in range(3000)], 3000),
+    ([f"file-number-{n}.dat" for n in range(990, 3990)], 200),
+]:
+    seconds, report = timed(patterns)
+    assert len(excluded(report)) == count, patterns[0]
+    assert seconds < 3 * one + 0.2, f"{patterns[0]} and the like took {seconds:.2f} s, and one {one:.2f} s"
