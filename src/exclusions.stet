@@ -32,6 +32,9 @@ pub fn Exclusions.ban_at(self, paths: Paths, id: PathId, top_device: Int) -> Ban
     result.covers(entry) == @excludes(names_down_to(paths, id), entry, top_device)
   }
 
+  // There may be thousands of plain patterns, so they're never tried one by one.
+  claim before Pattern.matches(tried) { not tried.is_plain() }
+
   var ban: Ban = if @one_file_system { :folders_off(top_device) } else { :nothing }
   if @patterns.is_empty() { return ban }
 

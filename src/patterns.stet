@@ -36,6 +36,17 @@ pub type Pattern {
   last: Part,                // for the entry's own name
 }
 
+// It stands for one name at any depth, or for one path.
+pub spec fn Pattern.is_plain(self) -> Bool {
+  is_plain_part(@last)
+    and (@above is [:any_run]
+      or every piece in @above { piece is :one(part) and is_plain_part(part) })
+}
+
+spec fn is_plain_part(part: Part) -> Bool {
+  every piece in part { piece is :one(:plain(_)) }
+}
+
 pub table Flaw   | message: LogLine {
   empty_part     | "it's empty, or has an empty part"
   dot_part       | "it has a . or .. part"
