@@ -80,6 +80,11 @@ settle without them, with exit code 0. The top is never excluded.
 Case matters. A pattern is refused, with exit code 2, if it has a `[` without a `\`, or a part that's
 empty, is `.` or `..`, or ends in a lone `\`.
 
+Patterns with no wildcard are looked up, so thousands take about as long as one. Each pattern that has a
+`*` or a `?` is tried on every entry in every pass. One like `*.log` takes about 50 ns a time, so 100 of
+them add 10 seconds to two passes over a million files. At worst a try takes time in proportion to the
+pattern's length times the path's.
+
 A pass treats what it excludes as outside the tree. It doesn't open or list it, and reports nothing
 below it. There are some limits:
 - Making, deleting or renaming an excluded entry still changes the folder that it's in, which is
@@ -197,6 +202,7 @@ Proved of a run, whatever the disk answers:
 - Matching a pattern always ends, and succeeds just if some choice for each `*` and `**` fits. Parsing
   the patterns, comparing two characters, and splitting a path into its names and characters are only
   tested.
+- A pattern with no wildcard is never tried on an entry, and looking it up gives the same answer.
 - It reads no file's contents. Apart from checking and saving FILE, it changes no file and takes no lock.
 - Once the passes are made, it exits with 3 if printing or saving the report failed, or if it has
   `--output` and one of the two passes didn't find the top. Otherwise it exits with 0 if the whole tree

@@ -40,7 +40,7 @@ fn Options.exclusions(self) -> Exclusions {
 
   var patterns = List<Pattern>()
   for given in @exclude { patterns.push(Pattern.parse(given.text())) }
-  Exclusions { patterns, one_file_system: @one_file_system }
+  Exclusions.new(patterns, @one_file_system)
 }
 
 spec fn asks_to_save(file: Path, top: Path) -> Bool {

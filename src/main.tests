@@ -746,6 +746,21 @@ test "-o replaces the last report, and leaves no other file" with scenarios {
   })
 }
 
+test "plain patterns of each kind exclude just what they name, beside a wild one" with scenarios {
+  patterns = ["/a/x", "y", "cache/", `./b/\*`, "*.log"].map(pattern => "--exclude '{pattern}'")
+  with_last_report(() => {
+    for path in ["a/y", "b/x", "b/*", "b/cache", "b/app.log", "cache/c"] {
+      write_file("tree/{path}", "old\n")
+    }
+
+    expect run_command("tree {patterns.join(" ")} -o out/report.json") == CommandResult {}
+    result = saved("out/report.json")
+    expect settled(result) == [".", "a", "b", "b/cache", "b/x"]
+    expect flagged(result)
+      == ["a/x", "a/y", "b/*", "b/app.log", "cache"].map(path => "{path} excluded")
+  })
+}
+
 test "a partly settled report is saved through a link, and keeps its mode" with scenarios {
   with_last_report(() => {
     write_file("tree/log", "")

@@ -32,11 +32,28 @@ type Part = List<Piece<Symbol>>
 pub type Pattern {
   pub readonly text: Text,  // as it was given
   pub readonly is_for_folders: Bool,
-  above: List<Piece<Part>>,  // for the folders from the top down
-  last: Part,                // for the entry's own name
+  pub readonly exact: Exact?,  // none if it has a wildcard
+  above: List<Piece<Part>>,    // for the folders from the top down
+  last: Part,                  // for the entry's own name
+}
+  claim if @exact is some(exact) { @is_exactly(exact) } else { not @is_plain() }
+
+// What a pattern with no wildcard stands for: one name at any depth, or one path from the top.
+pub type Exact = anywhere(Name) | at(List<Name>)
+
+spec fn Pattern.is_exactly(self, exact: Exact) -> Bool {
+  match exact {
+    :anywhere(name) => @above is [:any_run] and spells(@last, name)
+    :at(path) => path.size == @above.size + 1
+      and spells(@last, path[@above.size])
+      and every at, piece in @above { piece is :one(part) and spells(part, path[at]) }
+  }
 }
 
-// It stands for one name at any depth, or for one path.
+spec fn spells(part: Part, name: Name) -> Bool {
+  part.size == name.size and every at, piece in part { piece == :one(:plain(name[at])) }
+}
+
 pub spec fn Pattern.is_plain(self) -> Bool {
   is_plain_part(@last)
     and (@above is [:any_run]
@@ -60,7 +77,33 @@ pub fn Pattern.parse(text: Str) -> Pattern {
   body = text.strip_suffix("/") else text
   var above = parse_parts(body) catch flaw { fail BadPattern { text, flaw } }
   some(:one(last)) = above.pop() else panic("the parts never end in a run")
-  Pattern { text, is_for_folders: text.ends_with("/"), above, last }
+  Pattern { text, is_for_folders: text.ends_with("/"), exact: exact_of(above, last), above, last }
+}
+
+fn exact_of(above: [Piece<Part>], last: Part) -> Exact? {
+  name = try plain_name(last)
+  if above is [:any_run] { return :anywhere(name) }
+
+  var path = List<Name>()
+  for piece in above {
+    :one(part) = piece else return none
+    path.push(try plain_name(part))
+  }
+
+  path.push(name)
+  :at(path)
+}
+
+fn plain_name(part: Part) -> Name? {
+  claim if result is some(name) { spells(part, name) } else { not is_plain_part(part) }
+
+  var name = Name()
+  for piece in part {
+    :one(:plain(character)) = piece else return none
+    name.push(character)
+  }
+
+  name
 }
 
 fn parse_parts(body: Str) -> List<Piece<Part>> {
@@ -122,4 +165,38 @@ fn matches_name(part: Part, name: Name) -> Bool { wildcards.matches(part, name, 
 
 fn matches_character(symbol: Symbol, character: Character) -> Bool {
   symbol is :any_character or symbol == :plain(character)
+}
+
+// So a plain pattern can be looked up, by an entry's name or by its path.
+pub proof fn is_found_by_lookup(pattern: Pattern, path: List<Name>) {
+  require path.size > 0
+  claim if pattern.exact is some(exact) {
+    pattern.describes(path) == (exact == :anywhere(path[path.size - 1]) or exact == :at(path))
+  }
+
+  folders = path[..path.size - 1]
+  match pattern.exact {
+    some(:anywhere(name)) => {
+      matches_only_its_name(pattern.last, name, path[folders.size])
+      wildcards.a_run_matches_all(pattern.above, folders, 0, matches_name)
+    }
+    some(:at(names)) => {
+      matches_only_its_name(pattern.last, names[names.size - 1], path[folders.size])
+      wildcards.matches_one_by_one(pattern.above, folders, 0, matches_name)
+      prove every at in 0..min(pattern.above.size, folders.size) {
+        pattern.above[at] is :one(part)
+          and matches_name(part, folders[at]) == (names[at] == folders[at])
+      } by {
+        if pattern.above[at] is :one(part) { matches_only_its_name(part, names[at], folders[at]) }
+      }
+    }
+    none => {}
+  }
+}
+
+proof fn matches_only_its_name(part: Part, name: Name, other: Name) {
+  require spells(part, name)
+  claim matches_name(part, other) == (name == other)
+
+  wildcards.matches_one_by_one(part, other, 0, matches_character)
 }

@@ -130,7 +130,7 @@ fn BusyDisk.entries(self) -> List<Entry> {
 
 // Makes two passes, and returns how many operations the second one made.
 fn check_beside(first: Steps, second: Steps, patterns: [Str] = []) -> Int {
-  exclusions = Exclusions { patterns: patterns.map(text => Pattern.parse(text)) }
+  exclusions = Exclusions.new(patterns.map(text => Pattern.parse(text)))
   var disk = BusyDisk(), history = History.new(), suspects = Suspects.new(FileTime.from_nanos(0))
   var truth = List<Entry>()
   for steps in [first, second] {

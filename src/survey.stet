@@ -45,14 +45,14 @@ pub fn survey(
   top: Path,
   limit: PassLimit,
   pause: Duration,
-  exclusions: Exclusions = Exclusions {},
+  exclusions: Exclusions = Exclusions.new(),
 ) -> History {
   claim walk.read_pass.calls.size <= limit
   claim if fails { walk.read_pass.calls.size == 1 and walk.read_pass failed }
   claim if succeeds { 2 <= result.passes.size <= limit }
   claim if succeeds { walk.read_pass.calls.size == result.passes.size }
 
-  claim before walk.read_pass(exclusions: used) { used == exclusions }
+  claim before walk.read_pass(exclusions: used) { identical(used, exclusions) }
 
   // Whatever a pass saw has a number, and so gets a verdict.
   claim if succeeds {

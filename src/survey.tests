@@ -12,7 +12,7 @@ with Fs, Disk, FileInfo, FileControl = FakeDisk.new()
 fn survey_beside(
   limit: PassLimit,
   busy_pauses: Int,
-  exclusions: Exclusions = Exclusions {},
+  exclusions: Exclusions = Exclusions.new(),
   write: concurrent fn(Int) fails io.Error,
 ) -> History {
   // The clock starts on a whole second, which would look like a coarse disk.
@@ -72,7 +72,7 @@ test "the times of what's excluded don't lengthen the pause" {
   _ = tasks.sleep(100ms)
   io.save("tree/fine", "")
   start = Clock.monotonic()
-  expect survey("tree", 2, 0s, Exclusions { patterns: [Pattern.parse(pattern)] }).passes.size == 2
+  expect survey("tree", 2, 0s, Exclusions.new([Pattern.parse(pattern)])).passes.size == 2
   expect Clock.monotonic() - start == expected
 }
 
@@ -184,7 +184,7 @@ test "once the writers stop, the manifest is all that's readable as they left it
 test "changes to what's excluded add no pass, and unsettle nothing" (changes: Changes) {
   for folder in Folder.all { io.make_folders(in_tree(folder.path)) }
   Fs.mount("tree/c")
-  exclusions = Exclusions { patterns: [Pattern.parse(each("a", "a/"))], one_file_system: true }
+  exclusions = Exclusions.new([Pattern.parse(each("a", "a/"))], one_file_system: true)
   history = survey_beside(5, 1, exclusions, _ => for change in changes { apply(change) })
   expect history.passes.size == 2
   expect history.conclude().verdicts == [:settled, :excluded, :excluded, :settled]

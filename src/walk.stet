@@ -34,7 +34,7 @@ pub fn read_pass(
   edit births: Births,
   edit suspects: Suspects,
   previous: Pass,
-  exclusions: Exclusions = Exclusions {},
+  exclusions: Exclusions = Exclusions.new(),
 ) -> Pass uses files.read, tasks {
   claim paths.count() >= (old paths).count()
   claim if succeeds {
@@ -62,7 +62,7 @@ pub fn read_pass(
   // Each entry is visited under the ban for its own path, and for the disk that the top is on.
   claim before visit(id: visited, ban: ban) {
     any Exclusions.ban_at(rules, _, path, _) returned answer {
-      rules == exclusions and path == visited and answer == ban
+      identical(rules, exclusions) and path == visited and answer == ban
     }
   }
 

@@ -18,7 +18,7 @@ fn read_tree(
   top: Path,
   edit paths: Paths,
   previous: Pass,
-  exclusions: Exclusions = Exclusions {},
+  exclusions: Exclusions = Exclusions.new(),
 ) -> Pass {
   var births = Births.new(), suspects = Suspects.new(FileTime.from_nanos(0))
   read_pass(top, edit paths, edit births, edit suspects, previous, exclusions)
@@ -34,9 +34,9 @@ fn describe(sighting: Sighting) -> Text {
   }
 }
 
-fn excluding(pattern: Str) -> Exclusions { Exclusions { patterns: [Pattern.parse(pattern)] } }
+fn excluding(pattern: Str) -> Exclusions { Exclusions.new([Pattern.parse(pattern)]) }
 
-fn list_tree(exclusions: Exclusions = Exclusions {}) -> List<Text> {
+fn list_tree(exclusions: Exclusions = Exclusions.new()) -> List<Text> {
   var paths = Paths.new()
   pass = read_tree("tree", edit paths, Pass.empty(), exclusions)
   texts = paths.texts()
@@ -170,16 +170,16 @@ test "a disk that's mounted just as its folder is opened is excluded too" {
   stale = file_details.metadata("tree/a", follow: false) else panic("a was just made")
   Fs.mount("tree/a")
   FileInfo.stat.answer_next(:ok(stale))
-  expect list_tree(Exclusions { one_file_system: true })
+  expect list_tree(Exclusions.new(one_file_system: true))
     == [".: folder", "a: excluded", "link: link"]
 }
 
 test "each pass goes by the disk that the top is on by then" {
   make_tree()
   var paths = Paths.new()
-  first = read_tree("tree", edit paths, Pass.empty(), Exclusions { one_file_system: true })
+  first = read_tree("tree", edit paths, Pass.empty(), Exclusions.new(one_file_system: true))
   Fs.mount("tree")
-  second = read_tree("tree", edit paths, first, Exclusions { one_file_system: true })
+  second = read_tree("tree", edit paths, first, Exclusions.new(one_file_system: true))
   for id in 0..paths.count() { expect compare(first.at(id), second.at(id)) == :replaced }
 }
 

@@ -133,3 +133,32 @@ proof fn too_few_items<T, Item>(
 spec fn items_needed<T>(pieces: [Piece<T>], first: Int, end: Int) -> Int {
   if first < end and pieces.get(first) is some(:any_run) { end - first - 1 } else { end - first }
 }
+
+// Without a run, each piece has to fit the item at its own position.
+pub proof fn matches_one_by_one<T, Item>(
+  pieces: [Piece<T>],
+  items: [Item],
+  first: Int,
+  fits: pure fn(T, Item) -> Bool,
+) {
+  require 0 <= first <= min(pieces.size, items.size), every piece in pieces { piece is :one(_) }
+  claim matches_from(pieces, items, first, first, fits)
+    == (pieces.size == items.size
+      and every at in first..pieces.size { pieces[at] is :one(wanted) and fits(wanted, items[at]) })
+  decreases pieces.size - first
+
+  if first < min(pieces.size, items.size) { matches_one_by_one(pieces, items, first + 1, fits) }
+}
+
+pub proof fn a_run_matches_all<T, Item>(
+  pieces: [Piece<T>],
+  items: [Item],
+  first: Int,
+  fits: pure fn(T, Item) -> Bool,
+) {
+  require pieces is [:any_run], 0 <= first <= items.size
+  claim matches_from(pieces, items, 0, first, fits)
+  decreases items.size - first
+
+  if first < items.size { a_run_matches_all(pieces, items, first + 1, fits) }
+}
