@@ -55,6 +55,7 @@ for file, reason in [
     ("/dev/null", "a device"),
     ("/dev/stdout", "a pipe"),
     ("missing/report.json", "no such file or folder"),
+    ("missing/../report.json", "no such file or folder"),
     ("astray", "missing folder"),
     ("tree/a/x", "inside DIR"),
     ("way_in", "inside DIR"),

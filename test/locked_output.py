@@ -1,0 +1,71 @@
+#!/usr/bin/env python3
+# Tries --output on files that Linux won't let be replaced. Setting those up takes root, and a disk
+# that has chattr's flags.
+import ctypes
+import os
+import subprocess
+import sys
+from contextlib import contextmanager
+from pathlib import Path
+
+LAST_GOOD = b"last good\n"
+OUT, REPORT = Path("out"), Path("out/report.json")
+OTHER_USER = 4321
+PR_CAPBSET_DROP, CAP_CHOWN, CAP_DAC_OVERRIDE, CAP_DAC_READ_SEARCH, CAP_FOWNER = 24, 0, 1, 2, 3
+libc = ctypes.CDLL(None)
+
+
+# The program stays the same user, but has to go by modes and owners as any other would.
+def give_up_rights():
+    for right in [CAP_CHOWN, CAP_DAC_OVERRIDE, CAP_DAC_READ_SEARCH, CAP_FOWNER]:
+        assert libc.prctl(PR_CAPBSET_DROP, right, 0, 0, 0) == 0
+
+
+def run(*arguments, **options):
+    command = [os.environ["PROGRAM"], "tree", *arguments]
+    done = subprocess.run(command, capture_output=True, text=True, timeout=20, **options)
+    return done.returncode, done.stdout, done.stderr
+
+
+@contextmanager
+def flagged(path, flag):
+    subprocess.run(["chattr", f"+{flag}", path], check=True, capture_output=True)
+    try:
+        yield
+    finally:
+        subprocess.run(["chattr", f"-{flag}", path], check=True)
+
+
+def own(path, user, mode):
+    os.chown(path, user, os.getgid())
+    path.chmod(mode)
+
+
+def expect_refusal(file=REPORT, **options):
+    before = REPORT.stat().st_ctime_ns
+    answer = run("-o", file, **options)
+    assert answer == (2, "", f"held-still: --output '{file}': access is denied\n"), answer
+    assert os.listdir(OUT) == [REPORT.name] and REPORT.read_bytes() == LAST_GOOD
+    assert REPORT.stat().st_ctime_ns == before
+
+
+os.makedirs("tree/a")
+OUT.mkdir()
+REPORT.write_bytes(LAST_GOOD)
+os.symlink(REPORT, "latest.json")
+try:
+    with flagged(REPORT, "i"):
+        run(preexec_fn=give_up_rights)
+    own(REPORT, OTHER_USER, 0o644)
+except (OSError, subprocess.SubprocessError) as problem:
+    print(f"skipped, since this user or disk can't lock a file: {problem}")
+    sys.exit()
+
+for path, flag in [(REPORT, "i"), (REPORT, "a"), (OUT, "a")]:
+    with flagged(path, flag):
+        expect_refusal()
+        expect_refusal("latest.json")
+
+own(OUT, OTHER_USER, 0o1770)
+own(REPORT, OTHER_USER, 0o666)
+expect_refusal(preexec_fn=give_up_rights)
