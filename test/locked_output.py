@@ -2,10 +2,12 @@
 # Tries --output on files that Linux won't let be replaced. Setting those up takes root, and a disk
 # that has chattr's flags.
 import ctypes
+import itertools
 import os
+import shutil
 import subprocess
 import sys
-from contextlib import contextmanager
+from contextlib import contextmanager, nullcontext
 from pathlib import Path
 
 LAST_GOOD = b"last good\n"
@@ -69,3 +71,26 @@ for path, flag in [(REPORT, "i"), (REPORT, "a"), (OUT, "a")]:
 own(OUT, OTHER_USER, 0o1770)
 own(REPORT, OTHER_USER, 0o666)
 expect_refusal(preexec_fn=give_up_rights)
+
+# Linux itself says which of these can be written and replaced, and the program has to agree at once.
+REPLACE = 'test -w "$0" && : > out/new && mv -fT out/new "$0"'
+FLAGS = [None, (REPORT, "i"), (REPORT, "a"), (OUT, "i"), (OUT, "a")]
+USERS = [os.getuid(), OTHER_USER]
+for flag, folder_user, folder_mode, file_user, file_mode, rights in itertools.product(
+    FLAGS, USERS, [0o770, 0o1770, 0o330, 0o550], USERS, [0o666, 0o220, 0o444], [None, give_up_rights]
+):
+    case = (flag, folder_user, oct(folder_mode), file_user, oct(file_mode), rights)
+    shutil.rmtree(OUT)
+    OUT.mkdir()
+    REPORT.write_bytes(LAST_GOOD)
+    own(OUT, folder_user, folder_mode)
+    own(REPORT, file_user, file_mode)
+    with flagged(*flag) if flag else nullcontext():
+        code, _, error = run("-o", REPORT, "--pause", "0s", preexec_fn=rights)
+        assert os.listdir(OUT) == [REPORT.name], case
+        assert (REPORT.read_bytes() == LAST_GOOD) == (code != 0), case
+
+        if code == 0:
+            own(REPORT, file_user, file_mode)
+        linux = subprocess.run(["sh", "-c", REPLACE, REPORT], capture_output=True, preexec_fn=rights)
+        assert code == (0 if linux.returncode == 0 else 2), (case, code, error)
