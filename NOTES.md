@@ -94,5 +94,4 @@
 - A link in the tree that leads out of it will do as FILE, since the link isn't changed.
 - If `--output` is given twice, the last one counts. If both DIR and FILE won't do, the message is about
   DIR, unless FILE is empty or `-`.
-- Checking FILE makes and removes a hidden file beside it, so its folder's change time moves even if
-  nothing is saved in the end.
+- A FILE whose folder is missing is refused as that, even if its path is inside DIR.

@@ -35,8 +35,9 @@ If either of the manifest's two passes couldn't list DIR, as when it was renamed
 nothing is saved, and the exit code is 3. Any other report is saved, even if nothing in it settled.
 
 A FILE that won't do is refused before any pass, with exit code 2: an empty name or `-`, a folder, a
-pipe, a device, a file whose folder is missing, or one that you may not write or replace. Trouble that
-shows only later, such as a full disk, gives 3. There are some limits:
+pipe, a device, a file whose folder is missing, or one that you may not write or replace. That
+includes one that's immutable or append-only, one in an append-only folder, and another user's in their
+sticky folder. Trouble that shows only later, such as a full disk, gives 3. There are some limits:
 - **FILE can't be inside DIR,** or lead there, since saving it would change the tree. That goes for an
   excluded place too, and so for any FILE if DIR is `/`. That's judged by paths, with links resolved.
 - **Nor can it be in the tree by another name.** If the last pass kept the file that would be replaced,
@@ -49,6 +50,12 @@ shows only later, such as a full disk, gives 3. There are some limits:
   - It misses what has other numbers at its other path, as through an overlay, FUSE or a network share.
   - It refuses a FILE or folder that has just been given the number of one that the last pass kept.
 - FILE's folder has to be writable, and have room for the old report and the new one.
+- **If FILE doesn't exist yet and its folder is append-only,** the run is refused in time, but leaves an
+  empty `.FILE.*.saving~` each time, since it finds out by failing to remove that. If the folder gets
+  that flag during the run, it exits with 3, and may leave the report under such a name.
+- To ask whether FILE may be replaced, it tries `rmdir` on it, which never removes a file. An empty
+  folder that took FILE's place at that very moment would be removed. A disk whose server makes the
+  rules, such as NFS, may refuse only the save itself, which gives 3.
 - FILE becomes a new file. Its other hard links keep the old report, and it loses any set-ID or sticky
   bit. A colleague's file becomes yours, unless you're root.
 - A file that's mounted by itself, as with `docker run -v FILE`, can't be replaced, which gives 3.
@@ -221,7 +228,8 @@ run's whole report was saved. Only a part of that is proved:
 
 The rest is only tested: that the save holds the whole report, that FILE is never seen half written and
 keeps its mode, that no other file is left, and which files the check refuses. The tests try kills, power
-cuts and a failing disk, and a reader and a second run at each moment of a save.
+cuts and a failing disk, and a reader and a second run at each moment of a save. What Linux won't let be
+replaced is tested on a real disk, but only if the tests run as root and `chattr` works there.
 
 Proved of the real tree, however files and folders move or are linked (src/real_tree.stet):
 - Each entry that a settled folder had just before the second pass is in the manifest, or that pass
@@ -236,8 +244,9 @@ Those two rest on assumptions:
 - A pass records what's there, and misses no name that stays put. That's only tested, with a writer
   that acts between any two operations on a simulated disk, and beside real writers.
 
-Checked at run time: it can write only FILE and its hidden file, and read nothing else outside the tree.
-No name in a listing is `.` or has a slash, which is what keeps two paths from having the same text.
+Checked at run time: it can write only FILE and its hidden file, and read nothing else outside the tree
+but the metadata of FILE's folder. No name in a listing is `.` or has a slash, which is what keeps two
+paths from having the same text.
 
 Also only tested:
 - In the report: the escapes in names, `intact`, `seen_in`, most values of `why`, the restless folders,

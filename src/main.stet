@@ -77,8 +77,14 @@ fn main() -> u8 {
   claim never uses io.Folder.open except [walk.note_birth]
 
   // It changes nothing but --output's file, and takes no lock that a writer could have to wait for.
-  claim never uses files except [files.read, io.save_with, Disk.open_to_change]
+  claim never uses files except [
+    files.read,
+    io.save_with,
+    Disk.open_to_change,
+    output.check_removal,
+  ]
   claim never uses io.save_with except [output.check, output.save]
+  claim never uses output.check_removal except [output.check, output.save]
   claim Disk.lock never called, FileControl.flock never called
   claim FileInfo.has_writer_in never called  // This counts as a read, but it takes a lease.
 

@@ -819,6 +819,7 @@ test "a run with no tree to list leaves the last report, and says what it always
 test "a file that won't do is refused before any pass" with scenarios {
   (file, reason) = each(
     ("missing/report.json", "no such file or folder"),
+    ("missing/../report.json", "no such file or folder"),
     (`back\slash/report.json`, "no such file or folder"),
     ("out", "it's a folder"),
     ("out/", "it's a folder"),
@@ -852,10 +853,19 @@ test "so is an empty name, or none" with scenarios {
 }
 
 test "so is a file in the tree, however it's reached" with scenarios {
-  top = each("tree", "current", "tree --exclude '*'")
-  file =
-    each("tree/new", "tree/a/x", "out/../tree/new", "current/new", "to_old", "to_new", "to_link")
+  top = each("tree", "current", "tree --exclude '*'", "tree --exclude cache/")
+  file = each(
+    "tree/new",
+    "tree/a/x",
+    "tree/cache/report.json",
+    "out/../tree/new",
+    "current/new",
+    "to_old",
+    "to_new",
+    "to_link",
+  )
   with_last_report(() => {
+    write_file("tree/cache/c", "c\n")
     as_writer(() => {
       file_details.make_symlink("tree", "current")
       file_details.make_symlink("tree/a/x", "to_old")

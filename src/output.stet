@@ -2,6 +2,7 @@
 import file_details
 import io
 import system { Disk, OpenFile }
+import unix { FileControl, FileInfo }
 import ./passes { Pass, identity_of }
 
 // Why the report can't be saved to a file.
@@ -51,6 +52,7 @@ type CalledOff {}
 // compare it with, this fails with the io.Error that the first pass would meet.
 pub fn check(file: Path, top: Path) {
   claim before io.save_with(path) { leads_to(file, path) and is_outside(path, top) }
+  claim before check_removal(path) { leads_to(file, path) and is_outside(path, top) }
 
   // The trial never replaces the file.
   claim io.save_with never returned _
@@ -58,10 +60,10 @@ pub fn check(file: Path, top: Path) {
   _ = io.Folder.open_to_read(top)
   {
     target = find_target(file)
+    folder = open_folder(target)
     if io.is_within(target, top) { fail Unfit.in_tree }
-
-    // This trial makes a hidden file beside the target, and removes it.
-    io.save_with(target, _ => fail CalledOff {}) catch CalledOff(_) {}
+    check_removal(target, folder)
+    try_saving(target)
   } catch io.Error(e) {
     fail Unfit.failed(e)
   }
@@ -78,11 +80,13 @@ pub fn save(
   }
 
   claim before io.save_with(path) { is_apart_from(path, last_pass) }
+  claim before check_removal(path) { leads_to(file, path) and is_apart_from(path, last_pass) }
   claim if succeeds { io.save_with returned _ }
 
   {
     // A link may have been repointed since the check. A top that has gone since then holds nothing.
     target = find_target(file)
+    folder = open_folder(target)
     if is_folder(top) and io.is_within(target, top) { fail Unfit.in_tree }
 
     // A hard link or a mount can put either of these in the tree, whatever their paths say.
@@ -91,8 +95,8 @@ pub fn save(
       fail Unfit.file_kept
     }
 
-    folder = open_folder(target)
     if last_pass.has(identity_of(file_details.metadata_of(folder))) { fail Unfit.folder_kept }
+    check_removal(target, folder)
 
     // A save that fails to set the mode goes on, and leaves a file that only its owner can read.
     wanted = permissions(target)
@@ -123,6 +127,34 @@ fn open_folder(target: Path) -> OpenFile {
     :failed(reason) => fail io.error(target, reason)
   }
 }
+
+// Makes a hidden file beside the target, and removes it. If there's no file yet, only the failure
+// to remove that one shows that the folder is append-only.
+fn try_saving(target: Path) {
+  claim io.save_with never returned _
+
+  io.save_with(target, _ => {
+    FileInfo.forget_causes()
+    fail CalledOff {}
+  }) catch CalledOff(_) {}
+
+  if was_forbidden() { fail io.error(target, :denied) }
+}
+
+// Fails if Linux forbids replacing the file that's there: if it's immutable or append-only, or its
+// folder is, or it's another user's in a sticky folder. Other trouble is left for the save to meet.
+fn check_removal(target: Path, folder: OpenFile) {
+  name = target.name() else return
+  if file_details.metadata(target, false)?.kind != :file { return }
+
+  // This can't remove a file, but Linux checks that it may before it finds that it's no folder.
+  if FileControl.remove_folder_in(folder, name.bytes) is :failed(:denied) and was_forbidden() {
+    fail io.error(target, :denied)
+  }
+}
+
+// Whether that's why the last call was denied. A sandbox that bars removing folders gives EACCES.
+fn was_forbidden() -> Bool { FileInfo.take_cause(:denied)?.name() == "EPERM" }
 
 // This leaves out the set-ID and sticky bits, which a save always drops.
 fn permissions(file: Path) -> Int? {

@@ -43,10 +43,10 @@ def own(path, user, mode):
     path.chmod(mode)
 
 
-def expect_refusal(file=REPORT, **options):
+def expect_refusal(file=REPORT, leads_to="", **options):
     before = REPORT.stat().st_ctime_ns
     answer = run("-o", file, **options)
-    assert answer == (2, "", f"held-still: --output '{file}': access is denied\n"), answer
+    assert answer == (2, "", f"held-still: --output '{file}': {leads_to}access is denied\n"), answer
     assert os.listdir(OUT) == [REPORT.name] and REPORT.read_bytes() == LAST_GOOD
     assert REPORT.stat().st_ctime_ns == before
 
@@ -66,7 +66,15 @@ except (OSError, subprocess.SubprocessError) as problem:
 for path, flag in [(REPORT, "i"), (REPORT, "a"), (OUT, "a")]:
     with flagged(path, flag):
         expect_refusal()
-        expect_refusal("latest.json")
+        expect_refusal("latest.json", f'"{REPORT}": ')
+
+# With no FILE to ask about, it takes a hidden file to find out that none can be removed.
+with flagged(OUT, "a"):
+    answer = run("-o", "out/new.json")
+    assert answer == (2, "", "held-still: --output 'out/new.json': access is denied\n"), answer
+[hidden] = set(OUT.iterdir()) - {REPORT}
+assert hidden.match(".new.json.*.saving~") and hidden.stat().st_size == 0
+hidden.unlink()
 
 own(OUT, OTHER_USER, 0o1770)
 own(REPORT, OTHER_USER, 0o666)
