@@ -159,6 +159,7 @@ pub fn History.conclude(self) -> Conclusion {
   proof a_still_tree_settles(self)
   proof what_was_read_settles(self, @passes.size - 1)
   proof ends_are_unsettled(self, conclusion)
+  proof settled_was_found_throughout(self, best)
   conclusion
 }
 

@@ -117,11 +117,7 @@ pub fn Pass.could_not_read(self, parents: [PathId], id: PathId) -> Bool {
   claim result == @is_unread(parents, id)
 
   var nearest = id
-  while @at(nearest) is :absent and parents[nearest] < nearest {
-    invariant nearest <= id, @is_unread(parents, nearest) == @is_unread(parents, id)
-
-    nearest = parents[nearest]
-  }
+  while @at(nearest) is :absent and parents[nearest] < nearest { nearest = parents[nearest] }
 
   @at(nearest) is :unreadable(_)
 }

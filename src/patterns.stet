@@ -177,6 +177,7 @@ pub proof fn is_found_by_lookup(pattern: Pattern, path: List<Name>) {
   folders = path[..path.size - 1]
   match pattern.exact {
     some(:anywhere(name)) => {
+      // The last part decides, since the run takes in any folders.
       matches_only_its_name(pattern.last, name, path[folders.size])
       wildcards.a_run_matches_all(pattern.above, folders, 0, matches_name)
     }

@@ -158,3 +158,15 @@ proof fn going_touches(history: History, since: Size, later: Size, from: PathId,
     prove is_seen_moving(history.births, history.passes, later, history.paths.parents, file)
   }
 }
+
+// Both passes found each settled path and each folder above it, so they excluded none of those.
+proof fn settled_was_found_throughout(history: History, later: Size) {
+  require 1 <= later < history.passes.size
+  claim every top in 0..history.paths.count(), id in 0..history.paths.count() {
+    if history.settles(later, id) and is_in_branch(history.paths.parents, id, top) {
+      history.passes[later - 1].at(top) is :found(_) and history.passes[later].at(top) is :found(_)
+    }
+  }
+
+  prove every id in 0..history.paths.count() { is_in_branch(history.paths.parents, id, id) }
+}
