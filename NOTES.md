@@ -87,7 +87,7 @@
 - Listing a folder or reading a link may update its access time, as `ls` does.
 - FILE is checked again just before it's saved, and a link is followed to where it leads then. If it
   won't do any more, the run exits with 3.
-- A FILE that's inside DIR is refused even on another disk below it.
+- A FILE that's inside DIR is refused, even if its place is excluded or on another disk.
 - Only FILE's nine permission bits are kept, since the new file may have another owner.
 - `--help` beside `--output` isn't a run under rule 15. It prints the help, saves nothing and exits
   with 0.

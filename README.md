@@ -16,8 +16,9 @@ Build it with `stet build -o held-still`. Then:
 (100ms). A short pause is likelier to fit between two writes, and a long one lets a burst finish.
 
 It exits with 0 if the whole tree settled, 1 if only part did, 2 for a bad command line or a tree
-that it can't list, and 3 if the output was lost. If its reader closes the pipe, it exits with 141.
-In the tree it reads only names and metadata, takes no locks and follows no link below the top.
+that it can't list, and 3 if the output was lost or wasn't saved. If its reader closes the pipe, it
+exits with 141. In the tree it reads only names and metadata, takes no locks and follows no link below
+the top.
 
 A million files take 4 to 6 seconds and 350 MB for two passes. Each pass also costs time for every
 path that any pass saw: 800 passes that each find 1,000 new names take about 40 seconds and 320 MB.
@@ -223,8 +224,9 @@ run's whole report was saved. Only a part of that is proved:
   only if it could list the top is only tested.
 - It saves only to where FILE leads, and only after finding that path to be outside DIR, or failing to
   find a folder at DIR any more. Stet's library follows the link and compares the paths.
-- Just before it saves, it has found that the last pass recorded neither the file at that path nor its
-  folder, by device, inode number and kind. That it refuses no other hard link is only tested.
+- It saves only after examining the file at that path and a folder, and finding that the last pass
+  recorded neither, by device, inode number and kind. That this is the folder that it saves in, and
+  that hard links outside the tree don't stop it, are only tested.
 
 The rest is only tested: that the save holds the whole report, that FILE is never seen half written and
 keeps its mode, that no other file is left, and which files the check refuses. The tests try kills, power
