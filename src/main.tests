@@ -7,42 +7,14 @@ import unix { Metadata }
 import server/scenarios {
   CommandResult, main_host, read_file, run_command, start_command, wait, write_file,
 }
+import ./scenarios/helpers {
+  as_writer, churn_lines, flagged, keep_busy, metadata, mount, names_in, run_beside, run_with,
+  saved, set_mode, settled, text_at,
+}
 
 fn with_tree(scene: fn()) {
   files = [("tree/a/x", "one".bytes), ("tree/b/y", "two".bytes), ("tree/logs/app", "".bytes)]
   scenarios.run(main, autostart: false, files: files, scene)
-}
-
-// Runs the command with passes a second apart, and calls `write` with 1, 2 and so on in its pauses.
-fn run_beside(passes: Int, write: fn(Int)) -> CommandResult { run_with("", passes, write) }
-
-fn run_with(options: Str, passes: Int, write: fn(Int)) -> CommandResult {
-  process = start_command("tree --passes {passes} --pause 1s {options}")
-  wait(500ms)
-  for pause in 1..passes {
-    write(pause)
-    wait(1s)
-  }
-
-  exit_code = process.wait_for_exit(1m) else panic("the command didn't end")
-  CommandResult { exit_code, stdout: process.stdout(), stderr: process.stderr() }
-}
-
-// Changes the machine's files as another program would.
-fn as_writer(change: fn() fails io.Error) {
-  main_host().run_function(() => change() catch e { panic("{e}") })
-}
-
-fn settled(result: CommandResult) -> List<Text> {
-  json.parse(result.stdout).at("settled").items().map(line => line.at("path").text())
-}
-
-fn flagged(result: CommandResult) -> List<Text> {
-  json.parse(result.stdout)
-    .at("churn")
-    .at("flagged")
-    .items()
-    .map(line => { "{line.at("path").text()} {line.at("why").text()}" })
 }
 
 test "a quiet tree settles in two passes" with scenarios {
@@ -72,7 +44,7 @@ test "a quiet tree settles in two passes" with scenarios {
 
 test "a branch that never settles is marked off from the rest" with scenarios {
   with_tree(() => {
-    result = run_beside(3, pause => write_file("tree/logs/app", "line\n".repeat(pause)))
+    result = run_beside(3, pause => keep_busy("tree/logs/app", pause))
     expect result.exit_code == 1
     expect result.stderr == "held-still: 4 of 7 paths settled in 3 passes\n"
     expect settled(result) == ["a", "a/x", "b", "b/y"]
@@ -147,7 +119,7 @@ test "a move at any moment of a run never leaves a file listed twice, or lost" w
 test "a burst at the end doesn't spoil what an earlier pair settled" with scenarios {
   with_tree(() => {
     result = run_beside(4, pause => {
-      write_file("tree/logs/app", "line\n".repeat(pause))
+      keep_busy("tree/logs/app", pause)
       if pause == 3 { write_file("tree/a/new", "") }
     })
 
@@ -190,7 +162,7 @@ test "a whole tree that settles is preferred to a larger part from before" with 
 test "the restless folders are listed, with the most restless first" with scenarios {
   with_tree(() => {
     result = run_beside(4, pause => {
-      write_file("tree/logs/app", "line\n".repeat(pause))
+      keep_busy("tree/logs/app", pause)
       if pause == 2 { write_file("tree/a/new", "") }
     })
 
@@ -220,7 +192,7 @@ test "a settled line has the owner and size that the agreed passes saw" with sce
     main_host().edit_disk(disk => { disk.ignores_modes = true })
     as_writer(() => file_details.chown("tree/a/x", 7, 8))
     result = run_beside(3, pause => {
-      write_file("tree/logs/app", "line\n".repeat(pause))
+      keep_busy("tree/logs/app", pause)
       if pause == 2 { write_file("tree/a/x", "much longer") }
     })
 
@@ -276,12 +248,10 @@ fn with_twins(scene: fn()) {
   })
 }
 
-fn set_mode(path: Path, mode: Int) { as_writer(() => file_details.chmod(path, mode)) }
-
 test "a hard link that becomes unreadable hasn't moved" with scenarios {
   with_twins(() => {
     result = run_beside(5, pause => if pause == 1 { set_mode("tree/z", 0) })
-    expect churn(result, "moves") == []
+    expect churn_lines(result, "moves") == []
     expect result.exit_code == 1 and result.stdout.contains(`"passes":3,"agreed_passes":[2,3]`)
     expect settled(result) == ["a", "a/x", "b"]
   })
@@ -291,7 +261,7 @@ test "nor has one that becomes readable" with scenarios {
   with_twins(() => {
     set_mode("tree/z", 0)
     result = run_beside(5, pause => if pause == 1 { set_mode("tree/z", 0o755) })
-    expect churn(result, "moves") == []
+    expect churn_lines(result, "moves") == []
     expect result.exit_code == 0 and result.stdout.contains(`"passes":3,`)
     expect settled(result) == [".", "a", "a/x", "b", "z", "z/x"]
   })
@@ -311,7 +281,7 @@ test "not at any moment of a run" with scenarios {
 
     if operation == 70 { expect change is none }  // So no moment was left out.
 
-    expect churn(result, "moves") == []
+    expect churn_lines(result, "moves") == []
   })
 }
 
@@ -319,11 +289,11 @@ test "so beside a busy log, its folder is still settled by the passes before" wi
   with_twins(() => {
     write_file("tree/log", "")
     result = run_beside(3, pause => {
-      write_file("tree/log", "line\n".repeat(pause))
+      keep_busy("tree/log", pause)
       if pause == 2 { set_mode("tree/z", 0) }
     })
 
-    expect churn(result, "moves") == []
+    expect churn_lines(result, "moves") == []
     expect result.exit_code == 1 and result.stdout.contains(`"agreed_passes":[1,2]`)
     expect settled(result) == ["a", "a/x", "b", "z", "z/x"]
   })
@@ -343,7 +313,7 @@ test "but a link that's renamed or deleted meanwhile is still a move" with scena
     })
 
     now_at = if is_renamed { `["b/x"]` } else { `["a/x"]` }
-    expect churn(result, "moves")
+    expect churn_lines(result, "moves")
       == [`{"pass":2,"was_at":["a/x","z/x"],"now_at":` + now_at + `,"intact":true}`]
   })
 }
@@ -393,7 +363,7 @@ test "nor does a folder that can't be searched, or an entry that can't be examin
   (mode, unreadable) = each((0o444, "lost+found"), (0o755, "lost+found/orphan"))
   with_volume(0o755, () => {
     write_file("tree/lost+found/orphan", "")
-    as_writer(() => file_details.chmod("tree/lost+found", mode))
+    set_mode("tree/lost+found", mode)
     main_host().edit_disk(disk => { disk.denied = ["tree/lost+found/orphan"] })
     result = run_beside(passes, log_then_pack)
     expect result.exit_code == 1
@@ -409,7 +379,7 @@ test "a folder that has become unreadable isn't settled by the passes before tha
   with_volume(0, () => {
     result = run_beside(5, pause => {
       if pause == 1 { write_file("tree/log", "line") }
-      if pause == 2 { as_writer(() => file_details.chmod("tree/spool", 0)) }
+      if pause == 2 { set_mode("tree/spool", 0) }
     })
 
     expect result.exit_code == 1
@@ -425,7 +395,7 @@ test "a folder that has become unreadable isn't settled by the passes before tha
 test "if the passes never agree, the largest part wins though the tree has shrunk" with scenarios {
   with_volume(0, () => {
     result = run_beside(4, pause => {
-      write_file("tree/log", "line\n".repeat(pause))
+      keep_busy("tree/log", pause)
       if pause == 2 { pack_spool() }
     })
 
@@ -526,14 +496,6 @@ fn with_logs_and_cache(scene: fn()) {
   })
 }
 
-fn mount(path: Str) { main_host().edit_disk(disk => disk.mount(path)) }
-
-// The lines of one of the report's lists.
-fn churn(result: CommandResult, list: Str) -> List<Text> {
-  rest = result.stdout.cut_text("\"{list}\":[").1 else panic("the report has every list")
-  rest.cut_text("\n]").0.trim().lines().map(line => copy line.trim_suffix(","))
-}
-
 test "a bad pattern is refused, and named as it was given" with scenarios {
   pattern = each("../a", "log[0-9]", "a//x", `spool\`, "")
   others = each("", "--exclude '*.log'", "--one-file-system")
@@ -553,9 +515,9 @@ test "a tree that's busy only where it's excluded settles in two passes" with sc
 
   with_logs_and_cache(() => {
     if is_mounted { mount("tree/cache") }
-    as_writer(() => file_details.chmod("tree/cache", mode))
+    set_mode("tree/cache", mode)
     result = run_with(options, 5, pause => {
-      write_file("tree/app.log", "line\n".repeat(pause))
+      keep_busy("tree/app.log", pause)
       write_file("tree/cache/{pause}", "")
     })
 
@@ -564,7 +526,7 @@ test "a tree that's busy only where it's excluded settles in two passes" with sc
       == [`{"all_settled":true,"passes":2,"agreed_passes":[1,2],`, echo]
     expect settled(result) == usually_settled and flagged(result) == usually_flagged
     expect result.stdout.count(`"why":"excluded","seen_in":[1,2]}`) == 3
-    expect churn(result, "moves") == [] and churn(result, "restless") == []
+    expect churn_lines(result, "moves") == [] and churn_lines(result, "restless") == []
   })
 }
 
@@ -617,8 +579,8 @@ test "a move over the border has vanished or appeared, and unsettles what's kept
       "data/old/b.log excluded",
       "data/old/x appeared",
     ]
-    expect churn(result, "moves") == []
-    expect churn(result, "restless") == [
+    expect churn_lines(result, "moves") == []
+    expect churn_lines(result, "restless") == [
       `{"folder":"data","changed_in":[2],"never_still":true}`,
       `{"folder":"data/old","changed_in":[2],"never_still":true}`,
     ]
@@ -637,7 +599,8 @@ test "a file that becomes an excluded folder is excluded once two passes agree" 
     expect result.exit_code == 0
     expect result.stdout.contains(`"passes":3,"agreed_passes":[2,3]`)
     expect result.stdout.contains(`{"path":"data/cache","why":"excluded","seen_in":[1,2,3]}`)
-    expect churn(result, "restless") == [`{"folder":"data","changed_in":[2],"never_still":false}`]
+    expect churn_lines(result, "restless")
+      == [`{"folder":"data","changed_in":[2],"never_still":false}`]
   })
 }
 
@@ -662,7 +625,7 @@ test "renaming an excluded entry changes its folder, and both names stay exclude
     expect flagged(result).filter(line => line != ". changed")
       == usually_flagged + ["old.log excluded"]
     expect result.stdout.contains(`{"path":"app.log","why":"excluded","seen_in":[1]}`)
-    expect churn(result, "moves") == []
+    expect churn_lines(result, "moves") == []
   })
 }
 
@@ -670,14 +633,14 @@ test "a kept file that's written through an excluded hard link has changed" with
   with_logs_and_cache(() => {
     as_writer(() => file_details.make_hard_link("tree/data/a", "tree/cache/twin"))
     result = run_with(usual, 2, _ => as_writer(() => io.append_lines("tree/cache/twin", "line\n")))
-    expect flagged(result).has("data/a changed") and churn(result, "moves") == []
+    expect flagged(result).has("data/a changed") and churn_lines(result, "moves") == []
   })
 }
 
 test "what's excluded doesn't count toward the largest pair" with scenarios {
   with_logs_and_cache(() => {
     result = run_with(usual, 4, pause => {
-      write_file("tree/data/a", "line\n".repeat(pause))
+      keep_busy("tree/data/a", pause)
       if pause == 2 { scenarios.remove_file("tree/data/old/b.log") }
     })
 
@@ -704,26 +667,14 @@ fn with_last_report(scene: fn()) {
   scenarios.run(main, autostart: false, () => {
     write_file("tree/a/x", "old\n")
     write_file("out/report.json", last_good)
+    set_mode("out/report.json", 0o600)
     as_writer(() => {
-      file_details.chmod("out/report.json", 0o600)
       file_details.make_symlink("out/report.json", "latest.json")
       io.sync_parent("latest.json")  // So the link outlasts a power loss.
     })
 
     scene()
   })
-}
-
-fn saved(path: Str) -> CommandResult {
-  CommandResult { stdout: read_file(path) else panic("nothing was saved") }
-}
-
-fn names_in(folder: Path) -> List<Text> {
-  main_host().run_function(() => io.list_names(folder) catch e { panic("{e}") })
-}
-
-fn metadata(path: Path) -> Metadata? {
-  main_host().run_function(() => file_details.metadata(path, false) catch e { panic("{e}") })
 }
 
 test "--output saves just what would have been printed" with scenarios {
@@ -766,7 +717,7 @@ test "a partly settled report is saved through a link, and keeps its mode" with 
     write_file("tree/log", "")
     link = metadata("latest.json")
     result = run_with("-o latest.json", 3, pause => {
-      write_file("tree/log", "line\n".repeat(pause))
+      keep_busy("tree/log", pause)
       expect read_file("out/report.json") == last_good and names_in("out") == ["report.json"]
     })
 
@@ -780,7 +731,7 @@ test "a partly settled report is saved through a link, and keeps its mode" with 
 test "the permissions are kept, but not a set-ID or sticky bit" with scenarios {
   (before, after) = each((0o200, 0o200), (0o640, 0o640), (0o666, 0o666), (0o7755, 0o755))
   with_last_report(() => {
-    as_writer(() => file_details.chmod("out/report.json", before))
+    set_mode("out/report.json", before)
     expect run_command("tree -o latest.json") == CommandResult {}
     expect metadata("out/report.json")?.mode == after
   })
@@ -838,9 +789,9 @@ test "a file that won't do is refused before any pass" with scenarios {
       file_details.make_folder("locked", 0o555)
       file_details.make_symlink("loop", "loop")
       io.save("read_only", last_good)
-      file_details.chmod("read_only", 0o444)
     })
 
+    set_mode("read_only", 0o444)
     expect refusal("tree -o '{file}'") == "held-still: --output '{file}': {reason}\n"
   })
 }
@@ -929,11 +880,11 @@ const top_unlisted = CommandResult {
 test "a tree that goes away, or can't be read any more, leaves the last report" with scenarios {
   (is_gone, is_back) = each((true, false), (true, true), (false, false))
   with_last_report(() => {
-    result = run_with("-o out/report.json", 5, pause => as_writer(() => {
-      if pause == 1 and is_gone { io.rename("tree", "away") }
-      if pause == 1 and not is_gone { file_details.chmod("tree", 0) }
-      if pause == 4 and is_back { io.rename("away", "tree") }
-    }))
+    result = run_with("-o out/report.json", 5, pause => {
+      if pause == 1 and is_gone { as_writer(() => io.rename("tree", "away")) }
+      if pause == 1 and not is_gone { set_mode("tree", 0) }
+      if pause == 4 and is_back { as_writer(() => io.rename("away", "tree")) }
+    })
 
     expect result == top_unlisted
     expect read_file("out/report.json") == last_good and names_in("out") == ["report.json"]
@@ -944,7 +895,7 @@ test "but a manifest from before it went away is saved" with scenarios {
   with_last_report(() => {
     write_file("tree/log", "")
     result = run_with("-o out/report.json", 5, pause => {
-      if pause <= 2 { write_file("tree/log", "line\n".repeat(pause)) }
+      if pause <= 2 { keep_busy("tree/log", pause) }
       if pause == 3 { as_writer(() => io.rename("tree", "away")) }
     })
 
@@ -969,11 +920,6 @@ test "so is a report with nothing settled, if the top was swapped for another" w
 
 fn link_last_report(path: Path) {
   as_writer(() => file_details.make_hard_link("out/report.json", path))
-}
-
-// `read_file` finds a file that has several names under only one of them.
-fn text_at(path: Path) -> Text {
-  main_host().run_function(() => io.read_text(path) catch e { panic("{e}") })
 }
 
 const file_kept = CommandResult {
@@ -1041,7 +987,7 @@ test "a save changes nothing that's kept, and is refused only if it would" (
     as_writer(() => io.make_folders("tree/cache"))
     var before = List<Metadata?>(), last_report: Metadata? = none
     result = run_with("--exclude cache -o {file}", changes.size + 2, pause => {
-      write_file("tree/log", "line\n".repeat(pause))
+      keep_busy("tree/log", pause)
       if changes.get(pause - 1) is some(change) { relink(change) }
       (before, last_report) = (kept.map(path => metadata(path)), metadata("out/report.json"))
     })
@@ -1086,7 +1032,7 @@ test "whatever fails, the file is as it was or whole, and 0 or 1 means it's save
 test "if any one change to the disk fails, the run makes up for it or says so" with scenarios {
   passing = each(0..=12)
   with_last_report(() => {
-    as_writer(() => file_details.chmod("out/report.json", 0o640))
+    set_mode("out/report.json", 0o640)
     report = run_command("tree").stdout
     main_host().edit_disk(disk => disk.failing_changes = [passing])
     result = run_command("tree -o out/report.json")
