@@ -15,7 +15,7 @@ import ./helpers {
 const last_good = "last good\n"
 
 // Beside the tree, latest.json is a link to out/report.json, which has mode 600.
-fn with_last_report(scene: fn()) {
+pub fn with_last_report(scene: fn()) {
   with_machine(() => {
     write_file("tree/a/x", "old\n")
     write_file("out/report.json", last_good)
@@ -104,21 +104,6 @@ test "-o replaces the last report, and leaves no other file" with scenarios {
     expect result == run_command("tree --exclude '*.log'")
     expect settled(result) == [".", "a", "a/x"] and flagged(result) == ["app.log excluded"]
     expect names_in("out") == ["report.json"]
-  })
-}
-
-test "plain patterns of each kind exclude just what they name, beside a wild one" with scenarios {
-  patterns = ["/a/x", "y", "cache/", `./b/\*`, "*.log"].map(pattern => "--exclude '{pattern}'")
-  with_last_report(() => {
-    for path in ["a/y", "b/x", "b/*", "b/cache", "b/app.log", "cache/c"] {
-      write_file("tree/{path}", "old\n")
-    }
-
-    expect run_command("tree {patterns.join(" ")} -o out/report.json") == CommandResult {}
-    result = saved("out/report.json")
-    expect settled(result) == [".", "a", "b", "b/cache", "b/x"]
-    expect flagged(result)
-      == ["a/x", "a/y", "b/*", "b/app.log", "cache"].map(path => "{path} excluded")
   })
 }
 
