@@ -400,7 +400,7 @@ test "the conclusion is the model's, and no file is listed twice or lost" (round
 
 type Rules = List<Rule> where 1 <= it.size <= 5
 
-test "so it is with exclusions, even if they differ from pass to pass" (
+test "the conclusion is the model's with exclusions, even if they differ from pass to pass" (
   rounds: Rounds,
   rules: Rules,
 ) {
@@ -408,7 +408,7 @@ test "so it is with exclusions, even if they differ from pass to pass" (
   check_against_model(rounds, rules[..1])
 }
 
-test "and when a path that the chosen passes excluded, or one below it, is moved later" {
+test "the conclusion is the model's when an excluded path, or one below it, is moved later" {
   busy: Steps = [Step { position: 0, write: :touch(3) }]
   move = Step { position: 0, write: :move(each(0..5), Spot { folder: each(Folder.all), name: :y }) }
   mounted = Rule.mounted(each(Folder.all))
@@ -416,7 +416,7 @@ test "and when a path that the chosen passes excluded, or one below it, is moved
 }
 
 // This is how two passes come to make the same mistake, and drawn rounds seldom do it.
-test "nor is one when anything goes back and forth in step with the passes" {
+test "no file is listed twice or lost when anything goes back and forth in step with the passes" {
   (pick, to) = (each(0..5), Spot { folder: each(Folder.all), name: :y })
   (there, back) = (each(0..4), each(0..4))
   steps: Steps = [
@@ -446,7 +446,7 @@ test "a path that nothing left or entered isn't called moved" (rounds: Rounds) {
   check_only_ends_are_moved(rounds.map(steps => steps.map(step => step.write)))
 }
 
-test "nor is a hard link, whatever becomes of another" {
+test "a hard link that stays isn't called moved, whatever becomes of another" {
   link = Write.link(each(3, 4), Spot { folder: each(Folder.all), name: :y })
   (pick, to) = (each(0..6), Spot { folder: :a, name: :b })
   check_only_ends_are_moved([[link], [each(Write.move(pick, to), :link(pick, to), :delete(pick))]])

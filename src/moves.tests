@@ -32,7 +32,7 @@ test "a file that one pass misses has moved" {
   ]) == [([1], [0])]
 }
 
-test "two that trade places have both moved" {
+test "a file and a folder that trade places have both moved" {
   expect moves_in([[file(0), folder(0), :absent], [folder(1), file(1), :absent]])
     == [([0], [1]), ([1], [0])]
 }
@@ -57,7 +57,7 @@ test "a move is intact only if the file wasn't written to" {
     == [Move { later: 1, was_at: [0], now_at: [1], ends: [0, 1], is_intact: size == 0 }]
 }
 
-test "a path that the file may have left just after it was seen there is an end" {
+test "a path that a file may have left just after it was seen there is an end of its move" {
   // With 2, the other link is outside the tree, so only the change time gives the move away.
   (links, changed) = each((1, 0), (1, 1), (2, 1))
   passes = [pass_of([file(0, links)]), pass_of([file(0, links), file(changed, links)])]
@@ -86,7 +86,7 @@ test "a path that's gained is judged by the last pass that saw the file" {
     == [([1], [1, 2])]
 }
 
-test "one that's hidden at one path and revealed at another has moved, unless nothing shows it" {
+test "a file that's hidden at one path and revealed at another has moved, unless nothing shows it" {
   expect moves_below([[file(0, 2), denied], [denied, file(0, 2)]]) == []
   (before, after) = each((file(0, 2), file(1, 2)), (file(0), file(0)), (folder(0), folder(0)))
   expect moves_below([[before, denied], [denied, after]]) == [([1], [2])]
@@ -98,6 +98,6 @@ test "a folder that's mounted twice hasn't moved when it's hidden or revealed" {
   expect moves_below([twice, hidden, twice]) == []
 }
 
-test "but a file that one pass caught moving has, though a path is hidden afterward" {
+test "a file that one pass caught moving has moved, though a path is hidden afterward" {
   expect moves_below([[file(0), file(1)], [denied, file(1)]]) == [([1, 2], [2])]
 }

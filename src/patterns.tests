@@ -144,7 +144,7 @@ test "every short pattern matches the names that the model's does" {
   check_against_model(joinings(["a", "é", "*", "?", `\*`], "", 4), joinings(["a", "é", "*"], "", 4))
 }
 
-test "and the paths" {
+test "every short pattern of several parts matches the paths that the model's does" {
   start = each("", "/", "./")
   patterns = joinings(["a", "b", "*", "**"], "/", 4).map(pattern => start + pattern)
   check_against_model(patterns, joinings(["a", "b"], "/", 5))

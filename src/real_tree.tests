@@ -199,7 +199,7 @@ test "no file is listed twice or lost, whatever a writer does" (first: Steps, se
   _ = check_beside(first, second)
 }
 
-test "nor is one by a single write at any operation" {
+test "no file is listed twice or lost by a single write at any operation" {
   write = each(
     Write.make(:b_in),
     :delete(:inner_x),
@@ -214,7 +214,7 @@ test "nor is one by a single write at any operation" {
   _ = if each(true, false) { check_beside(steps, []) } else { check_beside([], steps) }
 }
 
-test "nor is one when both passes meet the same move" {
+test "no file is listed twice or lost when both passes meet the same move" {
   (from, to) = each((Spot.a_in, Spot.b_in), (:a_x, :b_in), (:b_x, :a_y), (:top_a, :b_in))
   steps: Steps = [
     Step { operation: 0, write: :move(to, from) },
@@ -224,11 +224,11 @@ test "nor is one when both passes meet the same move" {
   _ = check_beside(steps, steps)
 }
 
-test "nor is one that's wanted, when others are excluded" (first: Steps, second: Steps) {
+test "no kept file is listed twice or lost when others are excluded" (first: Steps, second: Steps) {
   _ = check_beside(first, second, [each("x", "x/", "in", "in/")])
 }
 
-test "nor is one that the first pass misses, and that then trades places with an excluded folder" {
+test "a file isn't lost if the first pass misses it, and it trades places with an excluded folder" {
   make = Step { operation: each(0..=last_operation), write: :make(:b_in) }
   trade = Step { operation: each(0..=last_operation), write: :swap(:a_in, :b_in) }
   _ = check_beside([make], [trade], ["in/"])

@@ -172,7 +172,7 @@ fn check_against_no_reuse(turns: Turns) {
 test "reusing inode numbers changes no conclusion" (turns: Turns) { check_against_no_reuse(turns) }
 
 // Drawn turns seldom pass a number from one entry of a rare kind to another.
-test "nor does it when any kind of entry takes the number of any other, at any turn" {
+test "no conclusion changes when any kind of entry takes the number of any other, at any turn" {
   first = each(Write.make(:a_x), :make_folder(:a_x), :make_symlink(:a_x))
   second = each(Write.make(:c_x), :make_folder(:c_x), :make_symlink(:c_x))
   var turns: List<Writes> = [[first]]

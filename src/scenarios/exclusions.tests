@@ -112,7 +112,7 @@ test "plain patterns of each kind exclude just what they name, beside a wild one
   })
 }
 
-test "a move over the border has vanished or appeared, and unsettles what's kept" with scenarios {
+test "what's moved to or from an excluded place has vanished or appeared" with scenarios {
   with_logs_and_cache(() => {
     result = run_with(usual, 2, _ => as_writer(() => {
       io.rename("tree/data/a", "tree/cache/a")
@@ -150,7 +150,7 @@ test "a file that becomes an excluded folder is excluded once two passes agree" 
   })
 }
 
-test "until then it has vanished" with scenarios {
+test "a file that becomes an excluded folder has vanished until two passes agree" with scenarios {
   with_logs_and_cache(() => {
     result = run_with(usual, 2, turn_into_folder)
     expect result.exit_code == 1

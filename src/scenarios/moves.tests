@@ -16,7 +16,7 @@ test "a move unsettles the folder that it left and the one that it entered" with
   })
 }
 
-test "both folders settle again once two later passes agree" with scenarios {
+test "both folders of a move settle again once two later passes agree" with scenarios {
   with_tree(() => {
     result =
       run_beside(3, pause => if pause == 1 { as_writer(() => io.rename("tree/a/x", "tree/b/x")) })

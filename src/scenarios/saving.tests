@@ -123,7 +123,7 @@ test "a partly settled report is saved through a link, and keeps its mode" with 
   })
 }
 
-test "the permissions are kept, but not a set-ID or sticky bit" with scenarios {
+test "a save keeps the file's permissions, but not a set-ID or sticky bit" with scenarios {
   (before, after) = each((0o200, 0o200), (0o640, 0o640), (0o666, 0o666), (0o7755, 0o755))
   with_last_report(() => {
     set_mode("out/report.json", before)
@@ -132,7 +132,7 @@ test "the permissions are kept, but not a set-ID or sticky bit" with scenarios {
   })
 }
 
-test "a link may lead to a file that's yet to be made, or out of the tree" with scenarios {
+test "FILE may be a link to a file that's yet to be made, or out of the tree" with scenarios {
   link: Path = each("latest.json", "tree/latest.json")
   with_last_report(() => {
     scenarios.remove_file("out/report.json")
@@ -142,7 +142,7 @@ test "a link may lead to a file that's yet to be made, or out of the tree" with 
   })
 }
 
-test "a run with no tree to list leaves the last report, and says what it always did"
+test "a run with no tree to list leaves the last report, and says the same as without --output"
     with scenarios {
   top = each("nowhere", "no/where", "tree/a/x", "tree/a/x/y")
   with_last_report(() => {
@@ -150,7 +150,7 @@ test "a run with no tree to list leaves the last report, and says what it always
   })
 }
 
-test "a file that won't do is refused before any pass" with scenarios {
+test "a FILE that won't do is refused before any pass" with scenarios {
   (file, reason) = each(
     ("missing/report.json", "no such file or folder"),
     ("missing/../report.json", "no such file or folder"),
@@ -179,14 +179,14 @@ test "a file that won't do is refused before any pass" with scenarios {
   })
 }
 
-test "so is an empty name, or none" with scenarios {
+test "an empty name for FILE, a dash or no name is refused before any pass" with scenarios {
   file = each("''", "-", "")
   with_last_report(() => {
     expect refusal("tree -o {file}").starts_with("held-still: --output")
   })
 }
 
-test "so is a file in the tree, however it's reached" with scenarios {
+test "a FILE in the tree is refused before any pass, however it's reached" with scenarios {
   top = each("tree", "current", "tree --exclude '*'", "tree --exclude cache/")
   file = each(
     "tree/new",
@@ -229,7 +229,7 @@ test "a disk that fills partway through leaves the last report, and no other fil
   })
 }
 
-test "a file that stops being fit during the passes ends the run with 3" with scenarios {
+test "a FILE that stops being fit during the passes ends the run with 3" with scenarios {
   (target, reason): (Path, Str) = each(
     ("tree/a/x", "it's inside DIR, which is never changed"),
     ("tree/new", "it's inside DIR, which is never changed"),
@@ -264,7 +264,7 @@ test "a tree that goes away, or can't be read any more, leaves the last report" 
   })
 }
 
-test "but a manifest from before it went away is saved" with scenarios {
+test "a manifest from before the tree went away is saved" with scenarios {
   with_last_report(() => {
     write_file("tree/log", "")
     result = run_with("-o out/report.json", 5, pause => {
@@ -278,7 +278,7 @@ test "but a manifest from before it went away is saved" with scenarios {
   })
 }
 
-test "so is a report with nothing settled, if the top was swapped for another" with scenarios {
+test "a report with nothing settled is saved, if the top was swapped for another" with scenarios {
   with_last_report(() => {
     result = run_with("-o out/report.json", 2, _ => as_writer(() => {
       io.rename("tree", "away")
@@ -291,7 +291,7 @@ test "so is a report with nothing settled, if the top was swapped for another" w
   })
 }
 
-test "a file with a hard link in the tree isn't replaced" with scenarios {
+test "a FILE with a hard link in the tree isn't replaced" with scenarios {
   (link, made_after): (Path, Int) = each(("tree/a/x", 0), ("tree/a/kept", 1))
   with_last_report(() => {
     if made_after == 0 {
@@ -311,7 +311,7 @@ test "a file with a hard link in the tree isn't replaced" with scenarios {
   })
 }
 
-test "but one whose other hard link is outside the tree is" with scenarios {
+test "a FILE whose other hard link is outside the tree is replaced" with scenarios {
   with_last_report(() => {
     link_last_report("out/monday.json")
     expect run_command("tree -o out/report.json") == CommandResult {}
@@ -343,7 +343,7 @@ test "a save changes nothing that's kept, and is refused only if it would" (
   })
 }
 
-test "whatever fails, the file is as it was or whole, and 0 or 1 means it's saved" with scenarios {
+test "whatever fails, FILE is as it was or whole, and 0 or 1 means it's saved" with scenarios {
   is_first_run = each(false, true)
   with_last_report(() => {
     if is_first_run { scenarios.remove_file("out/report.json") }

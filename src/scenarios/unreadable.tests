@@ -66,7 +66,7 @@ test "a hard link that becomes unreadable hasn't moved" with scenarios {
   })
 }
 
-test "nor has one that becomes readable" with scenarios {
+test "a hard link that becomes readable hasn't moved" with scenarios {
   with_twins(() => {
     set_mode("tree/z", 0)
     result = run_beside(5, pause => if pause == 1 { set_mode("tree/z", 0o755) })
@@ -76,7 +76,7 @@ test "nor has one that becomes readable" with scenarios {
   })
 }
 
-test "not at any moment of a run" with scenarios {
+test "a change of access at any moment of a run doesn't move a hard link" with scenarios {
   (before, after) = each((0o755, 0), (0, 0o755))
   operation = each(1..=70)
   with_twins(() => {
@@ -94,7 +94,7 @@ test "not at any moment of a run" with scenarios {
   })
 }
 
-test "so beside a busy log, its folder is still settled by the passes before" with scenarios {
+test "beside a busy log, earlier passes settle a hard link that became unreadable" with scenarios {
   with_twins(() => {
     write_file("tree/log", "")
     result = run_beside(3, pause => {
@@ -108,7 +108,7 @@ test "so beside a busy log, its folder is still settled by the passes before" wi
   })
 }
 
-test "but a link that's renamed or deleted meanwhile is still a move" with scenarios {
+test "renaming or deleting a hard link is a move, even as one becomes unreadable" with scenarios {
   is_renamed = each(true, false)
   with_twins(() => {
     result = run_beside(5, pause => if pause == 1 {
@@ -142,7 +142,7 @@ test "an unreadable folder doesn't make the manifest out of date" with scenarios
   })
 }
 
-test "nor does a folder that can't be searched, or an entry that can't be examined" with scenarios {
+test "what can't be searched or examined doesn't make the manifest out of date" with scenarios {
   passes = each(5, 4)
   (mode, unreadable) = each((0o444, "lost+found"), (0o755, "lost+found/orphan"))
   with_volume(0o755, () => {
