@@ -112,6 +112,21 @@ test "plain patterns of each kind exclude just what they name, beside a wild one
   })
 }
 
+test "a dash and braces are plain in a pattern, and the report echoes each option" with scenarios {
+  options = `--exclude -n --exclude 'a/**/?.log' --exclude '{b,c}' --one-file-system`
+  with_machine(() => {
+    for path in ["a/x", "-n", "1.log", "a/1.log", "a/12.log", "a/d/2.log", "b", `{b,c}`] {
+      write_file("tree/{path}", "old\n")
+    }
+
+    expect run_command("tree {options} -o report.json") == CommandResult {}
+    result = saved("report.json")
+    expect settled(result) == [".", "1.log", "a", "a/12.log", "a/d", "a/x", "b"]
+    expect flagged(result) == ["-n", "a/1.log", "a/d/2.log", `{b,c}`].map(path => "{path} excluded")
+    expect result.stdout.contains(`"exclude":["-n","a/**/?.log","{b,c}"],"one_file_system":true,`)
+  })
+}
+
 test "what's moved to or from an excluded place has vanished or appeared" with scenarios {
   with_logs_and_cache(() => {
     result = run_with(usual, 2, _ => as_writer(() => {

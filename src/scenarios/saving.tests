@@ -107,6 +107,24 @@ test "-o replaces the last report, and leaves no other file" with scenarios {
   })
 }
 
+test "if --output is given twice, only the last FILE is saved" with scenarios {
+  with_last_report(() => {
+    expect run_command("tree -o out/report.json --output second.json") == CommandResult {}
+    expect settled(saved("second.json")) == [".", "a", "a/x"]
+    expect read_file("out/report.json") == last_good
+  })
+}
+
+test "FILE's path may go through the tree, if it leads out again" with scenarios {
+  with_last_report(() => {
+    printed = run_command("tree")
+    expect run_command("tree -n 2 --pause 0s -o tree/a/../../report.json") == CommandResult {}
+    result = saved("report.json")
+    expect settled(result) == [".", "a", "a/x"] and result.stdout.contains(`"passes":2,`)
+    expect result == printed and run_command("tree") == printed
+  })
+}
+
 test "a partly settled report is saved through a link, and keeps its mode" with scenarios {
   with_last_report(() => {
     write_file("tree/log", "")
@@ -150,10 +168,18 @@ test "a run with no tree to list leaves the last report, and says the same as wi
   })
 }
 
+test "if neither DIR nor FILE will do, the message is about DIR" with scenarios {
+  with_last_report(() => {
+    expect refusal("nowhere -o missing/report.json")
+      == "held-still: \"nowhere\": no such file or folder\n"
+  })
+}
+
 test "a FILE that won't do is refused before any pass" with scenarios {
   (file, reason) = each(
     ("missing/report.json", "no such file or folder"),
     ("missing/../report.json", "no such file or folder"),
+    ("tree/missing/report.json", "no such file or folder"),
     (`back\slash/report.json`, "no such file or folder"),
     ("out", "it's a folder"),
     ("out/", "it's a folder"),
