@@ -1,4 +1,6 @@
 // Finds the files and folders that moved, by following each from one pass to the next.
+part lemmas/moves
+
 import ./births { Births, Life }
 import ./moving {
   differs_only_where_unread, is_at, is_doubled, is_elsewhere, is_end, is_in, is_seen_at_rest,
@@ -313,126 +315,4 @@ fn is_seen_twice(stamps: [Stamp]) -> Bool {
 
 fn are_alike(stamps: [Stamp]) -> Bool {
   stamps.all(stamp => stamp.size == stamps[0].size and stamp.modified == stamps[0].modified)
-}
-
-proof fn tells_other_paths(
-  births: Births,
-  earlier: Pass,
-  later: Pass,
-  count: Size,
-  file: Life,
-  was: Places,
-  now: Places,
-) {
-  require are_places_of(was, births, earlier, count, file)
-  require are_places_of(now, births, later, count, file)
-  claim has_other_paths(was, now) == is_elsewhere(births, earlier, later, count, file)
-
-  prove was.ids.is_empty() == not is_in(births, earlier, count, file)
-  prove now.ids.is_empty() == not is_in(births, later, count, file)
-
-  if every id in 0..count {
-    is_at(births, earlier, id, file) == is_at(births, later, id, file)
-  } {
-    has_the_same_paths(births, earlier, later, count, file)
-  }
-}
-
-proof fn tells_the_links(
-  births: Births,
-  earlier: Pass,
-  later: Pass,
-  count: Size,
-  file: Life,
-  was: Places,
-  now: Places,
-) {
-  require are_places_of(was, births, earlier, count, file)
-  require are_places_of(now, births, later, count, file)
-  claim if has_other_paths(was, now) and could_have_all(was, now) returns answer {
-    answer == keeps_its_links(births, earlier, later, count, file)
-  }
-
-  if has_other_paths(was, now) {
-    prove is_at(births, earlier, was.ids[0], file) and is_at(births, later, now.ids[0], file)
-    prove earlier.at(was.ids[0]) == :found(was.stamps[0])
-      and later.at(now.ids[0]) == :found(now.stamps[0])
-    prove was.stamps[0].identity == file.identity
-  }
-}
-
-proof fn has_the_same_paths(births: Births, earlier: Pass, later: Pass, count: Size, file: Life) {
-  require every id in 0..count {
-    is_at(births, earlier, id, file) == is_at(births, later, id, file)
-  }
-
-  claim paths_of(births, earlier, count, file) == paths_of(births, later, count, file)
-  decreases count
-
-  if count > 0 { has_the_same_paths(births, earlier, later, count - 1, file) }
-}
-
-proof fn tells_a_gap(
-  births: Births,
-  earlier: Pass,
-  later: Pass,
-  parents: [PathId],
-  file: Life,
-  was: Places,
-  now: Places,
-) {
-  require are_places_of(was, births, earlier, parents.size, file)
-  require are_places_of(now, births, later, parents.size, file)
-  claim if is_gap_unread(parents, earlier, later, was, now) returns answer {
-    answer == differs_only_where_unread(births, earlier, later, parents, file)
-  }
-}
-
-proof fn tells_no_change(
-  births: Births,
-  earlier: Pass,
-  later: Pass,
-  count: Size,
-  file: Life,
-  was: Places,
-  now: Places,
-) {
-  require are_places_of(was, births, earlier, count, file)
-  require are_places_of(now, births, later, count, file)
-  claim is_untouched(was, now) == is_unchanged(births, earlier, later, count, file)
-}
-
-proof fn finds_the_ends(
-  births: Births,
-  passes: [Pass],
-  later: Size,
-  count: Size,
-  file: Life,
-  was: Places,
-  now: Places,
-) {
-  require 1 <= later < passes.size
-  require are_places_of(
-    was,
-    births,
-    last_pass_with(births, passes, later, count, file),
-    count,
-    file,
-  )
-  require are_places_of(now, births, passes[later], count, file)
-  claim every id: PathId {
-    ends_of(was, now).has(id) == is_end(births, passes, later, count, file, id)
-  }
-
-  // The stamps tell whether the file was at rest before the move,
-  tells_rest(births, last_pass_with(births, passes, later, count, file), count, file, was)
-
-  // and after it.
-  tells_rest(births, passes[later], count, file, now)
-}
-
-proof fn tells_rest(births: Births, pass: Pass, count: Size, file: Life, places: Places) {
-  require are_places_of(places, births, pass, count, file)
-  claim is_at_rest(places.stamps) == is_seen_at_rest(births, pass, count, file)
-  claim is_seen_twice(places.stamps) == is_doubled(births, pass, count, file)
 }
