@@ -1,11 +1,12 @@
 // Finds the files and folders that moved, by following each from one pass to the next.
+//
+// moving.stet defines a move in terms of whole passes. A function here that has the name of one
+// there works out the same answer from just the file's own places, which the lemmas prove.
 part lemmas/moves
 
 import ./births { Births, Life }
 import ./moving {
-  differs_only_where_unread, is_at, is_doubled, is_elsewhere, is_end, is_in, is_seen_at_rest,
-  is_seen_moving, is_stirring, is_unchanged, last_pass_with, keeps_its_links, may_have_stayed,
-  paths_of,
+  is_at, is_end, is_in, is_seen_moving, is_stirring, last_pass_with, may_have_stayed, paths_of,
 }
 import ./passes { Pass, Sighting, Stamp, is_churn }
 import ./paths { PathId }
@@ -97,7 +98,7 @@ pub fn find_moves(births: Births, passes: [Pass], later: Size, parents: [PathId]
   }
 
   count = parents.size
-  files = restless_files(births, passes[later - 1], passes[later], count)
+  files = stirring_files(births, passes[later - 1], passes[later], count)
   now = locate(births, files, passes[later], count)
   before = locate(births, files, passes[later - 1], count)
 
@@ -141,12 +142,18 @@ pub fn find_moves(births: Births, passes: [Pass], later: Size, parents: [PathId]
     // What's in a folder that's mounted twice is also seen twice, so that alone shows no move if
     // the passes differ only in what they could read.
     just_before = before.get(file) else Places {}
-    is_caught = (is_seen_twice(was.stamps) or is_seen_twice(is_now.stamps))
-      and not (is_untouched(was, is_now)
-        and is_gap_unread(parents, passes[later - 1], passes[later], just_before, is_now))
-    has_gone = has_other_paths(was, is_now)
-      and not (is_gap_unread(parents, last, passes[later], was, is_now)
-        and could_have_all(was, is_now))
+    is_caught = (is_doubled(was.stamps) or is_doubled(is_now.stamps))
+      and not (is_unchanged(was, is_now)
+        and differs_only_where_unread(
+          parents,
+          passes[later - 1],
+          passes[later],
+          just_before,
+          is_now,
+        ))
+    has_gone = is_elsewhere(was, is_now)
+      and not (differs_only_where_unread(parents, last, passes[later], was, is_now)
+        and keeps_its_links(was, is_now))
     is_move = is_caught or has_gone
     prove are_places_of(just_before, births, passes[later - 1], count, file)
     prove is_move == is_seen_moving(births, passes, later, parents, file) by {
@@ -160,10 +167,16 @@ pub fn find_moves(births: Births, passes: [Pass], later: Size, parents: [PathId]
     }
 
     if is_move {
-      is_intact = are_alike(was.stamps + is_now.stamps)
       ends = ends_of(was, is_now)
       proof finds_the_ends(births, passes, later, count, file, was, is_now)
-      move = Move { later, was_at: was.ids, now_at: is_now.ids, ends, is_intact }
+      move = Move {
+        later,
+        was_at: was.ids,
+        now_at: is_now.ids,
+        ends,
+        is_intact: is_intact(was.stamps + is_now.stamps),
+      }
+
       prove is_move_of(births, passes, parents, move, file)
       moves.push(move)
     }
@@ -174,7 +187,7 @@ pub fn find_moves(births: Births, passes: [Pass], later: Size, parents: [PathId]
 
 // The files at the paths that differ. Only these can have moved, and leaving out the rest keeps a
 // quiet folder that's mounted in two places from looking like a move.
-fn restless_files(births: Births, earlier: Pass, later: Pass, count: Size) -> Set<Life> {
+fn stirring_files(births: Births, earlier: Pass, later: Pass, count: Size) -> Set<Life> {
   claim every id in 0..count, file: Life {
     if is_at(births, earlier, id, file) != is_at(births, later, id, file) { result.has(file) }
   }
@@ -254,12 +267,12 @@ fn locate(births: Births, files: Set<Life>, pass: Pass, count: Size) -> Map<Life
   found
 }
 
-fn has_other_paths(was: Places, now: Places) -> Bool {
+fn is_elsewhere(was: Places, now: Places) -> Bool {
   not was.ids.is_empty() and not now.ids.is_empty() and was.ids != now.ids
 }
 
 // Whether the stamps allow that the file had all of these paths all along.
-fn could_have_all(was: Places, now: Places) -> Bool {
+fn keeps_its_links(was: Places, now: Places) -> Bool {
   first = was.stamps.first() else return false
   (lost, gained) = (without(was.ids, now.ids), without(now.ids, was.ids))
   if lost.is_empty() or gained.is_empty() {
@@ -268,13 +281,19 @@ fn could_have_all(was: Places, now: Places) -> Bool {
   }
 
   // Losing one path and gaining another is also how a rename looks.
-  is_untouched(was, now)
+  is_unchanged(was, now)
     and first.identity.kind is not :folder
     and first.links >= was.ids.size + gained.size
 }
 
 // Whether each pass was unable to read the paths at which only the other saw the file.
-fn is_gap_unread(parents: [PathId], earlier: Pass, later: Pass, was: Places, now: Places) -> Bool {
+fn differs_only_where_unread(
+  parents: [PathId],
+  earlier: Pass,
+  later: Pass,
+  was: Places,
+  now: Places,
+) -> Bool {
   claim result
     == ((every id in was.ids { now.ids.has(id) or later.is_unread(parents, id) })
       and every id in now.ids { was.ids.has(id) or earlier.is_unread(parents, id) })
@@ -286,7 +305,7 @@ fn is_gap_unread(parents: [PathId], earlier: Pass, later: Pass, was: Places, now
 // A pass can see a file at a path just before it leaves. So being in both lists shows that a link
 // stayed only if neither pass caught the file in the middle of a change.
 fn ends_of(was: Places, now: Places) -> List<PathId> {
-  if not (is_at_rest(was.stamps) and is_at_rest(now.stamps)) { return was.ids + now.ids }
+  if not (is_seen_at_rest(was.stamps) and is_seen_at_rest(now.stamps)) { return was.ids + now.ids }
   without(was.ids, now.ids) + without(now.ids, was.ids)
 }
 
@@ -298,21 +317,21 @@ fn without(ids: [PathId], others: [PathId]) -> List<PathId> {
   ids.filter(id => not unwanted.has(id))
 }
 
-fn is_at_rest(stamps: [Stamp]) -> Bool {
-  not is_seen_twice(stamps) and stamps.all(stamp => stamp == stamps[0])
+fn is_seen_at_rest(stamps: [Stamp]) -> Bool {
+  not is_doubled(stamps) and stamps.all(stamp => stamp == stamps[0])
 }
 
-fn is_untouched(was: Places, now: Places) -> Bool {
+fn is_unchanged(was: Places, now: Places) -> Bool {
   first = was.stamps.first() else now.stamps.first() else return true
   was.stamps.all(stamp => stamp == first) and now.stamps.all(stamp => stamp == first)
 }
 
 // Whether one pass saw a file under more names than it has. A folder only ever has one.
-fn is_seen_twice(stamps: [Stamp]) -> Bool {
+fn is_doubled(stamps: [Stamp]) -> Bool {
   stamps.size >= 2
     and stamps.all(stamp => stamp.identity.kind is :folder or stamp.links < stamps.size)
 }
 
-fn are_alike(stamps: [Stamp]) -> Bool {
+fn is_intact(stamps: [Stamp]) -> Bool {
   stamps.all(stamp => stamp.size == stamps[0].size and stamp.modified == stamps[0].modified)
 }

@@ -11,7 +11,7 @@ proof fn tells_other_paths(
 ) {
   require are_places_of(was, births, earlier, count, file)
   require are_places_of(now, births, later, count, file)
-  claim has_other_paths(was, now) == is_elsewhere(births, earlier, later, count, file)
+  claim is_elsewhere(was, now) == moving.is_elsewhere(births, earlier, later, count, file)
 
   prove was.ids.is_empty() == not is_in(births, earlier, count, file)
   prove now.ids.is_empty() == not is_in(births, later, count, file)
@@ -34,11 +34,11 @@ proof fn tells_the_links(
 ) {
   require are_places_of(was, births, earlier, count, file)
   require are_places_of(now, births, later, count, file)
-  claim if has_other_paths(was, now) and could_have_all(was, now) returns answer {
-    answer == keeps_its_links(births, earlier, later, count, file)
+  claim if is_elsewhere(was, now) and keeps_its_links(was, now) returns answer {
+    answer == moving.keeps_its_links(births, earlier, later, count, file)
   }
 
-  if has_other_paths(was, now) {
+  if is_elsewhere(was, now) {
     prove is_at(births, earlier, was.ids[0], file) and is_at(births, later, now.ids[0], file)
     prove earlier.at(was.ids[0]) == :found(was.stamps[0])
       and later.at(now.ids[0]) == :found(now.stamps[0])
@@ -68,8 +68,8 @@ proof fn tells_a_gap(
 ) {
   require are_places_of(was, births, earlier, parents.size, file)
   require are_places_of(now, births, later, parents.size, file)
-  claim if is_gap_unread(parents, earlier, later, was, now) returns answer {
-    answer == differs_only_where_unread(births, earlier, later, parents, file)
+  claim if differs_only_where_unread(parents, earlier, later, was, now) returns answer {
+    answer == moving.differs_only_where_unread(births, earlier, later, parents, file)
   }
 }
 
@@ -84,7 +84,7 @@ proof fn tells_no_change(
 ) {
   require are_places_of(was, births, earlier, count, file)
   require are_places_of(now, births, later, count, file)
-  claim is_untouched(was, now) == is_unchanged(births, earlier, later, count, file)
+  claim is_unchanged(was, now) == moving.is_unchanged(births, earlier, later, count, file)
 }
 
 proof fn finds_the_ends(
@@ -118,6 +118,6 @@ proof fn finds_the_ends(
 
 proof fn tells_rest(births: Births, pass: Pass, count: Size, file: Life, places: Places) {
   require are_places_of(places, births, pass, count, file)
-  claim is_at_rest(places.stamps) == is_seen_at_rest(births, pass, count, file)
-  claim is_seen_twice(places.stamps) == is_doubled(births, pass, count, file)
+  claim is_seen_at_rest(places.stamps) == moving.is_seen_at_rest(births, pass, count, file)
+  claim is_doubled(places.stamps) == moving.is_doubled(births, pass, count, file)
 }
