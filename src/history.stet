@@ -301,8 +301,8 @@ spec fn History.is_link_that_stayed(self, later: Int, id: PathId) -> Bool {
   :found(stamp) = @passes[later].at(id) else return false
   file = @births.life_of(stamp)
   is_at(@births, @passes[later - 1], id, file)
-    and is_seen_at_rest(@births, @passes[later - 1], @paths.count(), file)
-    and is_seen_at_rest(@births, @passes[later], @paths.count(), file)
+    and is_seen_at_rest(@births, @passes[later - 1], @paths.parents, file)
+    and is_seen_at_rest(@births, @passes[later], @paths.parents, file)
 }
 
 // There's a move for each file that a pass saw moving, and for nothing else.
@@ -330,10 +330,9 @@ spec fn History.keeps_to_itself(self, id: PathId) -> Bool {
 
 // A move had this path at either end, and was seen by the pass at `since` or a later one.
 pub spec fn History.is_touched(self, since: Size, id: PathId) -> Bool {
-  count = @paths.count()
   any later in max(since, 1)..@passes.size, file: Life {
     is_seen_moving(@births, @passes, later, @paths.parents, file)
-      and is_end(@births, @passes, later, count, file, id)
+      and is_end(@births, @passes, later, @paths.parents, file, id)
   }
 }
 

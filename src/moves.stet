@@ -6,7 +6,8 @@ part lemmas/moves
 
 import ./births { Births, Life }
 import ./moving {
-  is_at, is_end, is_in, is_seen_moving, is_stirring, last_pass_with, may_have_stayed, paths_of,
+  is_at, is_end, is_in, is_seen_moving, is_stirring, last_pass_with, may_have_stayed, paths_before,
+  paths_of,
 }
 import ./passes { Pass, Sighting, Stamp, is_churn }
 import ./paths { PathId }
@@ -65,13 +66,12 @@ pub spec fn is_move_of(
   move: Move,
   file: Life,
 ) -> Bool {
-  count = parents.size
   is_seen_moving(births, passes, move.later, parents, file)
     and move.was_at
-      == paths_of(births, last_pass_with(births, passes, move.later, count, file), count, file)
-    and move.now_at == paths_of(births, passes[move.later], count, file)
+      == paths_of(births, last_pass_with(births, passes, move.later, parents, file), parents, file)
+    and move.now_at == paths_of(births, passes[move.later], parents, file)
     and every id: PathId {
-      move.ends.has(id) == is_end(births, passes, move.later, count, file, id)
+      move.ends.has(id) == is_end(births, passes, move.later, parents, file, id)
     }
 }
 
@@ -97,18 +97,17 @@ pub fn find_moves(births: Births, passes: [Pass], later: Size, parents: [PathId]
     }
   }
 
-  count = parents.size
-  files = stirring_files(births, passes[later - 1], passes[later], count)
-  now = locate(births, files, passes[later], count)
-  before = locate(births, files, passes[later - 1], count)
+  files = stirring_files(births, passes[later - 1], passes[later], parents)
+  now = locate(births, files, passes[later], parents)
+  before = locate(births, files, passes[later - 1], parents)
 
   // A pass misses a file that moves from a folder that it has yet to read to one that it has read.
   // So a file that the last pass didn't see is looked for in the one before.
-  long_before = if later >= 2 { locate(births, files, passes[later - 2], count) } else { Map() }
+  long_before = if later >= 2 { locate(births, files, passes[later - 2], parents) } else { Map() }
 
   var moves = List<Move>()
   for file in files {
-    invariant every from in 0..count, to in 0..count {
+    invariant every from in 0..parents.size, to in 0..parents.size {
       if went(births, passes[later - 1], passes[later], parents, from, to)
           and passes[later - 1].at(from).stamp() is some(stamp)
           and not _rest.has(births.life_of(stamp)) {
@@ -130,14 +129,17 @@ pub fn find_moves(births: Births, passes: [Pass], later: Size, parents: [PathId]
     is_now = now.get(file) else Places {}
     last = passes[if later == 1 or before.has(file) { later - 1 } else { later - 2 }]
     prove files.has(file)
-    prove before.has(file) == is_in(births, passes[later - 1], count, file)
-    prove if not is_in(births, last, count, file) { paths_of(births, last, count, file).is_empty() }
-    prove if not is_in(births, passes[later], count, file) {
-      paths_of(births, passes[later], count, file).is_empty()
+    prove before.has(file) == is_in(births, passes[later - 1], parents, file)
+    prove if not is_in(births, last, parents, file) {
+      paths_of(births, last, parents, file).is_empty()
     }
 
-    prove are_places_of(was, births, last, count, file)
-    prove are_places_of(is_now, births, passes[later], count, file)
+    prove if not is_in(births, passes[later], parents, file) {
+      paths_of(births, passes[later], parents, file).is_empty()
+    }
+
+    prove are_places_of(was, births, last, parents, file)
+    prove are_places_of(is_now, births, passes[later], parents, file)
 
     // What's in a folder that's mounted twice is also seen twice, so that alone shows no move if
     // the passes differ only in what they could read.
@@ -155,20 +157,20 @@ pub fn find_moves(births: Births, passes: [Pass], later: Size, parents: [PathId]
       and not (differs_only_where_unread(parents, last, passes[later], was, is_now)
         and keeps_its_links(was, is_now))
     is_move = is_caught or has_gone
-    prove are_places_of(just_before, births, passes[later - 1], count, file)
+    prove are_places_of(just_before, births, passes[later - 1], parents, file)
     prove is_move == is_seen_moving(births, passes, later, parents, file) by {
-      tells_other_paths(births, last, passes[later], count, file, was, is_now)
-      tells_the_links(births, last, passes[later], count, file, was, is_now)
+      tells_other_paths(births, last, passes[later], parents, file, was, is_now)
+      tells_the_links(births, last, passes[later], parents, file, was, is_now)
       tells_a_gap(births, last, passes[later], parents, file, was, is_now)
       tells_a_gap(births, passes[later - 1], passes[later], parents, file, just_before, is_now)
-      tells_no_change(births, last, passes[later], count, file, was, is_now)
-      tells_rest(births, last, count, file, was)
-      tells_rest(births, passes[later], count, file, is_now)
+      tells_no_change(births, last, passes[later], parents, file, was, is_now)
+      tells_rest(births, last, parents, file, was)
+      tells_rest(births, passes[later], parents, file, is_now)
     }
 
     if is_move {
       ends = ends_of(was, is_now)
-      proof finds_the_ends(births, passes, later, count, file, was, is_now)
+      proof finds_the_ends(births, passes, later, parents, file, was, is_now)
       move = Move {
         later,
         was_at: was.ids,
@@ -187,17 +189,17 @@ pub fn find_moves(births: Births, passes: [Pass], later: Size, parents: [PathId]
 
 // The files at the paths that differ. Only these can have moved, and leaving out the rest keeps a
 // quiet folder that's mounted in two places from looking like a move.
-fn stirring_files(births: Births, earlier: Pass, later: Pass, count: Size) -> Set<Life> {
-  claim every id in 0..count, file: Life {
+fn stirring_files(births: Births, earlier: Pass, later: Pass, parents: [PathId]) -> Set<Life> {
+  claim every id in 0..parents.size, file: Life {
     if is_at(births, earlier, id, file) != is_at(births, later, id, file) { result.has(file) }
   }
 
   claim every file: Life {
-    result.has(file) == is_stirring(births, earlier, later, count, file)
+    result.has(file) == is_stirring(births, earlier, later, parents, file)
   }
 
   var files = Set<Life>()
-  for id in 0..count {
+  for id in 0..parents.size {
     before = earlier.at(id)
     after = later.at(id)
     if not is_churn(before, after) { continue }
@@ -211,8 +213,14 @@ fn stirring_files(births: Births, earlier: Pass, later: Pass, count: Size) -> Se
 // Where one pass saw one file, in the order of the paths' numbers, and what it saw there.
 data Places { ids: List<PathId> = [], stamps: List<Stamp> = [] }
 
-spec fn are_places_of(places: Places, births: Births, pass: Pass, count: Size, file: Life) -> Bool {
-  places.ids == paths_of(births, pass, count, file) and has_stamps_of(places, pass)
+spec fn are_places_of(
+  places: Places,
+  births: Births,
+  pass: Pass,
+  parents: [PathId],
+  file: Life,
+) -> Bool {
+  places.ids == paths_of(births, pass, parents, file) and has_stamps_of(places, pass)
 }
 
 spec fn has_stamps_of(places: Places, pass: Pass) -> Bool {
@@ -220,8 +228,8 @@ spec fn has_stamps_of(places: Places, pass: Pass) -> Bool {
     and every at, id in places.ids { pass.at(id).stamp() == places.stamps[at] }
 }
 
-fn locate(births: Births, files: Set<Life>, pass: Pass, count: Size) -> Map<Life, Places> {
-  claim every id in 0..count, file: Life {
+fn locate(births: Births, files: Set<Life>, pass: Pass, parents: [PathId]) -> Map<Life, Places> {
+  claim every id in 0..parents.size, file: Life {
     (result.get(file) is some(places) and places.ids.has(id))
       == (files.has(file) and is_at(births, pass, id, file))
   }
@@ -229,30 +237,30 @@ fn locate(births: Births, files: Set<Life>, pass: Pass, count: Size) -> Map<Life
   claim every file, places in result { places.ids.all(id => is_at(births, pass, id, file)) }
 
   claim every file: Life {
-    result.has(file) == (files.has(file) and is_in(births, pass, count, file))
+    result.has(file) == (files.has(file) and is_in(births, pass, parents, file))
   }
 
-  claim every file, places in result { are_places_of(places, births, pass, count, file) }
+  claim every file, places in result { are_places_of(places, births, pass, parents, file) }
 
   var found = Map<Life, Places>()
-  for id in 0..count {
+  for id in 0..parents.size {
     invariant every file: Life {
-      found.has(file) == (files.has(file) and is_in(births, pass, id, file))
+      found.has(file) == (files.has(file) and not paths_before(births, pass, id, file).is_empty())
     }
 
     invariant every _, places in found { has_stamps_of(places, pass) }
-    invariant every file, places in found { places.ids == paths_of(births, pass, id, file) }
-    invariant every other in 0..count, file: Life {
+    invariant every file, places in found { places.ids == paths_before(births, pass, id, file) }
+    invariant every other in 0..parents.size, file: Life {
       (found.get(file) is some(places) and places.ids.has(other))
         == (other < id and files.has(file) and is_at(births, pass, other, file))
     }
 
     prove every file: Life {
-      paths_of(births, pass, id + 1, file)
+      paths_before(births, pass, id + 1, file)
         == if is_at(births, pass, id, file) {
-          paths_of(births, pass, id, file) + [id]
+          paths_before(births, pass, id, file) + [id]
         } else {
-          paths_of(births, pass, id, file)
+          paths_before(births, pass, id, file)
         }
     }
 

@@ -4,22 +4,22 @@ proof fn tells_other_paths(
   births: Births,
   earlier: Pass,
   later: Pass,
-  count: Size,
+  parents: [PathId],
   file: Life,
   was: Places,
   now: Places,
 ) {
-  require are_places_of(was, births, earlier, count, file)
-  require are_places_of(now, births, later, count, file)
-  claim is_elsewhere(was, now) == moving.is_elsewhere(births, earlier, later, count, file)
+  require are_places_of(was, births, earlier, parents, file)
+  require are_places_of(now, births, later, parents, file)
+  claim is_elsewhere(was, now) == moving.is_elsewhere(births, earlier, later, parents, file)
 
-  prove was.ids.is_empty() == not is_in(births, earlier, count, file)
-  prove now.ids.is_empty() == not is_in(births, later, count, file)
+  prove was.ids.is_empty() == not is_in(births, earlier, parents, file)
+  prove now.ids.is_empty() == not is_in(births, later, parents, file)
 
-  if every id in 0..count {
+  if every id in 0..parents.size {
     is_at(births, earlier, id, file) == is_at(births, later, id, file)
   } {
-    has_the_same_paths(births, earlier, later, count, file)
+    has_the_same_paths(births, earlier, later, parents.size, file)
   }
 }
 
@@ -27,15 +27,15 @@ proof fn tells_the_links(
   births: Births,
   earlier: Pass,
   later: Pass,
-  count: Size,
+  parents: [PathId],
   file: Life,
   was: Places,
   now: Places,
 ) {
-  require are_places_of(was, births, earlier, count, file)
-  require are_places_of(now, births, later, count, file)
+  require are_places_of(was, births, earlier, parents, file)
+  require are_places_of(now, births, later, parents, file)
   claim if is_elsewhere(was, now) and keeps_its_links(was, now) returns answer {
-    answer == moving.keeps_its_links(births, earlier, later, count, file)
+    answer == moving.keeps_its_links(births, earlier, later, parents, file)
   }
 
   if is_elsewhere(was, now) {
@@ -46,15 +46,15 @@ proof fn tells_the_links(
   }
 }
 
-proof fn has_the_same_paths(births: Births, earlier: Pass, later: Pass, count: Size, file: Life) {
-  require every id in 0..count {
+proof fn has_the_same_paths(births: Births, earlier: Pass, later: Pass, limit: Size, file: Life) {
+  require every id in 0..limit {
     is_at(births, earlier, id, file) == is_at(births, later, id, file)
   }
 
-  claim paths_of(births, earlier, count, file) == paths_of(births, later, count, file)
-  decreases count
+  claim paths_before(births, earlier, limit, file) == paths_before(births, later, limit, file)
+  decreases limit
 
-  if count > 0 { has_the_same_paths(births, earlier, later, count - 1, file) }
+  if limit > 0 { has_the_same_paths(births, earlier, later, limit - 1, file) }
 }
 
 proof fn tells_a_gap(
@@ -66,8 +66,8 @@ proof fn tells_a_gap(
   was: Places,
   now: Places,
 ) {
-  require are_places_of(was, births, earlier, parents.size, file)
-  require are_places_of(now, births, later, parents.size, file)
+  require are_places_of(was, births, earlier, parents, file)
+  require are_places_of(now, births, later, parents, file)
   claim if differs_only_where_unread(parents, earlier, later, was, now) returns answer {
     answer == moving.differs_only_where_unread(births, earlier, later, parents, file)
   }
@@ -77,21 +77,21 @@ proof fn tells_no_change(
   births: Births,
   earlier: Pass,
   later: Pass,
-  count: Size,
+  parents: [PathId],
   file: Life,
   was: Places,
   now: Places,
 ) {
-  require are_places_of(was, births, earlier, count, file)
-  require are_places_of(now, births, later, count, file)
-  claim is_unchanged(was, now) == moving.is_unchanged(births, earlier, later, count, file)
+  require are_places_of(was, births, earlier, parents, file)
+  require are_places_of(now, births, later, parents, file)
+  claim is_unchanged(was, now) == moving.is_unchanged(births, earlier, later, parents, file)
 }
 
 proof fn finds_the_ends(
   births: Births,
   passes: [Pass],
   later: Size,
-  count: Size,
+  parents: [PathId],
   file: Life,
   was: Places,
   now: Places,
@@ -100,24 +100,24 @@ proof fn finds_the_ends(
   require are_places_of(
     was,
     births,
-    last_pass_with(births, passes, later, count, file),
-    count,
+    last_pass_with(births, passes, later, parents, file),
+    parents,
     file,
   )
-  require are_places_of(now, births, passes[later], count, file)
+  require are_places_of(now, births, passes[later], parents, file)
   claim every id: PathId {
-    ends_of(was, now).has(id) == is_end(births, passes, later, count, file, id)
+    ends_of(was, now).has(id) == is_end(births, passes, later, parents, file, id)
   }
 
   // The stamps tell whether the file was at rest before the move,
-  tells_rest(births, last_pass_with(births, passes, later, count, file), count, file, was)
+  tells_rest(births, last_pass_with(births, passes, later, parents, file), parents, file, was)
 
   // and after it.
-  tells_rest(births, passes[later], count, file, now)
+  tells_rest(births, passes[later], parents, file, now)
 }
 
-proof fn tells_rest(births: Births, pass: Pass, count: Size, file: Life, places: Places) {
-  require are_places_of(places, births, pass, count, file)
-  claim is_seen_at_rest(places.stamps) == moving.is_seen_at_rest(births, pass, count, file)
-  claim is_doubled(places.stamps) == moving.is_doubled(births, pass, count, file)
+proof fn tells_rest(births: Births, pass: Pass, parents: [PathId], file: Life, places: Places) {
+  require are_places_of(places, births, pass, parents, file)
+  claim is_seen_at_rest(places.stamps) == moving.is_seen_at_rest(births, pass, parents, file)
+  claim is_doubled(places.stamps) == moving.is_doubled(births, pass, parents, file)
 }
