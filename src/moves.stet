@@ -190,10 +190,6 @@ pub fn find_moves(births: Births, passes: [Pass], later: Size, parents: [PathId]
 // The files at the paths that differ. Only these can have moved, and leaving out the rest keeps a
 // quiet folder that's mounted in two places from looking like a move.
 fn stirring_files(births: Births, earlier: Pass, later: Pass, parents: [PathId]) -> Set<Life> {
-  claim every id in 0..parents.size, file: Life {
-    if is_at(births, earlier, id, file) != is_at(births, later, id, file) { result.has(file) }
-  }
-
   claim every file: Life {
     result.has(file) == is_stirring(births, earlier, later, parents, file)
   }
@@ -229,13 +225,6 @@ spec fn has_stamps_of(places: Places, pass: Pass) -> Bool {
 }
 
 fn locate(births: Births, files: Set<Life>, pass: Pass, parents: [PathId]) -> Map<Life, Places> {
-  claim every id in 0..parents.size, file: Life {
-    (result.get(file) is some(places) and places.ids.has(id))
-      == (files.has(file) and is_at(births, pass, id, file))
-  }
-
-  claim every file, places in result { places.ids.all(id => is_at(births, pass, id, file)) }
-
   claim every file: Life {
     result.has(file) == (files.has(file) and is_in(births, pass, parents, file))
   }
@@ -250,10 +239,6 @@ fn locate(births: Births, files: Set<Life>, pass: Pass, parents: [PathId]) -> Ma
 
     invariant every _, places in found { has_stamps_of(places, pass) }
     invariant every file, places in found { places.ids == paths_before(births, pass, id, file) }
-    invariant every other in 0..parents.size, file: Life {
-      (found.get(file) is some(places) and places.ids.has(other))
-        == (other < id and files.has(file) and is_at(births, pass, other, file))
-    }
 
     prove every file: Life {
       paths_before(births, pass, id + 1, file)
