@@ -5,10 +5,7 @@
 part lemmas/moves
 
 import ./births { Births, Life }
-import ./moving {
-  is_at, is_end, is_in, is_seen_moving, is_stirring, last_pass_with, may_have_stayed, paths_before,
-  paths_of,
-}
+import ./moving { is_at, is_end, is_in, is_stirring, last_pass_with, paths_before, paths_of }
 import ./passes { Pass, Sighting, Stamp, is_churn }
 import ./paths { PathId }
 
@@ -38,7 +35,7 @@ pub spec fn went(
     and is_at(births, later, to, births.life_of(stamp))
     and not (is_at(births, later, from, births.life_of(stamp))
       and is_at(births, earlier, to, births.life_of(stamp)))
-    and not may_have_stayed(births, earlier, later, parents, births.life_of(stamp))
+    and not moving.may_have_stayed(births, earlier, later, parents, births.life_of(stamp))
 }
 
 pub spec fn has_move(moves: [Move], later: Int, from: PathId, to: PathId) -> Bool {
@@ -66,7 +63,7 @@ pub spec fn is_move_of(
   move: Move,
   file: Life,
 ) -> Bool {
-  is_seen_moving(births, passes, move.later, parents, file)
+  moving.is_seen_moving(births, passes, move.later, parents, file)
     and move.was_at
       == paths_of(births, last_pass_with(births, passes, move.later, parents, file), parents, file)
     and move.now_at == paths_of(births, passes[move.later], parents, file)
@@ -92,99 +89,82 @@ pub fn find_moves(births: Births, passes: [Pass], later: Size, parents: [PathId]
   }
 
   claim every file: Life {
-    if is_seen_moving(births, passes, later, parents, file) {
+    if moving.is_seen_moving(births, passes, later, parents, file) {
       any move in result { is_move_of(births, passes, parents, move, file) }
     }
   }
 
   files = stirring_files(births, passes[later - 1], passes[later], parents)
   now = locate(births, files, passes[later], parents)
-  before = locate(births, files, passes[later - 1], parents)
-
-  // A pass misses a file that moves from a folder that it has yet to read to one that it has read.
-  // So a file that the last pass didn't see is looked for in the one before.
-  long_before = if later >= 2 { locate(births, files, passes[later - 2], parents) } else { Map() }
+  one_back = locate(births, files, passes[later - 1], parents)
+  two_back = if later >= 2 { locate(births, files, passes[later - 2], parents) } else { Map() }
 
   var moves = List<Move>()
   for file in files {
-    invariant every from in 0..parents.size, to in 0..parents.size {
-      if went(births, passes[later - 1], passes[later], parents, from, to)
-          and passes[later - 1].at(from).stamp() is some(stamp)
-          and not _rest.has(births.life_of(stamp)) {
-        has_move(moves, later, from, to)
-      }
-    }
-
     invariant every move in moves {
       move.later == later and any each: Life { is_move_of(births, passes, parents, move, each) }
     }
 
     invariant every done: Life {
-      if is_seen_moving(births, passes, later, parents, done) and not _rest.has(done) {
+      if moving.is_seen_moving(births, passes, later, parents, done) and not _rest.has(done) {
         any move in moves { is_move_of(births, passes, parents, move, done) }
       }
     }
 
-    was = before.get(file) else long_before.get(file) else Places {}
-    is_now = now.get(file) else Places {}
-    last = passes[if later == 1 or before.has(file) { later - 1 } else { later - 2 }]
-    prove files.has(file)
-    prove before.has(file) == is_in(births, passes[later - 1], parents, file)
-    prove if not is_in(births, last, parents, file) {
-      paths_of(births, last, parents, file).is_empty()
+    track = Track {
+      now: now.get(file) else nowhere,
+      one_back: one_back.get(file) else nowhere,
+      two_back: two_back.get(file) else nowhere,
     }
 
-    prove if not is_in(births, passes[later], parents, file) {
-      paths_of(births, passes[later], parents, file).is_empty()
-    }
-
-    prove are_places_of(was, births, last, parents, file)
-    prove are_places_of(is_now, births, passes[later], parents, file)
-
-    // What's in a folder that's mounted twice is also seen twice, so that alone shows no move if
-    // the passes differ only in what they could read.
-    just_before = before.get(file) else Places {}
-    is_caught = (is_doubled(was.stamps) or is_doubled(is_now.stamps))
-      and not (is_unchanged(was, is_now)
-        and differs_only_where_unread(
-          parents,
-          passes[later - 1],
-          passes[later],
-          just_before,
-          is_now,
-        ))
-    has_gone = is_elsewhere(was, is_now)
-      and not (differs_only_where_unread(parents, last, passes[later], was, is_now)
-        and keeps_its_links(was, is_now))
-    is_move = is_caught or has_gone
-    prove are_places_of(just_before, births, passes[later - 1], parents, file)
-    prove is_move == is_seen_moving(births, passes, later, parents, file) by {
-      tells_other_paths(births, last, passes[later], parents, file, was, is_now)
-      tells_the_links(births, last, passes[later], parents, file, was, is_now)
-      tells_a_gap(births, last, passes[later], parents, file, was, is_now)
-      tells_a_gap(births, passes[later - 1], passes[later], parents, file, just_before, is_now)
-      tells_no_change(births, last, passes[later], parents, file, was, is_now)
-      tells_rest(births, last, parents, file, was)
-      tells_rest(births, passes[later], parents, file, is_now)
-    }
-
-    if is_move {
-      ends = ends_of(was, is_now)
-      proof finds_the_ends(births, passes, later, parents, file, was, is_now)
-      move = Move {
-        later,
-        was_at: was.ids,
-        now_at: is_now.ids,
-        ends,
-        is_intact: is_intact(was.stamps + is_now.stamps),
-      }
-
-      prove is_move_of(births, passes, parents, move, file)
-      moves.push(move)
-    }
+    proof tells_a_move(births, passes, later, parents, file, track)
+    if is_seen_moving(passes, later, parents, track) { moves.push(move_of(later, track)) }
   }
 
+  proof moves_are_of_one_file(births, passes, parents, moves)
+  proof what_went_has_a_move(births, passes, later, parents, moves)
   moves
+}
+
+// Where one pass saw one file, in the order of the paths' numbers, and what it saw there.
+data Places { ids: List<PathId> = [], stamps: List<Stamp> = [] }
+
+const nowhere = Places {}
+
+// Where one pass and the two before it saw one file.
+data Track { now: read Places, one_back: read Places, two_back: read Places }
+
+// A pass misses a file that moves from a folder that it has yet to read to one that it has read.
+// So a file that the pass before didn't see is looked for in the one before that.
+fn Track.last_seen(self) -> read Places {
+  if @one_back.ids.is_empty() { @two_back } else { @one_back }
+}
+
+// Decides whether the pass at `later` shows that a stirring file moved.
+fn is_seen_moving(passes: [Pass], later: Size, parents: [PathId], track: Track) -> Bool {
+  (was, now) = (track.last_seen(), track.now)
+  passes_back = if track.one_back.ids.is_empty() and later >= 2 { 2 } else { 1 }
+  has_gone = is_elsewhere(was, now)
+    and not may_have_stayed(parents, passes[later - passes_back], passes[later], was, now)
+
+  // What's in a folder that's mounted twice is also seen twice, so that alone shows no move if
+  // the passes differ only in what they could read.
+  is_caught = (is_doubled(was.stamps) or is_doubled(now.stamps))
+    and not (is_unchanged(was, now)
+      and differs_only_where_unread(parents, passes[later - 1], passes[later], track.one_back, now))
+
+  has_gone or is_caught
+}
+
+fn move_of(later: Size, track: Track) -> Move {
+  (was, now) = (track.last_seen(), track.now)
+  Move {
+    later,
+    was_at: was.ids,
+    now_at: now.ids,
+    ends: ends_of(was, now),
+    is_intact: is_intact(was.stamps + now.stamps),
+  }
 }
 
 // The files at the paths that differ. Only these can have moved, and leaving out the rest keeps a
@@ -205,9 +185,6 @@ fn stirring_files(births: Births, earlier: Pass, later: Pass, parents: [PathId])
 
   files
 }
-
-// Where one pass saw one file, in the order of the paths' numbers, and what it saw there.
-data Places { ids: List<PathId> = [], stamps: List<Stamp> = [] }
 
 spec fn are_places_of(
   places: Places,
@@ -262,6 +239,16 @@ fn locate(births: Births, files: Set<Life>, pass: Pass, parents: [PathId]) -> Ma
 
 fn is_elsewhere(was: Places, now: Places) -> Bool {
   not was.ids.is_empty() and not now.ids.is_empty() and was.ids != now.ids
+}
+
+fn may_have_stayed(
+  parents: [PathId],
+  earlier: Pass,
+  later: Pass,
+  was: Places,
+  now: Places,
+) -> Bool {
+  differs_only_where_unread(parents, earlier, later, was, now) and keeps_its_links(was, now)
 }
 
 // Whether the stamps allow that the file had all of these paths all along.

@@ -1,5 +1,91 @@
 part of moves
 
+// The track is where the pass at `later` and the two before it saw this file.
+spec fn is_track_of(
+  track: Track,
+  births: Births,
+  passes: [Pass],
+  later: Size,
+  parents: [PathId],
+  file: Life,
+) -> Bool {
+  1 <= later < passes.size
+    and are_places_of(track.now, births, passes[later], parents, file)
+    and are_places_of(track.one_back, births, passes[later - 1], parents, file)
+    and if later >= 2 {
+      are_places_of(track.two_back, births, passes[later - 2], parents, file)
+    } else {
+      track.two_back == nowhere
+    }
+}
+
+// A stirring file's track is enough to decide whether it moved, and to describe the move.
+proof fn tells_a_move(
+  births: Births,
+  passes: [Pass],
+  later: Size,
+  parents: [PathId],
+  file: Life,
+  track: Track,
+) {
+  require is_track_of(track, births, passes, later, parents, file)
+  require is_stirring(births, passes[later - 1], passes[later], parents, file)
+  claim if is_seen_moving(passes, later, parents, track) returns answer {
+    answer == moving.is_seen_moving(births, passes, later, parents, file)
+  }
+
+  claim if moving.is_seen_moving(births, passes, later, parents, file) {
+    is_move_of(births, passes, parents, move_of(later, track), file)
+  }
+
+  (was, now) = (track.last_seen(), track.now)
+  last_pass = last_pass_with(births, passes, later, parents, file)
+  prove are_places_of(was, births, last_pass, parents, file)
+
+  tells_other_paths(births, last_pass, passes[later], parents, file, was, now)
+  tells_the_links(births, last_pass, passes[later], parents, file, was, now)
+  tells_a_gap(births, last_pass, passes[later], parents, file, was, now)
+  tells_a_gap(births, passes[later - 1], passes[later], parents, file, track.one_back, now)
+  tells_no_change(births, last_pass, passes[later], parents, file, was, now)
+  tells_rest(births, last_pass, parents, file, was)
+  tells_rest(births, passes[later], parents, file, now)
+  finds_the_ends(births, passes, later, parents, file, was, now)
+}
+
+proof fn moves_are_of_one_file(births: Births, passes: [Pass], parents: [PathId], moves: [Move]) {
+  require every move in moves {
+    any file: Life { is_move_of(births, passes, parents, move, file) }
+  }
+
+  claim every move in moves { is_of_one_file(births, passes, move) }
+}
+
+proof fn what_went_has_a_move(
+  births: Births,
+  passes: [Pass],
+  later: Size,
+  parents: [PathId],
+  moves: [Move],
+) {
+  require 1 <= later < passes.size, every move in moves { move.later == later }
+  require every file: Life {
+    if moving.is_seen_moving(births, passes, later, parents, file) {
+      any move in moves { is_move_of(births, passes, parents, move, file) }
+    }
+  }
+
+  claim every from in 0..parents.size, to in 0..parents.size {
+    if went(births, passes[later - 1], passes[later], parents, from, to) {
+      has_move(moves, later, from, to)
+    }
+  } by {
+    if passes[later - 1].at(from) is :found(stamp) {
+      prove is_at(births, passes[later - 1], from, births.life_of(stamp))
+      prove moving.is_seen_moving(births, passes, later, parents, births.life_of(stamp))
+    }
+  }
+}
+
 proof fn tells_other_paths(
   births: Births,
   earlier: Pass,
