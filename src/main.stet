@@ -84,6 +84,7 @@ fn main() -> u8 {
     output.check_removal,
   ]
   claim never uses io.save_with except [output.check, output.save]
+  claim never uses Disk.open_to_change except [output.check, output.save]
   claim never uses output.check_removal except [output.check, output.save]
   claim Disk.lock never called, FileControl.flock never called
   claim FileInfo.has_writer_in never called  // This counts as a read, but it takes a lease.
