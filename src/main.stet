@@ -5,7 +5,7 @@ import system { Disk, Fs }
 import unix { FileControl }
 import ./exclusions { Exclusions }
 import ./history { History }
-import ./output
+import ./output { Destination }
 import ./paths { root }
 import ./patterns { Pattern }
 import ./report
@@ -43,6 +43,10 @@ fn Options.exclusions(self) -> Exclusions {
   Exclusions.new(patterns, @one_file_system)
 }
 
+fn Options.destination(self) -> Destination {
+  if @output is some(file) { :file(file.path()) } else { :stdout }
+}
+
 spec fn asks_to_save(file: Path, top: Path) -> Bool {
   any cli.read<Options> returned given {
     given.output is some(named) and file == named.path() and top == given.top.path()
@@ -70,6 +74,11 @@ table Outcome    | code: u8 {
   output_lost    | 3
 }
 
+// Prints the message on standard error, and returns the exit code.
+fn end_with(outcome: Outcome, message: LogLine) -> u8 {
+  io.report(outcome.code, "held-still: {message}")
+}
+
 fn main() -> u8 {
   // Files are opened for their birth times, but never read.
   claim Fs.read never called, Disk.read_at never called, Disk.read_at_yielding never called
@@ -83,9 +92,9 @@ fn main() -> u8 {
     Disk.open_to_change,
     output.check_removal,
   ]
-  claim never uses io.save_with except [output.check, output.save]
-  claim never uses Disk.open_to_change except [output.check, output.save]
-  claim never uses output.check_removal except [output.check, output.save]
+  claim never uses io.save_with except [output.check_file, output.save]
+  claim never uses Disk.open_to_change except [output.check_file, output.save]
+  claim never uses output.check_removal except [output.check_file, output.save]
   claim Disk.lock never called, FileControl.flock never called
   claim FileInfo.has_writer_in never called  // This counts as a read, but it takes a lease.
 
@@ -114,7 +123,7 @@ fn main() -> u8 {
 
   // Only the file that was asked for is tried or saved, and it's held against the tree that's
   // listed.
-  claim before output.check(file, top) { asks_to_save(file, top) }
+  claim before output.check_file(file, top) { asks_to_save(file, top) }
   claim before output.save(file, top) { asks_to_save(file, top) }
   claim before output.save(last_pass: pass) {
     any survey returned history { history.passes.last() == pass }
@@ -122,7 +131,7 @@ fn main() -> u8 {
 
   claim before survey(top) {
     any cli.read<Options> returned given {
-      top == given.top.path() and (given.output is none or output.check returned _)
+      top == given.top.path() and (given.output is none or output.check_file returned _)
     }
   }
 
@@ -136,57 +145,26 @@ fn main() -> u8 {
   }
 
   options = cli.read<Options>("held-still") catch e { return cli.report(e) }
-  exclusions = options.exclusions() catch e {
-    // Quoting it as data would double its backslashes.
-    pattern = system.unquoted_line(e.text)
-    return io.report(
-      Outcome.cannot_start.code,
-      "held-still: --exclude '{pattern}': {e.flaw.message}",
-    )
-  }
-
-  top = options.top.path()
-  if options.output is some(file) {
-    output.check(file.path(), top) catch e {
-      problem: LogLine = match e {
-        output.Unfit(unfit) => unfit.message(file.path())
-        io.Error(no_top) => "{no_top}"
-      }
-
-      return io.report(Outcome.cannot_start.code, "held-still: {problem}")
-    }
-  }
+  exclusions = options.exclusions() catch e { return end_with(:cannot_start, e.message()) }
+  (top, destination) = (options.top.path(), options.destination())
+  destination.check(top) catch e { return end_with(:cannot_start, e.message()) }
 
   history = survey(top, options.passes, options.pause, exclusions) catch e {
-    return io.report(Outcome.cannot_start.code, "held-still: {e}")
+    return end_with(:cannot_start, "{e}")
   }
 
   conclusion = history.conclude()
-  if options.output is some(file) {
-    if not history.listed_top(conclusion) {
-      unlisted = output.Unfit.top_unlisted(top.display())
-      return io.report(Outcome.output_lost.code, "held-still: {unlisted.message(file.path())}")
-    }
-
-    output.save(
-      file.path(),
-      top,
-      history.passes[history.passes.size - 1],
-      add => report.write(history, conclusion, exclusions, add),
-    ) catch e {
-      return io.report(Outcome.output_lost.code, "held-still: {e.message(file.path())}")
-    }
-  } else {
-    io.with_stdout(add => report.write(history, conclusion, exclusions, add)) catch e {
-      return io.report(Outcome.output_lost.code, "held-still: the output is incomplete: {e}")
-    }
+  destination.deliver(top, history, conclusion, add => {
+    report.write(history, conclusion, exclusions, add)
+  }) catch e {
+    return end_with(:output_lost, e.message())
   }
 
   if is_whole(conclusion.verdicts) { return Outcome.all_settled.code }
 
   settled = count_settled(conclusion.verdicts)
-  io.report(
-    Outcome.partly_settled.code,
-    "held-still: {settled} of {history.paths.count()} paths settled in {history.passes.size} passes",
+  end_with(
+    :partly_settled,
+    "{settled} of {history.paths.count()} paths settled in {history.passes.size} passes",
   )
 }

@@ -1,22 +1,68 @@
-// Saves the report to the file that --output names, whole or not at all, and never in the tree.
+// Prints the report, or saves it to the file that --output names: whole or not at all, and never in
+// the tree.
 import file_details
 import io
 import system { Disk, OpenFile }
 import unix { FileControl, FileInfo }
+import ./history { Conclusion, History }
 import ./passes { Pass, identity_of }
 
-// Why the report can't be saved to a file.
-pub type Unfit =
+pub type Destination = stdout | file(Path)
+
+// Fails as `deliver` would, as far as that can be told before the passes.
+pub fn Destination.check(self, top: Path) {
+  if self is :file(file) { check_file(file, top) }
+}
+
+// Prints or saves the report, which `fill` writes.
+pub fn Destination.deliver(
+  self,
+  top: Path,
+  history: History,
+  conclusion: Conclusion,
+  fill: fn(fn([u8]) fails io.Error) fails io.Error,
+) {
+  match self {
+    :stdout => io.with_stdout(fill) catch e { fail Failure.not_printed(e) }
+    :file(file) => {
+      // The last report isn't given up for one that isn't of the tree.
+      if not history.listed_top(conclusion) {
+        fail Failure.with_file(file, :top_unlisted(top.display()))
+      }
+
+      save(file, top, history.passes[history.passes.size - 1], fill)
+    }
+  }
+}
+
+// The one way in which `check` and `deliver` fail.
+pub type Failure =
+  | no_top(io.Error)  // as the first pass would have found
+  | not_printed(io.Error)
+  | with_file(Path, Problem)
+
+// What went wrong with the file.
+pub type Problem =
   | top_unlisted(Text)
   | in_tree
   | file_kept
   | folder_kept
   | bad_link
-  | mode_lost
-  | failed(io.Error)
+  | mode_lost         // the report was saved all the same
+  | failed(io.Error)  // it may have been saved, as when only the last sync failed
 
-pub fn Unfit.message(self, file: Path) -> LogLine {
-  reason: LogLine = match self {
+pub fn Failure.message(self) -> LogLine {
+  match self {
+    :no_top(e) => "{e}"
+    :not_printed(e) => "the output is incomplete: {e}"
+    // Quoting the name as data would double its backslashes, and cut a long one short.
+    :with_file(file, problem) =>
+      "--output '{system.unquoted_line(file.display())}': {problem.message(file)}"
+  }
+}
+
+fn Problem.message(self, file: Path) -> LogLine {
+  match self {
     :top_unlisted(top) => "nothing was saved, as a pass couldn't list '{system.unquoted_line(top)}'"
     :in_tree => "it's inside DIR, which is never changed"
     :file_kept => "it has another name in DIR, which is never changed"
@@ -26,9 +72,6 @@ pub fn Unfit.message(self, file: Path) -> LogLine {
     :failed(e) if e.path == file.display() => "{e.reason}"
     :failed(e) => "{e}"  // This says more, such as where a link leads.
   }
-
-  // Quoting it as data would double its backslashes, and cut a long one short.
-  "--output '{system.unquoted_line(file.display())}': {reason}"
 }
 
 spec fn leads_to(file: Path, target: Path) -> Bool {
@@ -48,33 +91,27 @@ spec fn is_apart_from(target: Path, pass: Pass) -> Bool {
 
 type CalledOff {}
 
-// Fails as `save` would, as far as that can be told without changing the file. If there's no top to
-// compare it with, this fails with the io.Error that the first pass would meet.
-pub fn check(file: Path, top: Path) {
+// Fails as `save` would, as far as that can be told without changing the file.
+fn check_file(file: Path, top: Path) {
   claim before io.save_with(path) { leads_to(file, path) and is_outside(path, top) }
   claim before check_removal(path) { leads_to(file, path) and is_outside(path, top) }
 
   // The trial never replaces the file.
   claim io.save_with never returned _
 
-  _ = io.Folder.open_to_read(top)
+  _ = io.Folder.open_to_read(top) catch e { fail Failure.no_top(e) }
   {
     target = find_target(file)
     folder = open_folder(target)
-    if io.is_within(target, top) { fail Unfit.in_tree }
+    if io.is_within(target, top) { fail Failure.with_file(file, :in_tree) }
     check_removal(target, folder)
     try_saving(target)
   } catch io.Error(e) {
-    fail Unfit.failed(e)
+    fail Failure.with_file(file, :failed(e))
   }
 }
 
-pub fn save(
-  file: Path,
-  top: Path,
-  last_pass: Pass,
-  fill: fn(fn([u8]) fails io.Error) fails io.Error,
-) {
+fn save(file: Path, top: Path, last_pass: Pass, fill: fn(fn([u8]) fails io.Error) fails io.Error) {
   claim before io.save_with(path, durable) {
     durable and leads_to(file, path) and (is_outside(path, top) or is_folder(top) returned false)
   }
@@ -87,23 +124,28 @@ pub fn save(
     // A link may have been repointed since the check. A top that has gone since then holds nothing.
     target = find_target(file)
     folder = open_folder(target)
-    if is_folder(top) and io.is_within(target, top) { fail Unfit.in_tree }
+    if is_folder(top) and io.is_within(target, top) { fail Failure.with_file(file, :in_tree) }
 
     // A hard link or a mount can put either of these in the tree, whatever their paths say.
     if file_details.metadata(target, false) is some(replaced)
         and last_pass.has(identity_of(replaced)) {
-      fail Unfit.file_kept
+      fail Failure.with_file(file, :file_kept)
     }
 
-    if last_pass.has(identity_of(file_details.metadata_of(folder))) { fail Unfit.folder_kept }
+    if last_pass.has(identity_of(file_details.metadata_of(folder))) {
+      fail Failure.with_file(file, :folder_kept)
+    }
+
     check_removal(target, folder)
 
     // A save that fails to set the mode goes on, and leaves a file that only its owner can read.
     wanted = permissions(target)
     io.save_with(target, fill)
-    if wanted is not none and permissions(target) != wanted { fail Unfit.mode_lost }
+    if wanted is not none and permissions(target) != wanted {
+      fail Failure.with_file(file, :mode_lost)
+    }
   } catch io.Error(e) {
-    fail Unfit.failed(e)
+    fail Failure.with_file(file, :failed(e))
   }
 }
 
@@ -115,7 +157,9 @@ fn find_target(file: Path) -> Path {
   }
 
   // `is_within` doesn't follow a link to a file that's yet to be made.
-  file_details.resolve_link(file) catch io.Error { reason: :denied, .. } { fail Unfit.bad_link }
+  file_details.resolve_link(file) catch io.Error { reason: :denied, .. } {
+    fail Failure.with_file(file, :bad_link)
+  }
 }
 
 // Opens the folder that holds the target. It needn't be readable, and is good for that name alone.
@@ -134,6 +178,8 @@ fn try_saving(target: Path) {
   claim io.save_with never returned _
 
   io.save_with(target, _ => {
+    // The hidden file is removed next. `was_forbidden` has to be about that, and not about an
+    // earlier call that was denied and did no harm.
     FileInfo.forget_causes()
     fail CalledOff {}
   }) catch CalledOff(_) {}

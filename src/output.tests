@@ -21,7 +21,7 @@ test "nothing is saved in a folder that the pass kept, whatever its path is now"
   pass = read_tree()
   io.rename(kept, "bind")
   before = file_details.metadata("bind", false)
-  expect save(file, "tree", pass, add => add("report")) fails Unfit.folder_kept
+  expect save(file, "tree", pass, add => add("report")) fails :with_file(_, :folder_kept)
   expect file_details.metadata("bind", false) == before
 
   // The folder above the tree wasn't kept.

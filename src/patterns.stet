@@ -73,6 +73,11 @@ pub table Flaw   | message: LogLine {
 
 pub data BadPattern { text: Text, flaw: Flaw }
 
+pub fn BadPattern.message(self) -> LogLine {
+  // Quoting it as data would double its backslashes.
+  "--exclude '{system.unquoted_line(@text)}': {@flaw.message}"
+}
+
 pub fn Pattern.parse(text: Str) -> Pattern {
   body = text.strip_suffix("/") else text
   var above = parse_parts(body) catch flaw { fail BadPattern { text, flaw } }
