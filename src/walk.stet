@@ -149,7 +149,7 @@ fn visit(edit trail: List<Level>, id: PathId, name: Str, ban: Ban, previous: Pas
     ban is :anything
       or (any enter returned level { ban.covers(level.stamp.identity) })
       or any file_details.metadata_in(path: examined) returned answer {
-        examined == name and answer is some(seen) and ban.covers(stamp_of(seen).identity)
+        examined == name and answer is some(seen) and ban.covers(identity_of(seen))
       }
   }
 
@@ -158,7 +158,7 @@ fn visit(edit trail: List<Level>, id: PathId, name: Str, ban: Ban, previous: Pas
   // A folder is listed only if it wasn't banned when it was examined.
   claim before enter {
     any file_details.metadata_in returned answer {
-      answer is some(seen) and not ban.covers(stamp_of(seen).identity)
+      answer is some(seen) and not ban.covers(identity_of(seen))
     }
   }
 
@@ -168,7 +168,7 @@ fn visit(edit trail: List<Level>, id: PathId, name: Str, ban: Ban, previous: Pas
   reopen_innermost(edit trail)
   folder = trail[trail.size - 1].folder else panic("the innermost folder was just opened")
   metadata = file_details.metadata_in(folder, name) else return :in_flux
-  if ban.covers(stamp_of(metadata).identity) {
+  if ban.covers(identity_of(metadata)) {
     return exclude_folder(trail[trail.size - 1], id, previous)
   }
 
@@ -230,7 +230,7 @@ fn reopen_innermost(edit trail: List<Level>) {
       fail true_cause(e, above, trail[depth].name, trail[depth].stamp)
     }
 
-    if stamp_of(file_details.metadata_of(folder)).identity != trail[depth].stamp.identity {
+    if identity_of(file_details.metadata_of(folder)) != trail[depth].stamp.identity {
       fail folder.error("", :changed)
     }
 
@@ -263,9 +263,8 @@ fn read_birth(innermost: Level, name: Str, stamp: Stamp) -> FileTime? {
   claim if stamp.identity.kind is :folder { FileInfo.id_of called }
   claim if stamp.identity.kind is :file { io.Folder.open(path: name) called }
   claim if stamp.identity.kind is not :folder {
-    (FileInfo.id_of called) == any file_details.metadata_of returned opened {
-      stamp_of(opened).identity == stamp.identity
-    }
+    (FileInfo.id_of called)
+      == any file_details.metadata_of returned opened { identity_of(opened) == stamp.identity }
   }
 
   claim not (io.Folder.open returned _) or file_details.metadata_of called
@@ -294,7 +293,7 @@ fn birth_of_file(folder: io.Folder, name: Str, identity: Identity) -> FileTime? 
   file = tasks.limit_waits(0s, () => folder.open(name))
 
   // Another file may have taken the name meanwhile.
-  if stamp_of(file_details.metadata_of(file)).identity != identity { return none }
+  if identity_of(file_details.metadata_of(file)) != identity { return none }
   birth_of(file.handle)
 }
 
