@@ -3,6 +3,7 @@ import cli
 import io
 import system { Disk, Fs }
 import unix { FileControl }
+import ./birth_times
 import ./exclusions { Exclusions }
 import ./history { History }
 import ./output { Destination }
@@ -11,7 +12,6 @@ import ./patterns { Pattern }
 import ./report
 import ./survey { PassLimit, survey }
 import ./verdicts { count_settled, is_whole }
-import ./walk
 
 // Lists a busy tree until two passes in a row agree, and prints a manifest of what held still, with
 // an account of the churn everywhere else.
@@ -83,7 +83,7 @@ fn main() -> u8 {
   // Files are opened for their birth times, but never read.
   claim Fs.read never called, Disk.read_at never called, Disk.read_at_yielding never called
   claim never uses io.open
-  claim never uses io.Folder.open except [walk.note_birth]
+  claim never uses io.Folder.open except [birth_times.note_birth]
 
   // It changes nothing but --output's file, and takes no lock that a writer could have to wait for.
   claim never uses files except [

@@ -1,6 +1,7 @@
 // Repeats passes over a tree until two in a row agree, or the limit is reached.
 import system { FileTime }
 import tasks
+import ./birth_times { has_births_read }
 import ./births { Births }
 import ./exclusions { Exclusions }
 import ./history { History }
@@ -89,7 +90,7 @@ pub fn survey(
   }
 
   claim if succeeds {
-    any Suspects.new(since) returned _ { walk.has_births_read(result.births, Births.new(), since) }
+    any Suspects.new(since) returned _ { has_births_read(result.births, Births.new(), since) }
   }
 
   // A file's times can be up to a tick behind the clock.

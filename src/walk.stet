@@ -1,16 +1,20 @@
 // Makes one full pass over a tree. It reads only names and metadata, and follows no link below the
 // top. Whatever goes wrong at an entry is recorded as its sighting, and the pass goes on.
 //
+// Each entry that's new or has changed goes to birth_times.stet, which opens a few of those files
+// to ask when they were born.
+//
 // This doesn't use file_trees.walk, which gives up on the rest of a folder that changes while it's
 // deep inside, and reads a folder's metadata before its names.
 import file_details
 import io
-import system { FileTime, FsError, OpenFile }
+import system { FsError }
 import tasks
 import unix { FileInfo, Metadata }
+import ./birth_times { has_births_read, needs_birth, note_birth }
 import ./births { Births }
 import ./exclusions { Ban, Exclusions }
-import ./passes { Identity, Pass, Sighting, Stamp, identity_of }
+import ./passes { Pass, Sighting, Stamp, identity_of }
 import ./paths { PathId, Paths, root }
 import ./suspects { Suspects }
 
@@ -25,6 +29,10 @@ type Level {
   stamp: Stamp,
   folder: io.Folder?,      // none while it's closed
   names_left: List<Text>,  // with the next one last
+}
+
+fn innermost_folder(trail: [Level]) -> read io.Folder {
+  trail[trail.size - 1].folder else panic("the innermost folder was just entered or reopened")
 }
 
 // Fails only if the top folder can't be listed.
@@ -44,16 +52,13 @@ pub fn read_pass(
   claim suspects.extends(old suspects)
   claim if succeeds and (old suspects).has_noted_all(previous) { suspects.has_noted_all(result) }
 
-  // A birth is read wherever it could rule out a move: before recording anything new that changed
-  // in the run, and whose identity an earlier pass or this one has seen at another path.
+  // A birth is read wherever it could rule out a move, before anything new is recorded there.
   claim before Pass.record(so_far, id, sighting) {
     if (old suspects).has_noted_all(previous)
         and sighting is :found(stamp)
         and sighting != previous.at(id)
-        and stamp.changed >= (old suspects).since
-        and ((old suspects).saw_elsewhere(stamp.identity, id)
-          or has_elsewhere(so_far, stamp.identity, id)) {
-      read_birth(stamp: stamp) called
+        and needs_birth(stamp, id, old suspects, so_far) {
+      birth_times.read_birth(stamp: stamp) called
     }
   }
 
@@ -81,7 +86,7 @@ pub fn read_pass(
 
   var pass = Pass.empty(), trail = List<Level>()
   trail.push(enter(io.Folder.open_to_read(top), root, "."))
-  note_birth(trail[0], root, ".", trail[0].stamp, edit births, edit suspects)
+  note_birth(innermost_folder(trail), root, ".", trail[0].stamp, edit births, edit suspects)
   pass.record(root, :found(trail[0].stamp), previous)
   top_device = trail[0].stamp.identity.device
 
@@ -99,29 +104,13 @@ pub fn read_pass(
     ban = exclusions.ban_at(paths, id, top_device)
     sighting = visit(edit trail, id, name, ban, previous) catch e { after_failure(e.reason) }
     if sighting is :found(stamp) and sighting != previous.at(id) {
-      note_birth(trail[trail.size - 1], id, name, stamp, edit births, edit suspects)
+      note_birth(innermost_folder(trail), id, name, stamp, edit births, edit suspects)
     }
 
     pass.record(id, sighting, previous)
   }
 
   pass
-}
-
-spec fn has_elsewhere(pass: Pass, identity: Identity, id: PathId) -> Bool {
-  any other: PathId {
-    other != id and pass.at(other) is :found(seen) and seen.identity == identity
-  }
-}
-
-// The births are those that were known, and each that has been read since and can be believed.
-pub spec fn has_births_read(births: Births, known: Births, since: FileTime) -> Bool {
-  every identity: Identity, born: FileTime {
-    births.has(identity, born)
-      == (known.has(identity, born) or any read_birth(stamp: stamp) returned answer {
-        answer == born and stamp.identity == identity and since <= born <= stamp.changed
-      })
-  }
 }
 
 // The stamp is read after the names. So if it matches the pass before, the names are all that the
@@ -166,7 +155,7 @@ fn visit(edit trail: List<Level>, id: PathId, name: Str, ban: Ban, previous: Pas
   if ban is :anything { return :excluded }
 
   reopen_innermost(edit trail)
-  folder = trail[trail.size - 1].folder else panic("the innermost folder was just opened")
+  folder = innermost_folder(trail)
   metadata = file_details.metadata_in(folder, name) else return :in_flux
   if ban.covers(identity_of(metadata)) {
     return exclude_folder(trail[trail.size - 1], id, previous)
@@ -236,70 +225,6 @@ fn reopen_innermost(edit trail: List<Level>) {
 
     trail[depth].folder = folder
   }
-}
-
-// Reads a suspect's birth time at once, since it may soon be gone. `innermost` is the entry itself
-// if that's a folder, and otherwise the folder that it's in.
-fn note_birth(
-  innermost: Level,
-  id: PathId,
-  name: Str,
-  stamp: Stamp,
-  edit births: Births,
-  edit suspects: Suspects,
-) {
-  // Nothing else is opened.
-  claim (read_birth called)
-    == (stamp.changed >= suspects.since and (old suspects).saw_elsewhere(stamp.identity, id))
-
-  if not suspects.note(id, stamp) { return }
-
-  born = read_birth(innermost, name, stamp)
-  if born is some(time) and suspects.is_telling(time, stamp) { births.add(stamp.identity, time) }
-}
-
-fn read_birth(innermost: Level, name: Str, stamp: Stamp) -> FileTime? {
-  // The disk is asked about any folder, and about any file that opens and is still the same one.
-  claim if stamp.identity.kind is :folder { FileInfo.id_of called }
-  claim if stamp.identity.kind is :file { io.Folder.open(path: name) called }
-  claim if stamp.identity.kind is not :folder {
-    (FileInfo.id_of called)
-      == any file_details.metadata_of returned opened { identity_of(opened) == stamp.identity }
-  }
-
-  claim not (io.Folder.open returned _) or file_details.metadata_of called
-
-  // The result is the disk's answer, and none only if it gave none.
-  claim every born: FileTime {
-    (result == born)
-      == any FileInfo.id_of returned answer {
-        answer is :ok(details)
-          and details.created is some(nanos)
-          and born == FileTime.from_nanos(nanos)
-      }
-  }
-
-  folder = innermost.folder else panic("the innermost folder was just visited")
-  match stamp.identity.kind {
-    :folder => birth_of(folder.handle)
-    // The entry has been examined, so a failure here only leaves its birth unknown.
-    :file => birth_of_file(folder, name, stamp.identity) catch _ { none }
-    else => none
-  }
-}
-
-fn birth_of_file(folder: io.Folder, name: Str, identity: Identity) -> FileTime? {
-  // Without the limit, this would wait for a writer to give up its lease on the file.
-  file = tasks.limit_waits(0s, () => folder.open(name))
-
-  // Another file may have taken the name meanwhile.
-  if identity_of(file_details.metadata_of(file)) != identity { return none }
-  birth_of(file.handle)
-}
-
-fn birth_of(handle: OpenFile) -> FileTime? {
-  :ok(details) = FileInfo.id_of(handle) else return none
-  FileTime.from_nanos(try details.created)
 }
 
 // Some failures only mean that a writer removed or replaced the entry between two calls.

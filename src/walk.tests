@@ -1,4 +1,4 @@
-import system { FakeDisk }
+import system { FakeDisk, FileTime }
 import tasks
 import unix { FileInfo }
 import ./passes { compare }
@@ -90,14 +90,6 @@ test "a file that can't be opened for its birth time is still found" {
   file_details.chmod("tree/twin", 0)
   expect list_tree().last() == "twin: file"
   expect io.open("tree/twin") fails io.Error { reason: :denied, .. }
-}
-
-test "a file isn't given the birth time of another that took its name" {
-  make_tree()
-  moved = stamp_of(file_details.metadata("tree/a/x", follow: false) else panic("a/x was just made"))
-  io.save("tree/y", "")
-  expect birth_of_file(io.Folder.open_to_read("tree"), "y", moved.identity) is none
-  expect FileInfo.id_of never called
 }
 
 test "an entry that can't be examined is recorded, and the pass goes on" {
