@@ -7,7 +7,9 @@ import ./moves { Move, find_moves, has_move, is_move_of, is_of_one_file, went }
 import ./moving { is_at, is_end, is_seen_at_rest, is_seen_moving }
 import ./passes { Pass, agree, has_churn, is_match, is_still }
 import ./paths { PathId, Paths, is_in_branch, root }
-import ./verdicts { Verdict, count_settled, is_anchored, is_calm_branch, is_kept, is_whole, judge }
+import ./verdicts {
+  Verdict, count_settled, either_kept, is_anchored, is_calm_branch, is_whole, judge,
+}
 
 pub type History {
   pub readonly paths: Paths,
@@ -71,8 +73,8 @@ pub fn History.conclude(self) -> Conclusion {
 
   // If the last two passes agree, the manifest is theirs, and has all that they kept and could
   // read.
-  claim if @ends_agreed() { result.later == @passes.size - 1 }
-  claim if @ends_agreed() and @is_walked(@passes[@passes.size - 1]) {
+  claim if @last_two_agreed() { result.later == @passes.size - 1 }
+  claim if @last_two_agreed() and @is_walked(@passes[@passes.size - 1]) {
     every top, verdict in result.verdicts {
       (verdict is :settled) == @is_read_in_full(@passes[@passes.size - 1], top)
     }
@@ -108,16 +110,16 @@ pub fn History.conclude(self) -> Conclusion {
 
   // Unless the last two agree, it's the whole tree if any pair of passes settles that, and
   // otherwise the most that any does.
-  claim @ends_agreed() or every other in 1..@passes.size {
+  claim @last_two_agreed() or every other in 1..@passes.size {
     if @settles(other, root) { is_whole(result.verdicts) }
   }
 
-  claim @ends_agreed()
+  claim @last_two_agreed()
     or is_whole(result.verdicts)
     or every other in 1..@passes.size { @size_settled(other) <= count_settled(result.verdicts) }
 
   // A readable tree that held still for the last two passes settles, whatever came before.
-  claim if @ends_still() { is_whole(result.verdicts) }
+  claim if @last_two_matched() { is_whole(result.verdicts) }
 
   moves = @all_moves()
   prove every move in moves, id in 0..@paths.count() {
@@ -152,7 +154,7 @@ pub fn History.conclude(self) -> Conclusion {
   conclusion = Conclusion { later: best, verdicts, moves }
   proof a_still_tree_settles(self)
   proof what_was_read_settles(self, @passes.size - 1)
-  proof ends_are_unsettled(self, conclusion)
+  proof ends_of_moves_are_unsettled(self, conclusion)
   proof settled_was_found_throughout(self, best)
   conclusion
 }

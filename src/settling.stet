@@ -1,11 +1,25 @@
 // What it means for passes to agree, and to settle a path. Only claims use this.
 part of history
 
-// The pass at this index saw the top, and agreed with the one before it.
+// Two passes agree if the second saw the top, and each path that either kept matched, or was
+// unreadable in the same way. This is what ends a run. `later` is the index of the second.
 pub spec fn History.agreed_at(self, later: Int) -> Bool {
   1 <= later < @passes.size
     and agree(@passes[later - 1], @passes[later])
     and @passes[later].at(root) is not :absent
+}
+
+spec fn History.last_two_agreed(self) -> Bool { @agreed_at(@passes.size - 1) }
+
+// Unlike agreeing, this allows nothing to be unreadable, so it's enough for the whole tree to
+// settle. The last two passes kept the top, and matched at all that they kept and at its folder.
+spec fn History.last_two_matched(self) -> Bool {
+  [.., first, second] = @passes else return false
+  either_kept(first, second, root) and every id, parent in @paths.parents {
+    if either_kept(first, second, id) {
+      is_match(first.at(id), second.at(id)) and either_kept(first, second, parent)
+    }
+  }
 }
 
 // A settled path matched in the two passes, and all that either of them kept below it is settled.
@@ -20,7 +34,7 @@ spec fn History.settles_only_what_matched(self, conclusion: Conclusion) -> Bool 
   every top in 0..count {
     if conclusion.verdicts[top] is :settled {
       is_match(earlier.at(top), later.at(top)) and every id in 0..count {
-        if is_in_branch(@paths.parents, id, top) and is_kept(earlier, later, id) {
+        if is_in_branch(@paths.parents, id, top) and either_kept(earlier, later, id) {
           conclusion.verdicts[id] is :settled
         }
       }
@@ -107,9 +121,9 @@ pub spec fn History.settles(self, later: Size, top: PathId) -> Bool {
 
   first = @passes[later - 1]
   second = @passes[later]
-  is_kept(first, second, top) and every id in 0..@paths.count() {
+  either_kept(first, second, top) and every id in 0..@paths.count() {
     if is_in_branch(@paths.parents, id, top) {
-      if is_kept(first, second, id) {
+      if either_kept(first, second, id) {
         is_match(first.at(id), second.at(id)) and @is_in_place(later, id)
       } else {
         not @is_touched(later, id)
@@ -121,7 +135,7 @@ pub spec fn History.settles(self, later: Size, top: PathId) -> Bool {
 // What it means for those two passes to flag a path as excluded.
 pub spec fn History.leaves_out(self, later: Size, id: PathId) -> Bool {
   1 <= later < @passes.size
-    and not is_kept(@passes[later - 1], @passes[later], id)
+    and not either_kept(@passes[later - 1], @passes[later], id)
     and not @is_touched(later, id)
     and any pass in @passes { pass.at(id) is :excluded }
 }
@@ -138,8 +152,6 @@ spec fn History.size_settled(self, later: Size) -> Int {
   range_list(0, @paths.count()).count(id => 0 <= id < @paths.count() and @settles(later, id))
 }
 
-spec fn History.ends_agreed(self) -> Bool { @agreed_at(@passes.size - 1) }
-
 // The pass saw entries only in folders that it found, as a walk does.
 spec fn History.is_walked(self, pass: Pass) -> Bool {
   every id, parent in @paths.parents {
@@ -151,15 +163,5 @@ spec fn History.is_walked(self, pass: Pass) -> Bool {
 spec fn History.is_read_in_full(self, pass: Pass, top: PathId) -> Bool {
   pass.at(top) is not (:absent | :excluded) and every id in 0..@paths.count() {
     if is_in_branch(@paths.parents, id, top) { pass.at(id) is not :unreadable(_) }
-  }
-}
-
-// The last two passes saw the top, and matched at all that they kept and at the folder it's in.
-spec fn History.ends_still(self) -> Bool {
-  [.., first, second] = @passes else return false
-  is_kept(first, second, root) and every id, parent in @paths.parents {
-    if is_kept(first, second, id) {
-      is_match(first.at(id), second.at(id)) and is_kept(first, second, parent)
-    }
   }
 }

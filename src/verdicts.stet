@@ -24,7 +24,8 @@ pub fn is_whole(verdicts: [Verdict]) -> Bool { verdicts.get(root) is some(:settl
 
 pub fn count_settled(verdicts: [Verdict]) -> Int { verdicts.count(verdict => verdict is :settled) }
 
-pub spec fn is_kept(earlier: Pass, later: Pass, id: PathId) -> Bool {
+// At least one of the two passes kept an entry at this path.
+pub spec fn either_kept(earlier: Pass, later: Pass, id: PathId) -> Bool {
   earlier.at(id) is not (:absent | :excluded) or later.at(id) is not (:absent | :excluded)
 }
 
@@ -40,7 +41,9 @@ pub fn judge(parents: [PathId], earlier: Pass, later: Pass, moved: Set<PathId>) 
   }
 
   claim every top in 0..parents.size, id in 0..parents.size {
-    if result[top] is :settled and is_in_branch(parents, id, top) and is_kept(earlier, later, id) {
+    if result[top] is :settled
+        and is_in_branch(parents, id, top)
+        and either_kept(earlier, later, id) {
       result[id] is :settled
     }
   }
@@ -91,7 +94,7 @@ pub spec fn is_calm_branch(
   moved: Set<PathId>,
   top: PathId,
 ) -> Bool {
-  is_kept(earlier, later, top) and every id in 0..parents.size {
+  either_kept(earlier, later, top) and every id in 0..parents.size {
     if is_in_branch(parents, id, top) { is_calm(parents, earlier, later, moved, id) }
   }
 }
@@ -105,7 +108,7 @@ spec fn is_calm(
   id: PathId,
 ) -> Bool {
   not moved.has(id)
-    and (not is_kept(earlier, later, id)
+    and (not either_kept(earlier, later, id)
       or (is_match(earlier.at(id), later.at(id))
         and is_anchored(parents, earlier, later, moved, id)))
 }

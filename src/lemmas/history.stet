@@ -65,12 +65,14 @@ proof fn anchored_is_in_place(history: History, later: Size, moved: Set<PathId>,
 
 proof fn a_still_tree_settles(history: History) {
   require history.passes.size >= 2
-  claim if history.ends_still() { history.settles(history.passes.size - 1, root) }
+  claim if history.last_two_matched() { history.settles(history.passes.size - 1, root) }
 
-  if history.ends_still() { what_was_read_settles(history, history.passes.size - 1) }
+  if history.last_two_matched() { what_was_read_settles(history, history.passes.size - 1) }
 }
 
-// The pass at `later` is a walk, and saw the same at each numbered path as the one before.
+// The pass at `later` is a walk, and saw the same at each numbered path as the one before. It
+// needn't have seen the top, or read everything. So this follows from `last_two_matched`, and from
+// `agreed_at` for a walk, which lets one lemma serve the claims about both.
 spec fn History.repeats_a_walk(self, later: Size) -> Bool {
   1 <= later < @passes.size
     and @is_walked(@passes[later])
@@ -106,7 +108,7 @@ proof fn stays_in_place(history: History, later: Size, id: PathId) {
   if id != root { stays_in_place(history, later, history.paths.parents[id]) }
 }
 
-proof fn ends_are_unsettled(history: History, conclusion: Conclusion) {
+proof fn ends_of_moves_are_unsettled(history: History, conclusion: Conclusion) {
   require 1 <= conclusion.later < history.passes.size
   require history.are_the_verdicts(conclusion.later, conclusion.verdicts)
   claim history.unsettles_both_ends_of_moves(conclusion)
