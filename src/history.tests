@@ -3,7 +3,7 @@
 import system
 import ./passes { Sighting }
 import ./paths { root }
-import ./samples { stamp }
+import ./samples { is_at_or_below, stamp }
 
 // A folder keeps its case wherever it's moved to. Its inode number is its position here.
 type Folder = top | a | b | inner
@@ -173,10 +173,6 @@ fn parent_of(path: Str) -> Str {
   if after is none { "." } else { before }
 }
 
-fn is_within(path: Str, top: Str) -> Bool {
-  top == "." or path == top or path.starts_with("{top}/")
-}
-
 fn history_of(listings: [Listing]) -> History {
   var history = History.new()
   for listing in listings {
@@ -217,7 +213,7 @@ fn is_caught_changing(listing: Listing, inode: Int) -> Bool {
 }
 
 fn could_not_read(listing: Listing, path: Str) -> Bool {
-  listing.any((top, node) => node == unreadable and is_within(path, top))
+  listing.any((top, node) => node == unreadable and is_at_or_below(path, top))
 }
 
 // The paths at which one listing has the file, and another doesn't.
@@ -283,10 +279,10 @@ fn model_settled(listings: [Listing], later: Int) -> List<Text> {
   trouble = displaced + seen.filter(path => {
     first.get(path) != second.get(path)
       or first.get(path) == unreadable
-      or displaced.any(above => is_within(path, above))
+      or displaced.any(above => is_at_or_below(path, above))
   })
 
-  second.keys().filter(top => not trouble.any(path => is_within(path, top))).sorted()
+  second.keys().filter(top => not trouble.any(path => is_at_or_below(path, top))).sorted()
 }
 
 // One of the two passes kept an entry at this path, or it's moved.
@@ -389,8 +385,8 @@ fn check_against_truth(settled: [Text], left_out: [Text], listing: Listing, take
   truth = pause.list([])
   for path in settled { expect truth.get(path) == listing.get(path) }
   for path, _ in truth {
-    is_wanted = not left_out.any(top => is_within(path, top))
-    expect settled.has(path) == (is_wanted and settled.any(top => is_within(path, top)))
+    is_wanted = not left_out.any(top => is_at_or_below(path, top))
+    expect settled.has(path) == (is_wanted and settled.any(top => is_at_or_below(path, top)))
   }
 }
 

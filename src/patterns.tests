@@ -90,7 +90,8 @@ test "many stars don't make a match slow" {
   expect is_match("**/".repeat(1000) + "*".repeat(10_000), "a")
 }
 
-// A slow model of the ticket's words, which works on the text of the pattern and of the whole path.
+// A slow model of README.md's table of patterns, which works on the text of the pattern and of the
+// whole path.
 fn model_matches(pattern: Str, path: Str) -> Bool {
   if not pattern.has('/') {
     return model_path([pattern], [path.cut_last('/').1 else path])

@@ -40,9 +40,10 @@ type Steps = List<Step> where it.size <= 4
 
 const last_operation = 28
 
-type BusyDisk { folders: List<io.Folder>, steps: Steps = [], operations: Int = 0 }
+// Lets the writer take its steps between the operations of a pass.
+type RacingDisk { folders: List<io.Folder>, steps: Steps = [], operations: Int = 0 }
 
-BusyDisk is FileInfo {
+RacingDisk is FileInfo {
   fn stat(edit self, at: At, follow: Bool) -> FileInfo.stat {
     @let_writer_act()
     answer = FileInfo.stat(at, follow)
@@ -60,7 +61,7 @@ BusyDisk is FileInfo {
   forward are_new_files_private, read_names
 }
 
-BusyDisk is Fs {
+RacingDisk is Fs {
   fn list(edit self, at: At) -> Fs.list {
     @let_writer_act()  // The folder has just been opened.
     Fs.list(at)
@@ -70,15 +71,15 @@ BusyDisk is Fs {
   forward remove
 }
 
-fn BusyDisk.new() -> BusyDisk {
+fn RacingDisk.new() -> RacingDisk {
   for folder in Folder.all { io.make_folders(folder.first_path) }
   io.save("tree/a/x", "")
   io.save("tree/a/in/x", "")
   io.save("tree/b/x", "")
-  BusyDisk { folders: Folder.all.map(folder => io.Folder.open_to_edit(folder.first_path)) }
+  RacingDisk { folders: Folder.all.map(folder => io.Folder.open_to_edit(folder.first_path)) }
 }
 
-fn BusyDisk.let_writer_act(edit self) {
+fn RacingDisk.let_writer_act(edit self) {
   for step in @steps {
     if step.operation == @operations { @apply(step.write) }
   }
@@ -86,10 +87,10 @@ fn BusyDisk.let_writer_act(edit self) {
   @operations += 1
 }
 
-fn BusyDisk.handle(self, spot: Spot) -> read OpenFile { @folders[Int(spot.folder)].handle }
+fn RacingDisk.handle(self, spot: Spot) -> read OpenFile { @folders[Int(spot.folder)].handle }
 
 // This calls the ports where io's functions may wait, since `stat` can't.
-fn BusyDisk.apply(self, write: Write) {
+fn RacingDisk.apply(self, write: Write) {
   Fs.time += 1000
   match write {
     :make(spot) => _ = FileControl.make_pipe_in(@handle(spot), spot.leaf, 0o644)
@@ -107,7 +108,7 @@ fn Entry.is_unwanted(self, patterns: [Str]) -> Bool {
   patterns.has(@name) or (@kind is :folder and patterns.has("{@name}/"))
 }
 
-fn BusyDisk.entries(self) -> List<Entry> {
+fn RacingDisk.entries(self) -> List<Entry> {
   var entries = List<Entry>()
   for open in @folders {
     // It was removed.
@@ -131,7 +132,7 @@ fn BusyDisk.entries(self) -> List<Entry> {
 // Makes two passes, and returns how many operations the second one made.
 fn check_beside(first: Steps, second: Steps, patterns: [Str] = []) -> Int {
   exclusions = Exclusions.new(patterns.map(text => Pattern.parse(text)))
-  var disk = BusyDisk(), history = History.new(), suspects = Suspects.new(FileTime.from_nanos(0))
+  var disk = RacingDisk(), history = History.new(), suspects = Suspects.new(FileTime.from_nanos(0))
   var truth = List<Entry>()
   for steps in [first, second] {
     truth = disk.entries()
@@ -186,7 +187,7 @@ fn entry_at(history: History, id: PathId) -> Entry {
 test "the steps reach every operation of a pass" { expect check_beside([], []) <= last_operation }
 
 test "the writer acts between a folder's opening and its listing" {
-  var disk = BusyDisk()
+  var disk = RacingDisk()
   disk.steps = [Step { operation: 0, write: :make(:a_y) }]
   with Fs, FileInfo = edit disk {
     folder = io.Folder.open_to_read("tree").subfolder("a")

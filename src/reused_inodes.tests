@@ -37,14 +37,14 @@ data Making { serial: Int, time: Int }
 
 // Adds birth times to the fake disk, which reuses numbers as ext4 does. So that the test can tell
 // the entries apart, each has a group of its own.
-type BusyDisk {
+type ReusingDisk {
   turns_left: List<Writes>,        // with the next one last
   made: Map<Int, Making> = Map(),  // by inode number
   next_serial: Int = 1000,         // above every inode number
   id_answer: FileInfo.id_of?,      // given in place of every true birth time
 }
 
-BusyDisk is FileInfo {
+ReusingDisk is FileInfo {
   fn stat(edit self, at: At, follow: Bool) -> FileInfo.stat {
     if at is :below(_, name) and "abc".contains(name.utf8_lossy()) {
       for write in @turns_left.pop() else [] {
@@ -73,7 +73,7 @@ BusyDisk is FileInfo {
   forward are_new_files_private
 }
 
-fn BusyDisk.mark(self, metadata: Metadata) -> Metadata {
+fn ReusingDisk.mark(self, metadata: Metadata) -> Metadata {
   Metadata { ..metadata, group: @made.get(metadata.inode)?.serial else metadata.inode }
 }
 
@@ -86,7 +86,7 @@ fn Spot.clear(self) {
 }
 
 // This calls the ports where io's functions may wait, since `stat` can't.
-fn BusyDisk.apply(edit self, write: Write) fails io.Error {
+fn ReusingDisk.apply(edit self, write: Write) fails io.Error {
   Fs.time += 1000
   match write {
     :make(spot) => {
@@ -120,16 +120,16 @@ fn BusyDisk.apply(edit self, write: Write) fails io.Error {
   }
 }
 
-fn BusyDisk.note_making(edit self, spot: Spot) {
+fn ReusingDisk.note_making(edit self, spot: Spot) {
   entry = spot.look() else panic("it was just made")
   time = entry.changed.to_nanos() else panic("it's recent")
   @made[entry.inode] = Making { serial: @next_serial, time }
   @next_serial += 1
 }
 
-fn survey_beside(turns: Turns, id_answer: FileInfo.id_of? = none) -> History {
+fn survey_with_reuse(turns: Turns, id_answer: FileInfo.id_of? = none) -> History {
   for name in ["a", "b", "c"] { io.make_folders("tree/{name}") }
-  var disk = BusyDisk { turns_left: turns.reversed(), id_answer }
+  var disk = ReusingDisk { turns_left: turns.reversed(), id_answer }
   for write in [Write.make(:a_x), :make_folder(:a_y), :make(:b_x)] { disk.apply(write) }
 
   _ = tasks.sleep(1500ms)
@@ -162,7 +162,7 @@ fn blur(verdict: Verdict) -> Verdict {
 }
 
 fn check_against_no_reuse(turns: Turns) {
-  history = survey_beside(turns)
+  history = survey_with_reuse(turns)
   (got, expected) = (history.conclude(), without_reuse(history).conclude())
   expect got.moves == expected.moves
   expect got.later == expected.later
@@ -193,19 +193,19 @@ fn moves_of(history: History) -> List<Text> {
 }
 
 test "a number that's reused within the first pass is no move" {
-  expect moves_of(survey_beside([[], [:delete(:a_x), :make(:c_x)]])) == []
+  expect moves_of(survey_with_reuse([[], [:delete(:a_x), :make(:c_x)]])) == []
 }
 
 test "a new file is no move, though it has the name of one of the old one's links" {
   turns: Turns = [[:link(:a_x, :c_x)], [], [], [:delete(:c_x), :make(:a_x)]]
-  expect moves_of(survey_beside(turns)) == []
+  expect moves_of(survey_with_reuse(turns)) == []
 }
 
 fn born_at(created: Int?) -> FileInfo.id_of { :ok(FileIdentity { mount: 1, created }) }
 
 test "without a birth time, a reused number is a move, and nothing is unreadable" {
   answer = each(born_at(none), :unsupported, :failed(:other))
-  history = survey_beside(in_first_pause([:delete(:a_x), :make(:c_x)]), answer)
+  history = survey_with_reuse(in_first_pause([:delete(:a_x), :make(:c_x)]), answer)
   expect moves_of(history) == ["a/x to c/x"]
   expect history.passes.size == 3 and history.conclude().verdicts[0] is :settled
 }
@@ -213,12 +213,12 @@ test "without a birth time, a reused number is a move, and nothing is unreadable
 test "a birth time from a clock that was set back doesn't hide a move" {
   // a/x was last changed at the start of the test, which is 1.5 s before the run.
   answer = born_at(Fs.time + each(1_000_000_000, 3_600_000_000_000))
-  expect moves_of(survey_beside(in_first_pause([:move(:a_x, :c_x)]), answer)) == ["a/x to c/x"]
+  expect moves_of(survey_with_reuse(in_first_pause([:move(:a_x, :c_x)]), answer)) == ["a/x to c/x"]
 }
 
 test "a birth time is read only where a number is seen at two paths" {
   (write, count) =
     each((Write.touch(:b_x), 0), (:make(:b_x), 0), (:make(:c_x), 0), (:move(:b_x, :c_x), 1))
-  _ = survey_beside(in_first_pause([write]))
+  _ = survey_with_reuse(in_first_pause([write]))
   expect FileInfo.id_of.calls.size == count
 }

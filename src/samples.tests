@@ -1,4 +1,4 @@
-// Made-up files for the tests.
+// Made-up files and passes for the tests, and what their models share.
 import system { FileKind, FileTime }
 import ./passes { Identity, Pass, Sighting, Stamp }
 
@@ -21,4 +21,9 @@ pub fn pass_of(sightings: [Sighting]) -> Pass {
   var pass = Pass.empty()
   for id, sighting in sightings { pass.record(id, sighting, Pass.empty()) }
   pass
+}
+
+// Both are written as in the report, where the top of the tree is ".".
+pub fn is_at_or_below(path: Str, top: Str) -> Bool {
+  top == "." or path == top or path.starts_with("{top}/")
 }

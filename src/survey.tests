@@ -5,6 +5,7 @@ import system { FakeDisk }
 import unix { FileInfo }
 import ./patterns { Pattern }
 import ./restless { find_restless }
+import ./samples { is_at_or_below }
 
 with Fs, Disk, FileInfo, FileControl = FakeDisk.new()
 
@@ -138,8 +139,6 @@ fn apply(change: Change) {
   Fs.ignores_modes = false
 }
 
-fn is_within(path: Str, top: Str) -> Bool { top == "." or "{path}/".starts_with("{top}/") }
-
 // The branches that can be read in full after these changes. A folder has to allow searching too.
 fn readable_branches(changes: [Change]) -> List<Text> {
   var paths: List<Text> = [".", "a", "a/b", "c", "log", "quiet"], allowed = Map<Text, Access>()
@@ -152,10 +151,10 @@ fn readable_branches(changes: [Change]) -> List<Text> {
   }
 
   unreadable = paths.filter(path => {
-    allowed.any((folder, access) => access is not :full and is_within(path, folder))
+    allowed.any((folder, access) => access is not :full and is_at_or_below(path, folder))
   })
 
-  paths.filter(top => not unreadable.any(path => is_within(path, top))).sorted()
+  paths.filter(top => not unreadable.any(path => is_at_or_below(path, top))).sorted()
 }
 
 test "once the writers stop, the manifest is all that's readable as they left it" (

@@ -14,7 +14,8 @@ fn make_tree() {
   file_details.make_symlink("../outside", "tree/link")
 }
 
-fn read_tree(
+// Makes one pass, with no births or suspects from any other.
+pub fn read_tree(
   top: Path,
   edit paths: Paths,
   previous: Pass,
