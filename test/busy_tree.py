@@ -1,36 +1,26 @@
 #!/usr/bin/env python3
 # Runs the built program many times while real writers move files and folders under it.
-import json
 import os
 import random
-import subprocess
-import threading
 import time
+
+from helpers import make_files, run_for_report, writers
 
 FILES = 40
 RUNS = 60
 
-
-def make_files(folder, count):
-    os.makedirs(folder)
-    for n in range(count):
-        open(f"{folder}/{n}", "w").close()
-
-
-make_files("tree/quiet", FILES)
-make_files("tree/queue/a", FILES)
-make_files("tree/queue/z", 0)
-make_files("tree/flip/a/box", FILES)
-make_files("tree/flip/z", 0)
-make_files("tree/logs", 0)
+make_files("tree/quiet", range(FILES))
+make_files("tree/queue/a", range(FILES))
+make_files("tree/queue/z", [])
+make_files("tree/flip/a/box", range(FILES))
+make_files("tree/flip/z", [])
+make_files("tree/logs", [])
 # These keep a pass busy between the two ends of each move.
-make_files("tree/queue/m", 1000)
-make_files("tree/flip/m", 1000)
-
-stop = threading.Event()
+make_files("tree/queue/m", range(1000))
+make_files("tree/flip/m", range(1000))
 
 
-def hop(top, names):
+def hop(stop, top, names):
     """Moves entries between a/ and z/ in bursts, with rests in which they can settle."""
     sides = {name: "a" for name in names}
     while not stop.wait(random.random() * 0.15):
@@ -42,16 +32,14 @@ def hop(top, names):
             sides[name] = other
 
 
-def write_logs():
+def write_logs(stop):
     while not stop.wait(0.001):
         with open("tree/logs/next", "w") as log:
             log.write("line\n")
         os.rename("tree/logs/next", "tree/logs/current")
 
 
-def check(run):
-    report = json.loads(run.stdout)
-    assert run.returncode == (0 if report["all_settled"] else 1), run.stderr
+def check(report):
     assert 2 <= report["passes"] <= 3
 
     settled = {line["path"] for line in report["settled"]}
@@ -80,19 +68,13 @@ def check(run):
     return "queue" in settled, "flip" in settled
 
 
-writers = [
-    threading.Thread(target=hop, args=("tree/queue", [str(n) for n in range(FILES)])),
-    threading.Thread(target=hop, args=("tree/flip", ["box"])),
-    threading.Thread(target=write_logs),
-]
-for writer in writers:
-    writer.start()
-try:
-    command = [os.environ["PROGRAM"], "tree", "--passes", "3", "--pause", "0s"]
-    outcomes = [check(subprocess.run(command, capture_output=True, timeout=60)) for _ in range(RUNS)]
-    assert all(writer.is_alive() for writer in writers)
-finally:
-    stop.set()
+with writers(
+    lambda stop: hop(stop, "tree/queue", [str(n) for n in range(FILES)]),
+    lambda stop: hop(stop, "tree/flip", ["box"]),
+    write_logs,
+):
+    arguments = ["tree", "--passes", "3", "--pause", "0s"]
+    outcomes = [check(run_for_report(*arguments, timeout=60)) for _ in range(RUNS)]
 
 queue, flip = map(sum, zip(*outcomes))
 print(f"of {RUNS} runs, queue settled in {queue} and flip in {flip}")

@@ -1,20 +1,18 @@
 #!/usr/bin/env python3
 # Tries the built program's exclusions on a real disk: odd names, hard patterns and a busy writer.
 import ctypes
-import json
 import os
 import select
-import subprocess
-import threading
+
+from helpers import make_files, run_for_report, writers
 
 
-def run(top, *patterns):
-    command = [os.environ["PROGRAM"], top, "--one-file-system"]
-    for pattern in patterns:
-        command += ["--exclude", pattern]
-    done = subprocess.run(command, capture_output=True, timeout=60)
-    assert done.returncode == 0, done.stderr
-    return json.loads(done.stdout)
+def settle(top, *patterns):
+    """Returns the report of a run with these patterns, in which the whole tree has to settle."""
+    options = [word for pattern in patterns for word in ["--exclude", pattern]]
+    report = run_for_report(top, "--one-file-system", *options, timeout=60)
+    assert report["all_settled"], report["churn"]
+    return report
 
 
 def excluded(report):
@@ -33,20 +31,18 @@ ONE_CHARACTER = {
 os.mkdir("odd")
 for name in [*ONE_CHARACTER, b"\xf4\x8f"]:
     open(b"odd/" + name, "w").close()
-assert excluded(run("odd", "?")) == set(ONE_CHARACTER.values())
-assert excluded(run("odd", "*??")) == {"\U0010fef4\U0010fe8f"}
+assert excluded(settle("odd", "?")) == set(ONE_CHARACTER.values())
+assert excluded(settle("odd", "*??")) == {"\U0010fef4\U0010fe8f"}
 for name, spelled in ONE_CHARACTER.items():
-    report = run("odd", name)
+    report = settle("odd", name)
     assert excluded(report) == {spelled} and report["exclude"] == [spelled]
 
 # The longest of these are nearly as long as Linux lets an argument be.
 bottom = "hard/" + "a/" * 500
-os.makedirs(bottom)
-for size in range(1, 256):
-    open(bottom + "a" * size, "w").close()
+make_files(bottom, ["a" * size for size in range(1, 256)])
 hard = ["*a" * 100 + "b", "*a" * 65_000, "*" * 130_000 + "b", "*" + "?" * 128 + "b"]
 hard += ["**/a/" * 100 + "b/*", "**/" * 43_000 + "b/*", "**/" + "a/" * 250 + "b/*"]
-report = run("hard", *hard)
+report = settle("hard", *hard)
 assert not excluded(report) and len(report["settled"]) == 1 + 500 + 255
 
 os.makedirs("busy/cache")
@@ -58,15 +54,13 @@ libc = ctypes.CDLL(None)
 watcher = libc.inotify_init()
 for path in [b"busy/cache", b"busy/app.log"]:
     assert libc.inotify_add_watch(watcher, path, IN_OPEN) >= 0
-run("busy", "*.log", "cache/")
+settle("busy", "*.log", "cache/")
 assert not select.select([watcher], [], [], 0)[0], "something excluded was opened"
-run("busy")
+settle("busy")
 assert select.select([watcher], [], [], 0)[0], "the watcher doesn't see an open"
 
-stop = threading.Event()
 
-
-def write():
+def write(stop):
     while not stop.is_set():
         with open("busy/app.log", "w") as log:
             log.write("line\n")
@@ -74,28 +68,21 @@ def write():
         os.rename("busy/cache/draft", "busy/cache/x")
 
 
-writer = threading.Thread(target=write)
-writer.start()
-try:
+with writers(write):
     for _ in range(10):
-        report = run("busy", "*.log", "cache/")
+        report = settle("busy", "*.log", "cache/")
         assert report["passes"] == 2 and report["churn"]["restless"] == []
         assert excluded(report) == {"app.log", "cache"}
-    assert writer.is_alive()
-finally:
-    stop.set()
 
-# The ticket's tree, with a tenth of its folders.
+# On a large tree, thousands of plain patterns take about as long as one.
 for folder in range(20):
-    os.makedirs(f"many/d/{folder}")
-    for file in range(1000):
-        open(f"many/d/{folder}/file-number-{file}.dat", "w").close()
+    make_files(f"many/d/{folder}", [f"file-number-{file}.dat" for file in range(1000)])
 
 
 def timed(patterns):
     """Returns the processor time of a run, which a busy machine hardly changes, and its report."""
     start = os.times()
-    report = run("many", *patterns)
+    report = settle("many", *patterns)
     end = os.times()
     return end.children_user + end.children_system - start.children_user - start.children_system, report
 

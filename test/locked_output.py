@@ -10,6 +10,8 @@ import sys
 from contextlib import contextmanager, nullcontext
 from pathlib import Path
 
+from helpers import run
+
 LAST_GOOD = b"last good\n"
 OUT, REPORT = Path("out"), Path("out/report.json")
 OTHER_USER = 4321
@@ -23,10 +25,8 @@ def give_up_rights():
         assert libc.prctl(PR_CAPBSET_DROP, right, 0, 0, 0) == 0
 
 
-def run(*arguments, **options):
-    command = [os.environ["PROGRAM"], "tree", *arguments]
-    done = subprocess.run(command, capture_output=True, text=True, timeout=20, **options)
-    return done.returncode, done.stdout, done.stderr
+def run_on_tree(*arguments, **options):
+    return run("tree", *arguments, timeout=20, **options)
 
 
 @contextmanager
@@ -45,8 +45,8 @@ def own(path, user, mode):
 
 def expect_refusal(file=REPORT, leads_to="", **options):
     before = REPORT.stat().st_ctime_ns
-    answer = run("-o", file, **options)
-    assert answer == (2, "", f"held-still: --output '{file}': {leads_to}access is denied\n"), answer
+    answer = run_on_tree("-o", file, **options)
+    assert answer == (2, b"", f"held-still: --output '{file}': {leads_to}access is denied\n"), answer
     assert os.listdir(OUT) == [REPORT.name] and REPORT.read_bytes() == LAST_GOOD
     assert REPORT.stat().st_ctime_ns == before
 
@@ -57,7 +57,7 @@ REPORT.write_bytes(LAST_GOOD)
 os.symlink(REPORT, "latest.json")
 try:
     with flagged(REPORT, "i"):
-        run(preexec_fn=give_up_rights)
+        run_on_tree(preexec_fn=give_up_rights)
     own(REPORT, OTHER_USER, 0o644)
 except (OSError, subprocess.SubprocessError) as problem:
     print(f"skipped, since this user or disk can't lock a file: {problem}")
@@ -70,8 +70,8 @@ for path, flag in [(REPORT, "i"), (REPORT, "a"), (OUT, "a")]:
 
 # With no FILE to ask about, it takes a hidden file to find out that none can be removed.
 with flagged(OUT, "a"):
-    answer = run("-o", "out/new.json")
-    assert answer == (2, "", "held-still: --output 'out/new.json': access is denied\n"), answer
+    answer = run_on_tree("-o", "out/new.json")
+    assert answer == (2, b"", "held-still: --output 'out/new.json': access is denied\n"), answer
 [hidden] = set(OUT.iterdir()) - {REPORT}
 assert hidden.match(".new.json.*.saving~") and hidden.stat().st_size == 0
 hidden.unlink()
@@ -94,7 +94,7 @@ for flag, folder_user, folder_mode, file_user, file_mode, rights in itertools.pr
     own(OUT, folder_user, folder_mode)
     own(REPORT, file_user, file_mode)
     with flagged(*flag) if flag else nullcontext():
-        code, _, error = run("-o", REPORT, "--pause", "0s", preexec_fn=rights)
+        code, _, error = run_on_tree("-o", REPORT, "--pause", "0s", preexec_fn=rights)
         assert os.listdir(OUT) == [REPORT.name], case
         assert (REPORT.read_bytes() == LAST_GOOD) == (code != 0), case
 

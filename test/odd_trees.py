@@ -1,20 +1,19 @@
 #!/usr/bin/env python3
 # Compares the built program's manifest with the system's own answers, on odd, deep and large trees.
 import itertools
-import json
 import os
 import resource
 import stat
 import subprocess
-import threading
+
+from helpers import make_files, run_for_report, writers
 
 KINDS = {stat.S_IFREG: "file", stat.S_IFDIR: "folder", stat.S_IFLNK: "link", stat.S_IFIFO: "pipe"}
 
 
 def manifest(top):
-    run = subprocess.run([os.environ["PROGRAM"], top], capture_output=True, timeout=120)
-    assert run.returncode == 0, run.stderr
-    report = json.loads(run.stdout)
+    report = run_for_report(top)
+    assert report["all_settled"], report["churn"]
     assert report["churn"] == {"flagged": [], "moves": [], "restless": []}
     return report["settled"]
 
@@ -101,9 +100,7 @@ assert [line["path"] for line in lines] == sorted(["."] + [spelled(name) for nam
 assert all(line["target"] == line["path"] for line in lines[1:])
 
 for folder in range(200):
-    os.makedirs(f"large/{folder}")
-    for file in range(500):
-        open(f"large/{folder}/{file}", "w").close()
+    make_files(f"large/{folder}", range(500))
 check_exactly(b"large")
 
 # This is deeper than a path may be long, and than the number of files that may be open.
@@ -125,21 +122,16 @@ finally:
 os.makedirs("comb/" + "d/" * 200)
 for depth in range(200):
     open("comb/" + "d/" * depth + "z", "w").close()
-stop = threading.Event()
 
 
-def churn():
+def churn(stop):
     while not stop.is_set():
         open("comb/d/draft", "w").close()
         os.remove("comb/d/draft")
 
 
-writer = threading.Thread(target=churn)
-writer.start()
-try:
-    run = subprocess.run([os.environ["PROGRAM"], "comb"], capture_output=True, timeout=120)
-finally:
-    stop.set()
-flagged = {line["path"] for line in json.loads(run.stdout)["churn"]["flagged"]}
+with writers(churn):
+    report = run_for_report("comb")
+flagged = {line["path"] for line in report["churn"]["flagged"]}
 assert flagged <= {".", "d", "d/draft"}, sorted(flagged)[:9]
-assert len(json.loads(run.stdout)["settled"]) >= 399
+assert len(report["settled"]) >= 399

@@ -3,18 +3,13 @@
 import os
 import resource
 import signal
-import subprocess
 import time
 from pathlib import Path
 
-PROGRAM = os.environ["PROGRAM"]
+from helpers import make_files, run, start
+
 LAST_GOOD = b"last good\n"
 REPORT = Path("out/report.json")
-
-
-def run(*arguments, **options):
-    done = subprocess.run([PROGRAM, *arguments], capture_output=True, timeout=120, **options)
-    return done.returncode, done.stdout, done.stderr.decode()
 
 
 def snapshot():
@@ -78,9 +73,7 @@ assert {path for path, stat in snapshot().items() if stat != before[path]} <= {P
 os.remove("linked/twin")
 
 for folder in range(40):
-    os.makedirs(f"large/{folder}")
-    for file in range(500):
-        open(f"large/{folder}/{file}", "w").close()
+    make_files(f"large/{folder}", range(500))
 large = run("large")[1]
 
 
@@ -104,7 +97,7 @@ def is_writing():
 # The signal comes as soon as the report is seen being written, unless the run ends first.
 for stop in [signal.SIGKILL, signal.SIGTERM, signal.SIGINT]:
     REPORT.write_bytes(LAST_GOOD)
-    process = subprocess.Popen([PROGRAM, "large", "-o", REPORT])
+    process = start("large", "-o", REPORT)
     while process.poll() is None and not is_writing():
         pass
     process.send_signal(stop)
@@ -113,7 +106,7 @@ for stop in [signal.SIGKILL, signal.SIGTERM, signal.SIGINT]:
     assert run("tree", "-o", REPORT) == (0, b"", "") and os.listdir("out") == ["report.json"]
 
 # A reader looks all the while that several runs save to one file.
-runs = [subprocess.Popen([PROGRAM, top, "-o", REPORT]) for top in ["large", "tree"] * 3]
+runs = [start(top, "-o", REPORT) for top in ["large", "tree"] * 3]
 deadline = time.monotonic() + 120
 while any(process.poll() is None for process in runs) and time.monotonic() < deadline:
     assert REPORT.read_bytes() in [printed, large]

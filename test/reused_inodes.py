@@ -2,13 +2,14 @@
 # Runs the built program while a writer deletes entries and makes new ones with their inode numbers.
 import ctypes
 import fcntl
-import json
 import os
 import signal
 import struct
 import subprocess
 import tempfile
 import time
+
+from helpers import read_report, start
 
 IN_CLOSE_NOWRITE = 0x10
 libc = ctypes.CDLL(None)
@@ -56,8 +57,8 @@ def run_beside(writer, passes, setup):
     setup()
 
     closed = watch(".", IN_CLOSE_NOWRITE)
-    command = [os.environ["PROGRAM"], ".", "--passes", str(passes), "--pause", "1s"]
-    run = subprocess.Popen(command, stdout=subprocess.PIPE, stderr=subprocess.DEVNULL)
+    arguments = [".", "--passes", str(passes), "--pause", "1s"]
+    run = start(*arguments, stdout=subprocess.PIPE, stderr=subprocess.DEVNULL)
     try:
         turns = writer()
         for _ in range(passes - 1):
@@ -66,11 +67,11 @@ def run_beside(writer, passes, setup):
             run.send_signal(signal.SIGSTOP)
             next(turns, None)
             run.send_signal(signal.SIGCONT)
-        report = json.loads(run.communicate(timeout=20)[0])
+        output = run.communicate(timeout=20)[0]
     finally:
         run.kill()
 
-    assert run.returncode == (0 if report["all_settled"] else 1)
+    report = read_report(run.returncode, output)
     return {
         "agreed": report["agreed_passes"],
         "settled": ", ".join(line["path"] for line in report["settled"]),
