@@ -170,5 +170,6 @@ proof fn settled_was_found_throughout(history: History, later: Size) {
     }
   }
 
+  // A settled path is in its own branch, so it's in place, and that covers each folder above it.
   prove every id in 0..history.paths.count() { is_in_branch(history.paths.parents, id, id) }
 }

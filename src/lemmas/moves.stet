@@ -40,7 +40,6 @@ proof fn tells_a_move(
 
   (was, now) = (track.last_seen(), track.now)
   last_pass = last_pass_with(births, passes, later, parents, file)
-  prove are_places_of(was, births, last_pass, parents, file)
 
   tells_other_paths(births, last_pass, passes[later], parents, file, was, now)
   tells_the_links(births, last_pass, passes[later], parents, file, was, now)
@@ -81,6 +80,8 @@ proof fn what_went_has_a_move(
   } by {
     if passes[later - 1].at(from) is :found(stamp) {
       prove is_at(births, passes[later - 1], from, births.life_of(stamp))
+
+      // So the file has a move, which lists all of its paths.
       prove moving.is_seen_moving(births, passes, later, parents, births.life_of(stamp))
     }
   }
